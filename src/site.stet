@@ -1,0 +1,103 @@
+// The site file, in which the keepers describe their gauge and what they need of it. The ranges are
+// far wider than any real gauge's. They catch a wrong unit, and keep the arithmetic finite.
+import json { Json }
+import ./logger { Logger }
+import ./sea
+
+pub type Diameter = Decimal(2) where 0.1 <= it <= 10_000, "must be from 0.1 to 10000"
+pub type Days = Int where 0 <= it <= 3650
+type Discharge = F64 where 0.01 <= it <= 1.0, "must be from 0.01 to 1"
+type Drawdown = F64 where 0.0 <= it <= 5.0, "must be from 0 to 5"
+type GrowthRate = F64 where 0.0 <= it <= 1000.0, "must be from 0 to 1000"
+type SurgeHeight = Decimal(3) where 0.01 <= it <= 50, "must be from 0.01 to 50"
+type SurgeSeconds = Int where 1 <= it <= 86_400
+type Percent = Int where 1 <= it <= 100
+type LagSeconds = Int where 0 <= it <= 3600
+type TrialHours = Int where 13 <= it <= 8784
+
+pub data Well {
+  diameter_mm: Diameter,
+  top_m: sea.Height,
+  inlet_height_m: sea.Height,
+  discharge_coefficient: Discharge = 0.6,
+  drawdown_coefficient: Drawdown = 0.5,
+}
+
+// How fast growth thickens on the inlet's rim, in one season or with one coating.
+pub data Clogging { name: Text, mm_per_month: GrowthRate }
+
+// The sea jumps by this height, stays there for the duration, and drops back.
+pub data Surge { height_m: SurgeHeight, duration_s: SurgeSeconds }
+
+pub data Limits {
+  min_surge_percent: Percent = 80,
+  max_lag_s: LagSeconds = 120,
+  min_cleaning_days: Days = 30,
+  max_cleaning_days: Days = 365,
+}
+  where 1 <= min_cleaning_days <= max_cleaning_days,
+    "min_cleaning_days must be from 1 to max_cleaning_days"
+
+pub data Site {
+  well: Well,
+  inlets_mm: List<Diameter>,
+  sea: sea.Conditions,
+  clogging: List<Clogging>,
+  logger: Logger,
+  surge: Surge,
+  limits: Limits = Limits {},
+  trial_hours: TrialHours = 25,
+}
+
+Site is Json
+
+pub data Mistake { message: Text }
+
+pub fn millimetres(diameter: Diameter) -> F64 { F64(diameter.units) / 100.0 }
+pub fn Surge.metres(self) -> F64 { F64(@height_m.units) / 1000.0 }
+
+pub fn Well.check_inlet(self, inlet: Diameter) {
+  if inlet > @diameter_mm {
+    fail Mistake {
+      message: "an inlet of {inlet.text().without_trailing_zeros()} mm is wider than the well",
+    }
+  }
+}
+
+// Checks what no single field can show.
+fn Site.check(self) {
+  if @inlets_mm.is_empty() {
+    fail Mistake { message: "inlets_mm needs at least one size" }
+  }
+
+  if @sea.tides.is_empty() {
+    fail Mistake { message: "sea.tides needs at least one component" }
+  }
+
+  if @clogging.is_empty() { fail Mistake { message: "clogging needs at least one rate" } }
+  if Set.of(@clogging.map(rate => rate.name)).size < @clogging.size {
+    fail Mistake { message: "each rate of clogging needs its own name" }
+  }
+
+  for inlet in @inlets_mm { @well.check_inlet(inlet) }
+  if @well.inlet_height_m >= @well.top_m {
+    fail Mistake { message: "well.inlet_height_m must be below well.top_m" }
+  }
+
+  // The model has no water coming in over the top.
+  highest = @sea.highest_crest() + @surge.metres()
+  if highest > @well.top_m {
+    fail Mistake {
+      message: "tide, swell and surge can reach {highest.to_fixed(3)} m, which is over well.top_m",
+    }
+  }
+}
+
+pub fn parse(text: Str) -> Site {
+  site = json.decode_strict<Site>(text, accepts_non_finite: false) catch e {
+    fail Mistake { message: "{e}" }
+  }
+
+  site.check()
+  site
+}
