@@ -1,4 +1,6 @@
 // The sites that the tests share.
+import ./logger
+import ./sea
 import ./site { Site }
 
 const wharf_bytes: [u8] = embed "../examples/wharf.json"
@@ -7,4 +9,25 @@ pub fn wharf_text() -> Text { wharf_bytes.utf8_lossy() }
 
 pub fn wharf() -> Site {
   site.parse(wharf_text()) catch e { panic("{e.message}") }
+}
+
+// The wharf with one 12-hour tide of 0.5 m, which is high at time 0, and no swell or current.
+pub fn lagoon() -> Site {
+  tides: List<sea.Tide> = [sea.Tide { amplitude_m: 0.5, period_h: 12.0 }]
+  Site { ..wharf(), sea: sea.Conditions { mean_depth_m: 3.0, tides }, trial_hours: 13 }
+}
+
+pub fn with_inlet_at(take site: Site, height_m: F64) -> Site {
+  site.well.inlet_height_m = height_m
+  site
+}
+
+pub fn with_swell(take site: Site, height_m: F64, period_s: F64) -> Site {
+  site.sea.swell = [sea.Swell { height_m, period_s }]
+  site
+}
+
+pub fn metres_of(reading: logger.Reading) -> F64 {
+  :valid(level) = reading else panic("the reading should be valid")
+  logger.metres(level)
 }

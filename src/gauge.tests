@@ -1,0 +1,71 @@
+import math { tau }
+import ./helpers { lagoon, metres_of, with_inlet_at, with_swell }
+
+test "a wide inlet follows the tide" {
+  var gauge = Gauge(lagoon(), 100.0, 600.0, :running)
+  for at in 0..72 {
+    expect metres_of(gauge.sample()).is_near(3.0 + 0.5 * (tau * F64(at) / 72.0).cos(), 2e-6)
+  }
+}
+
+test "a logged value is the mean of the first samples of its interval, and of no others" {
+  site = with_swell(lagoon(), 0.6, 11.0)
+  count = each(1, 7, 10)
+  settings = Logger { sample_every_s: 2, samples_per_value: count, log_every_s: 20 }
+  var logged = Gauge(site, 80.0, 2.0, :running), sampled = Gauge(site, 80.0, 2.0, :running)
+  for _ in 0..20 {
+    var levels = List<F64>()
+    for _ in 0..10 { levels.push(metres_of(sampled.sample())) }
+    expect metres_of(logged.log_value(settings)).is_near(levels[..count].sum() / F64(count), 6e-7)
+  }
+}
+
+test "samples are invalid just while the tide is below the inlet" {
+  // The tide is below 2.75 m from hour 4 to hour 8.
+  var gauge = Gauge(with_inlet_at(lagoon(), 2.7499), 30.0, 60.0, :running)
+  for minute in 0..720 {
+    expect (gauge.sample() is :invalid) == (240 < minute < 480)
+    expect gauge.level >= 2.7499
+  }
+
+  expect metres_of(gauge.sample()).is_near(3.5, 1e-4)
+}
+
+test "a swell's trough uncovers an inlet that the tide doesn't" {
+  site = with_inlet_at(with_swell(lagoon(), 1.0, 12.0), 3.2)
+  var gauge = Gauge(site, 30.0, 1.0, :held_high)
+  for second in 0..36 {
+    expect (gauge.sample() is :invalid) == (5 <= second % 12 <= 7)
+  }
+
+  expect gauge.log_value(site.logger) == :invalid
+}
+
+// This model takes tiny explicit steps, straight from the law of flow through an orifice.
+test "the level in a swell matches a plain model" {
+  inlet_mm = each(15.0, 40.0, 100.0)
+  site = with_inlet_at(with_swell(lagoon(), 0.6, 10.0), 3.0)
+  var gauge = Gauge(
+    Site { ..site, well: site.Well { ..site.well, drawdown_coefficient: 0.0 } },
+    inlet_mm,
+    0.5,
+    :held_high,
+  )
+
+  inlet_area = tau / 8.0 * (inlet_mm / 1000.0).powi(2)
+  well_area = tau / 8.0 * 0.3.powi(2)
+  var level = 3.5, widest = 0.0, worst = 0.0
+  for tick in -500_000..20_000 {
+    if tick >= 0 and tick % 250 == 0 {
+      worst = max(worst, (metres_of(gauge.sample()) - level).abs())
+      widest = max(widest, (level - 3.5).abs())
+    }
+
+    difference = 3.5 + 0.3 * (tau * F64(tick) * 0.002 / 10.0).cos() - level
+    jet_speed = difference.sign() * (2.0 * 9.80665 * difference.abs()).sqrt()
+    level += 0.002 * 0.6 * inlet_area * jet_speed / well_area
+  }
+
+  // The gauge's steps shift the ripple by up to half a step, which is 5% of its height.
+  expect worst < 0.06 * widest
+}
