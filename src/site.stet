@@ -64,6 +64,19 @@ pub fn Well.check_inlet(self, inlet: Diameter) {
   }
 }
 
+pub fn Site.fastest_clogging(self) -> Clogging {
+  @clogging.max_by(rate => rate.mm_per_month) else panic("a site has a rate of clogging")
+}
+
+// Returns the rate with this name, or the fastest if there's no name.
+pub fn Site.clogging_named(self, name: Text?) -> Clogging {
+  wanted = name else return @fastest_clogging()
+  @clogging.first_where(rate => rate.name == wanted) else {
+    names = @clogging.map(rate => "\"{rate.name}\"").join(", ")
+    fail Mistake { message: "no rate of clogging is named \"{wanted}\", only {names}" }
+  }
+}
+
 // Checks what no single field can show.
 fn Site.check(self) {
   if @inlets_mm.is_empty() {

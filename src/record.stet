@@ -1,0 +1,40 @@
+// The logger's record as CSV, while growth slowly closes the inlet.
+import ./gauge { Gauge }
+import ./logger
+import ./site { Site }
+import ./well
+
+const seconds_per_day = 86_400
+
+pub data Request { inlet: site.Diameter, clogging: site.Clogging, age: site.Days, days: site.Days }
+
+// Formats a number with no minus sign on a zero.
+pub fn fixed(number: F64, places: Int) -> Text { (number.round_to(places) + 0.0).to_fixed(places) }
+
+fn row(time: F64, opening_mm: F64, tide: F64, value: logger.Reading) -> Text {
+  logged = match value {
+    :valid(level) => {
+      metres = logger.metres(level)
+      "{fixed(metres, 4)},{fixed((metres - tide) * 1000.0, 1)},valid"
+    }
+    :invalid => ",,invalid"
+  }
+
+  "{fixed(time, 3).without_trailing_zeros()},{fixed(opening_mm, 2)},{fixed(tide, 4)},{logged}\n"
+}
+
+pub fn write<E>(site: Site, request: Request, add: fn([u8]) fails E) {
+  add("time_s,opening_mm,tide_m,logged_m,error_mm,status\n")
+  var gauge = Gauge(site, request.opening_mm(0.0), site.logger.sample_seconds(), :running)
+  for index in 0..site.logger.values_in(request.days * seconds_per_day) {
+    time = site.logger.value_time(index)
+    opening_mm = request.opening_mm(time)
+    gauge.set_opening(opening_mm)
+    add(row(time, opening_mm, site.sea.tide_at(time), gauge.log_value(site.logger)))
+  }
+}
+
+fn Request.opening_mm(self, time: F64) -> F64 {
+  days = F64(@age) + time / F64(seconds_per_day)
+  well.opening_mm(site.millimetres(@inlet), @clogging.mm_per_month, days)
+}
