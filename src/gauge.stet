@@ -4,26 +4,29 @@ import ./sea { Sea }
 import ./site { Site }
 import ./well
 
-// With this many steps in each swell, the ripple is within about 3% of the exact flow's.
-const steps_per_swell = 64.0
-const longest_step_seconds = 1.0
+// The fraction is the golden ratio's, so that the steps fall on every part of a swell in turn. A
+// square root is very steep where the levels cross, and steps that kept time with a swell of, say,
+// exactly 10 s would always hit or always miss that moment, and misjudge the lag by a tenth.
+const steps_per_swell = 64.618_033_988_7
+
+// Without a shorter swell, the steps are sized as if for this one.
+const longest_swell_seconds = 60.0
 
 // The well runs for this long before time 0, so that it forgets its starting level.
 const settling_seconds = 3600.0
 
-// A gauge that's sampled at even times, starting at time 0.
+// The levels inside and outside the well at one time.
+type Levels { inside: F64, surface: F64 }
+
+// A gauge that can be sampled at any times, in order, from time 0 on.
 pub type Gauge {
   well: site.Well,
   sea: Sea,
-  steps_per_sample: Int,
   step_seconds: F64,
+  steps: Int = 0,
   reach: F64 = 0.0,  // the inlet's conductance, times the length of a step
-  level: F64,
-}
-
-// Returns how many equal parts of at most `longest` it takes to cover `seconds`.
-pub fn parts(seconds: F64, longest: F64) -> Int {
-  (seconds / longest).ceil().to_int() else panic("a site's times are finite")
+  before: Levels,    // one step ago
+  now: Levels,
 }
 
 pub fn mouth(site: Site) -> sea.Mouth {
@@ -33,32 +36,26 @@ pub fn mouth(site: Site) -> sea.Mouth {
   }
 }
 
-pub fn Gauge.new(site: Site, opening_mm: F64, sample_seconds: F64, mode: sea.TideMode) -> Gauge {
-  var longest_step = longest_step_seconds
-  for swell in site.sea.swell {
-    longest_step = min(longest_step, swell.period_s / steps_per_swell)
-  }
+pub fn Gauge.new(site: Site, opening_mm: F64, mode: sea.TideMode) -> Gauge {
+  var shortest_swell = longest_swell_seconds
+  for swell in site.sea.swell { shortest_swell = min(shortest_swell, swell.period_s) }
+  step_seconds = shortest_swell / steps_per_swell
 
-  steps_per_sample = parts(sample_seconds, longest_step)
-  step_seconds = sample_seconds / F64(steps_per_sample)
-
-  settling_steps = parts(settling_seconds, step_seconds)
-  start = -F64(settling_steps) * step_seconds
   still_level = match mode {
-    :running => site.sea.tide_at(start)
+    :running => site.sea.tide_at(-settling_seconds)
     :held_high => site.sea.highest_tide()
   }
 
+  start = Levels { inside: max(still_level, site.well.inlet_height_m), surface: still_level }
   var gauge = Gauge {
     well: site.well,
-    sea: Sea(site.sea, mouth(site), mode, start, step_seconds),
-    steps_per_sample,
+    sea: Sea(site.sea, mouth(site), mode, -settling_seconds, step_seconds),
     step_seconds,
-    level: max(still_level, site.well.inlet_height_m),
+    before: start,
+    now: start,
   }
 
   gauge.set_opening(opening_mm)
-  for _ in 0..settling_steps { gauge.step() }
   gauge
 }
 
@@ -67,29 +64,40 @@ pub fn Gauge.set_opening(edit self, opening_mm: F64) {
   @reach = well.conductance(opening_mm, well_mm, @well.discharge_coefficient) * @step_seconds
 }
 
+fn Gauge.time(self) -> F64 { F64(@steps) * @step_seconds - settling_seconds }
+
 // An inlet that's above water lets the well drain, but only down to its own height.
 fn Gauge.step(edit self) {
+  @steps += 1
   @sea.advance()
   water = @sea.water()
   inlet = @well.inlet_height_m
   outside = if water.surface >= inlet { max(water.head, inlet) } else { inlet }
-  @level = well.step(@level, outside, @reach)
+  @before = @now
+  @now = Levels { inside: well.step(@now.inside, outside, @reach), surface: water.surface }
 }
 
-// Takes a sample, and moves on to the time of the next one.
-pub fn Gauge.sample(edit self) -> Reading {
-  claim (result is :valid(_)) == ((old @sea).water().surface >= old @well.inlet_height_m)
-
-  reading = logger.sample(@level, @sea.water().surface >= @well.inlet_height_m)
-  for _ in 0..@steps_per_sample { @step() }
-  reading
+// Returns the levels at a time within the latest step.
+fn Gauge.levels_at(self, time: F64) -> Levels {
+  back = (@time() - time) / @step_seconds
+  if back > 1.001 { panic("samples are taken in order") }
+  Levels {
+    inside: @now.inside + back * (@before.inside - @now.inside),
+    surface: @now.surface + back * (@before.surface - @now.surface),
+  }
 }
 
-// Runs through one logging interval, whose first samples make its value. The gauge must have been
-// made with this logger's time between samples.
-pub fn Gauge.log_value(edit self, logger: Logger) -> Reading {
+pub fn Gauge.sample(edit self, time: F64) -> Reading {
+  claim (result is :valid(_)) == (@levels_at(time).surface >= @well.inlet_height_m)
+
+  while @time() < time { @step() }
+  levels = @levels_at(time)
+  logger.sample(levels.inside, levels.surface >= @well.inlet_height_m)
+}
+
+// Returns the logger's value for the interval with this index.
+pub fn Gauge.log_value(edit self, logger: Logger, index: Int) -> Reading {
   var window = List<Reading>()
-  for _ in 0..logger.samples_per_value { window.push(@sample()) }
-  for _ in logger.samples_per_value..logger.samples_per_interval() { _ = @sample() }
+  for at in 0..logger.samples_per_value { window.push(@sample(logger.sample_time(index, at))) }
   logger.average(window)
 }

@@ -2,9 +2,10 @@ import math { tau }
 import ./helpers { lagoon, metres_of, with_inlet_at, with_swell }
 
 test "a wide inlet follows the tide" {
-  var gauge = Gauge(lagoon(), 100.0, 600.0, :running)
+  var gauge = Gauge(lagoon(), 100.0, :running)
   for at in 0..72 {
-    expect metres_of(gauge.sample()).is_near(3.0 + 0.5 * (tau * F64(at) / 72.0).cos(), 2e-6)
+    expect metres_of(gauge.sample(600.0 * F64(at)))
+      .is_near(3.0 + 0.5 * (tau * F64(at) / 72.0).cos(), 2e-6)
   }
 }
 
@@ -12,33 +13,37 @@ test "a logged value is the mean of the first samples of its interval, and of no
   site = with_swell(lagoon(), 0.6, 11.0)
   count = each(1, 7, 10)
   settings = Logger { sample_every_s: 2, samples_per_value: count, log_every_s: 20 }
-  var logged = Gauge(site, 80.0, 2.0, :running), sampled = Gauge(site, 80.0, 2.0, :running)
-  for _ in 0..20 {
+  var logged = Gauge(site, 80.0, :running), sampled = Gauge(site, 80.0, :running)
+  for index in 0..20 {
     var levels = List<F64>()
-    for _ in 0..10 { levels.push(metres_of(sampled.sample())) }
-    expect metres_of(logged.log_value(settings)).is_near(levels[..count].sum() / F64(count), 6e-7)
+    for at in 0..10 {
+      levels.push(metres_of(sampled.sample(F64(20 * index + 2 * at))))
+    }
+
+    expect metres_of(logged.log_value(settings, index))
+      .is_near(levels[..count].sum() / F64(count), 6e-7)
   }
 }
 
 test "samples are invalid just while the tide is below the inlet" {
   // The tide is below 2.75 m from hour 4 to hour 8.
-  var gauge = Gauge(with_inlet_at(lagoon(), 2.7499), 30.0, 60.0, :running)
+  var gauge = Gauge(with_inlet_at(lagoon(), 2.7499), 30.0, :running)
   for minute in 0..720 {
-    expect (gauge.sample() is :invalid) == (240 < minute < 480)
-    expect gauge.level >= 2.7499
+    expect (gauge.sample(60.0 * F64(minute)) is :invalid) == (240 < minute < 480)
+    expect gauge.now.inside >= 2.7499
   }
 
-  expect metres_of(gauge.sample()).is_near(3.5, 1e-4)
+  expect metres_of(gauge.sample(43_200.0)).is_near(3.5, 1e-4)
 }
 
 test "a swell's trough uncovers an inlet that the tide doesn't" {
   site = with_inlet_at(with_swell(lagoon(), 1.0, 12.0), 3.2)
-  var gauge = Gauge(site, 30.0, 1.0, :held_high)
+  var gauge = Gauge(site, 30.0, :held_high)
   for second in 0..36 {
-    expect (gauge.sample() is :invalid) == (5 <= second % 12 <= 7)
+    expect (gauge.sample(F64(second)) is :invalid) == (5 <= second % 12 <= 7)
   }
 
-  expect gauge.log_value(site.logger) == :invalid
+  expect gauge.log_value(site.logger, 1) == :invalid
 }
 
 // This model takes tiny explicit steps, straight from the law of flow through an orifice.
@@ -48,7 +53,6 @@ test "the level in a swell matches a plain model" {
   var gauge = Gauge(
     Site { ..site, well: site.Well { ..site.well, drawdown_coefficient: 0.0 } },
     inlet_mm,
-    0.5,
     :held_high,
   )
 
@@ -57,7 +61,7 @@ test "the level in a swell matches a plain model" {
   var level = 3.5, widest = 0.0, worst = 0.0
   for tick in -500_000..20_000 {
     if tick >= 0 and tick % 250 == 0 {
-      worst = max(worst, (metres_of(gauge.sample()) - level).abs())
+      worst = max(worst, (metres_of(gauge.sample(F64(tick) * 0.002)) - level).abs())
       widest = max(widest, (level - 3.5).abs())
     }
 

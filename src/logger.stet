@@ -16,17 +16,17 @@ pub data Logger { sample_every_s: Period, samples_per_value: Count, log_every_s:
     samples_per_value * sample_every_s.units <= log_every_s.units,
     "the samples of one value must fit in log_every_s"
 
-pub fn Logger.sample_seconds(self) -> F64 { F64(@sample_every_s.units) / 100.0 }
-
-// Returns the number of sampling times from one value's first sample to the next one's.
-pub fn Logger.samples_per_interval(self) -> Int { @log_every_s.units / @sample_every_s.units }
-
 // Returns how many whole intervals fit in this time.
 pub fn Logger.values_in(self, seconds: Int) -> Int { seconds * 100 / @log_every_s.units }
 
+// Returns when a sample is taken, given its interval and its place among that interval's samples.
+pub fn Logger.sample_time(self, index: Int, at: Int) -> F64 {
+  F64(index * @log_every_s.units + at * @sample_every_s.units) / 100.0
+}
+
 // Returns the time that a value stands for, which is the middle of its samples.
 pub fn Logger.value_time(self, index: Int) -> F64 {
-  F64(2 * index * @log_every_s.units + (@samples_per_value - 1) * @sample_every_s.units) / 200.0
+  (@sample_time(index, 0) + @sample_time(index, @samples_per_value - 1)) / 2.0
 }
 
 pub fn sample(level_m: F64, is_inlet_under_water: Bool) -> Reading {

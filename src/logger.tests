@@ -23,7 +23,7 @@ test "a sample is invalid while the inlet is above water" {
 }
 
 test "the logger's times" {
-  expect three_samples.samples_per_interval() == 20
+  expect three_samples.sample_time(3, 1) == 30.5
   expect three_samples.values_in(39) == 3
   expect three_samples.value_time(0) == 0.5 and three_samples.value_time(2) == 20.5
 }

@@ -25,12 +25,12 @@ fn row(time: F64, opening_mm: F64, tide: F64, value: logger.Reading) -> Text {
 
 pub fn write<E>(site: Site, request: Request, add: fn([u8]) fails E) {
   add("time_s,opening_mm,tide_m,logged_m,error_mm,status\n")
-  var gauge = Gauge(site, request.opening_mm(0.0), site.logger.sample_seconds(), :running)
+  var gauge = Gauge(site, request.opening_mm(0.0), :running)
   for index in 0..site.logger.values_in(request.days * seconds_per_day) {
     time = site.logger.value_time(index)
     opening_mm = request.opening_mm(time)
     gauge.set_opening(opening_mm)
-    add(row(time, opening_mm, site.sea.tide_at(time), gauge.log_value(site.logger)))
+    add(row(time, opening_mm, site.sea.tide_at(time), gauge.log_value(site.logger, index)))
   }
 }
 

@@ -64,6 +64,12 @@ fn Mouth.drawdown(self, speed: F64) -> F64 {
   @drawdown_coefficient * speed * speed / (2.0 * gravity)
 }
 
+// Returns the head at the inlet without the swell: the tide, less the current's suction.
+pub fn Conditions.calm_head_at(self, mouth: Mouth, time: F64) -> F64 {
+  rise = @tides.sum(tide => -tide.amplitude_m * tide.frequency() * tide.angle(time).sin())
+  @tide_at(time) - mouth.drawdown(@current.steady_m_s + rise * @current_per_rise())
+}
+
 // Solves ω² = g k tanh(k d) for the wave number k, by Newton's method from Eckart's estimate.
 fn wave_number(frequency: F64, depth: F64) -> F64 {
   deep = frequency * frequency * depth / gravity

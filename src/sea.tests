@@ -42,7 +42,9 @@ test "a current lowers the head by its share of the velocity head" {
 
   // The flood, high water and the ebb.
   (hour, speed) = each((0.0, 1.0), (3.0, 0.4), (6.0, -0.2))
-  water = water_at(conditions, Mouth { height_m: 1.0, drawdown_coefficient: 0.5 }, hour * 3600.0)
+  mouth = Mouth { height_m: 1.0, drawdown_coefficient: 0.5 }
+  water = water_at(conditions, mouth, hour * 3600.0)
+  expect conditions.calm_head_at(mouth, hour * 3600.0).is_near(water.head, 1e-9)
   expect (water.surface - water.head).is_near(0.5 * speed * speed / (2.0 * gravity), 1e-9)
 }
 

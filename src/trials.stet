@@ -1,0 +1,66 @@
+// Trials of one opening in the site's everyday sea: its ripple, its lag and its log's error.
+import ./fit { Errors, Fit }
+import ./gauge { Gauge }
+import ./logger { Logger }
+import ./site { Site }
+
+pub type Millimetres = Decimal(1)
+
+// These two trials read the well in their own ways, so that the site's logger can't hide a ripple
+// between its samples, or pass one off as a lag.
+const ripple_samples_per_second = 10
+const lag_logger = Logger { sample_every_s: 1, samples_per_value: 360, log_every_s: 360 }
+
+// A well that passes less of the tide than this has no lag worth the name.
+const least_tide_gain = 0.5
+
+// Returns the root mean square of the swell that's left in the well at high water, or none if the
+// inlet is dry even then.
+pub fn ripple(site: Site, opening_mm: F64) -> Millimetres? {
+  var seconds = 1800.0
+  for swell in site.sea.swell { seconds = max(seconds, 30.0 * swell.period_s) }
+  count = (seconds.to_int() else panic("a swell's period is finite")) * ripple_samples_per_second
+
+  // A parabola takes out any slow settling of a narrow inlet.
+  var gauge = Gauge(site, opening_mm, :held_high), fit = Fit()
+  for at in 0..count {
+    progress = F64(at) / F64(count)
+    fit.add(gauge.sample(progress * seconds), progress, progress * progress)
+  }
+
+  residual_m = (try fit.solve()).residual_m
+  Millimetres.from_float(residual_m * 1000.0, :half_even) else panic("a ripple fits in the well")
+}
+
+// Returns how many seconds the well runs behind the tide, or none if it's too often dry to tell or
+// hardly follows the tide at all.
+//
+// A late copy of the tide is a mix of the tide and its rate of rise, so this fits the record to
+// those two. It takes the current's suction as part of the tide. Otherwise a flood that's stronger
+// than the ebb would pass for a lag, and a stronger ebb would hide one.
+pub fn lag_seconds(site: Site, opening_mm: F64) -> Int? {
+  mouth = gauge.mouth(site)
+  var gauge = Gauge(site, opening_mm, :running), fit = Fit()
+  for index in 0..lag_logger.values_in(site.trial_hours * 3600) {
+    time = lag_logger.value_time(index)
+    head = site.sea.calm_head_at(mouth, time)
+    rise = site.sea.calm_head_at(mouth, time + 0.5) - site.sea.calm_head_at(mouth, time - 0.5)
+    fit.add(gauge.log_value(lag_logger, index), head, rise)
+  }
+
+  solution = try fit.solve()
+  frequency = solution.spread_ratio
+  (in_step, behind) = (solution.per_a, -solution.per_b * frequency)
+  if in_step.hypot(behind) < least_tide_gain { return none }
+  (behind.atan2(in_step) / frequency).round().to_int() else panic("a solved fit has a frequency")
+}
+
+// Compares each value of the site's own logger with the true tide.
+pub fn log_errors(site: Site, opening_mm: F64) -> Errors {
+  var gauge = Gauge(site, opening_mm, :running), errors = Errors()
+  for index in 0..site.logger.values_in(site.trial_hours * 3600) {
+    errors.add(gauge.log_value(site.logger, index), site.sea.tide_at(site.logger.value_time(index)))
+  }
+
+  errors
+}

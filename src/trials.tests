@@ -1,0 +1,78 @@
+import math { tau }
+import ./helpers { lagoon, with_inlet_at, with_swell }
+import ./sea
+
+// The expected figures here come from solving the square-root law by hand, for small inlets.
+
+fn conductance(opening_mm: F64) -> F64 { 0.6 * (opening_mm / 300.0).powi(2) * 4.4287 }
+
+// A 10 s swell in 3 m of water has a wave number of 0.1182, which sets its head at the inlet.
+const swell_head = 0.25 * 1.0253 / 1.0635
+
+fn swelling() -> Site { with_swell(lagoon(), 0.5, 10.0) }
+
+fn is_within(found: F64, expected: F64, share: F64) -> Bool {
+  (found - expected).abs() <= share * expected.abs()
+}
+
+fn lag_of(site: Site, opening_mm: F64) -> F64 {
+  F64(lag_seconds(site, opening_mm) else panic("there should be a lag"))
+}
+
+test "the ripple is the swell's flow, summed over half a wave" {
+  opening_mm = each(15.0, 30.0)
+  found = ripple(swelling(), opening_mm) else panic("the inlet is wet")
+
+  // The signed root of a cosine has a first harmonic of 1.1128.
+  amplitude = 1.1128 * conductance(opening_mm) * swell_head.sqrt() / (tau / 10.0)
+  expect is_within(F64(found.units) / 10_000.0, amplitude / 2.0.sqrt(), 0.03)
+}
+
+test "there's no ripple without a swell, or behind a shut inlet" {
+  expect ripple(lagoon(), 30.0) == 0 and ripple(swelling(), 0.0) == 0
+}
+
+test "in calm water, the lag comes from the head that drives the tide in" {
+  // The head is (rise / conductance)², and a signed square has a first harmonic of 0.8488.
+  fastest_rise = 0.5 * tau / 43_200.0
+  expect is_within(lag_of(lagoon(), 5.0), 0.8488 * fastest_rise / conductance(5.0).powi(2), 0.02)
+  expect lag_seconds(lagoon(), 30.0) == 0
+}
+
+test "a swell chokes the inlet, and so makes the tide late" {
+  // The inverse root of a cosine averages 1.6693.
+  expected = 2.0 * swell_head.sqrt() / (1.6693 * conductance(20.0))
+  expect is_within(lag_of(swelling(), 20.0), expected, 0.02)
+}
+
+test "a lopsided current isn't taken for a lag" {
+  var site = lagoon()
+  site.sea.current = sea.Current { steady_m_s: each(-0.5, 0.5), tidal_m_s: 1.0 }
+  expect lag_seconds(site, 60.0) == 0
+}
+
+test "hours above water don't count toward the lag or the error" {
+  site = with_inlet_at(lagoon(), 2.7501)
+  expect lag_seconds(site, 30.0) == 0
+
+  // The tide is below the inlet at the start of each window from hour 4 to hour 8.
+  errors = log_errors(site, 30.0)
+  expect errors.valid == 89 and errors.invalid == 41
+  expect errors.root_mean_square_m() is some(error) and error < 1e-4
+}
+
+test "an inlet that's always dry has no figures" {
+  site = with_inlet_at(swelling(), 5.0)
+  expect ripple(site, 30.0) is none and lag_seconds(site, 30.0) is none
+  expect log_errors(site, 30.0).mean_m() is none
+}
+
+test "a well that's shut, or nearly, isn't said to have no lag" {
+  expect lag_seconds(swelling(), each(0.0, 0.1, 0.5, 1.0)) is none
+}
+
+test "a current makes the log read low" {
+  var site = lagoon()
+  site.sea.current = sea.Current { steady_m_s: 1.0 }
+  expect log_errors(site, 60.0).mean_m() is some(offset) and offset.is_near(-0.0255, 1e-4)
+}
