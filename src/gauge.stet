@@ -18,12 +18,16 @@ const settling_seconds = 3600.0
 // The levels inside and outside the well at one time.
 type Levels { inside: F64, surface: F64 }
 
+// A sudden rise of the whole sea, between two times.
+pub data Pulse { from: F64, until: F64, height_m: F64 }
+
 // A gauge that can be sampled at any times, in order, from time 0 on.
 pub type Gauge {
   well: site.Well,
   sea: Sea,
   step_seconds: F64,
   steps: Int = 0,
+  pulse: Pulse? = none,
   reach: F64 = 0.0,  // the inlet's conductance, times the length of a step
   before: Levels,    // one step ago
   now: Levels,
@@ -64,13 +68,20 @@ pub fn Gauge.set_opening(edit self, opening_mm: F64) {
   @reach = well.conductance(opening_mm, well_mm, @well.discharge_coefficient) * @step_seconds
 }
 
+pub fn Gauge.set_pulse(edit self, pulse: Pulse) { @pulse = pulse }
+
 fn Gauge.time(self) -> F64 { F64(@steps) * @step_seconds - settling_seconds }
 
 // An inlet that's above water lets the well drain, but only down to its own height.
 fn Gauge.step(edit self) {
   @steps += 1
   @sea.advance()
-  water = @sea.water()
+  var water = @sea.water()
+  if @pulse is some(pulse) and pulse.from <= @time() < pulse.until {
+    water.surface += pulse.height_m
+    water.head += pulse.height_m
+  }
+
   inlet = @well.inlet_height_m
   outside = if water.surface >= inlet { max(water.head, inlet) } else { inlet }
   @before = @now

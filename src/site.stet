@@ -9,8 +9,8 @@ pub type Days = Int where 0 <= it <= 3650
 type Discharge = F64 where 0.01 <= it <= 1.0, "must be from 0.01 to 1"
 type Drawdown = F64 where 0.0 <= it <= 5.0, "must be from 0 to 5"
 type GrowthRate = F64 where 0.0 <= it <= 1000.0, "must be from 0 to 1000"
-type SurgeHeight = Decimal(3) where 0.01 <= it <= 50, "must be from 0.01 to 50"
-type SurgeSeconds = Int where 1 <= it <= 86_400
+pub type SurgeHeight = Decimal(3) where 0.01 <= it <= 50, "must be from 0.01 to 50"
+type SurgeSeconds = Int where 10 <= it <= 86_400
 type Percent = Int where 1 <= it <= 100
 type LagSeconds = Int where 0 <= it <= 3600
 type TrialHours = Int where 13 <= it <= 8784
