@@ -2,14 +2,24 @@
 import cli
 import io
 import system
+import ./advice
 import ./record
+import ./report
 import ./site { Site }
 
 // Simulates a tide gauge's stilling well, as a JSON site file describes it.
 data Options { command: Command }
 
 type Command =
+  | compare(site: cli.File)  // compare the inlets, and propose one and a cleaning interval
+  | explain(site: cli.File, ExplainOptions)  // show how current, swell and growth distort one inlet
   | record(site: cli.File, RecordOptions)  // print the logger's record for one inlet, as CSV
+
+data ExplainOptions {
+  inlet: site.Diameter,  // the inlet's diameter when clean
+  ages: List<site.Days> = [30, 90, 180],  // days since cleaning, if not 30, 90 and 180
+  clogging: Text?,  // which of the site's rates of clogging to use, if not the fastest
+}
 
 data RecordOptions {
   inlet: site.Diameter,  // the inlet's diameter when clean
@@ -22,16 +32,33 @@ type RecordDays = Int where 1 <= it <= 3650
 
 Options is cli.Cli { command as "COMMAND" }
 
+ExplainOptions is cli.Cli {
+  inlet as "--inlet MM", ages as "--age DAYS", clogging as "--clogging NAME"
+}
+
 RecordOptions is cli.Cli {
   inlet as "--inlet MM", age as "--age DAYS", clogging as "--clogging NAME"
 }
 
+const no_inlet: u8 = 1
 const bad_input: u8 = 2
 const output_lost: u8 = 3
 
 fn load(file: cli.File) -> Site {
   text = io.read_text(file.path()) catch e { fail site.Mistake { message: "{e.unquoted()}" } }
   site.parse(text) catch e { fail site.Mistake { message: "{file.text()}: {e.message}" } }
+}
+
+fn print_comparison(site: Site) -> u8 {
+  found = advice.advise(site)
+  io.write_stdout(report.comparison(site, found))
+  if found.pick is none { no_inlet } else { 0 }
+}
+
+fn print_distortions(site: Site, options: ExplainOptions) {
+  site.well.check_inlet(options.inlet)
+  clogging = site.clogging_named(options.clogging)
+  io.write_stdout(report.distortions(site, options.inlet, clogging, options.ages))
 }
 
 fn print_record(site: Site, options: RecordOptions) {
@@ -48,6 +75,8 @@ fn print_record(site: Site, options: RecordOptions) {
 
 fn run(command: Command) -> u8 {
   match command {
+    :compare(file) => return print_comparison(load(file))
+    :explain(file, options) => print_distortions(load(file), options)
     :record(file, options) => print_record(load(file), options)
   }
 

@@ -1,5 +1,5 @@
 // These tests run the real main on a simulated machine.
-import server/scenarios { CommandResult, run_command, start_command }
+import server/scenarios { CommandResult, run_command, start_command, write_file }
 import ./helpers { wharf_text }
 
 // A tide of 0.5 m, which is below the inlet from hour 4 to hour 8, and a value every hour.
@@ -63,5 +63,58 @@ test "a reader that goes away ends the tool with 141" with scenarios {
     process = start_command("record reef.json --inlet 30")
     process.close_output()
     expect process.wait_for_exit(1m) == 141
+  })
+}
+
+// Runs `compare` on the reef, with two parts of its file replaced.
+fn compare_reef(log_every_s: Str, inlets: Str) -> CommandResult {
+  write_file("site.json", reef.replace("3600", log_every_s).replace("[30]", inlets))
+  run_command("compare site.json")
+}
+
+test "compare gives each inlet a verdict, and recommends one" with scenarios {
+  with_tool(() => {
+    // By Torricelli's law, a calm well needs 6.89 mm to be 80% full for a whole minute, from 41 s
+    // before the surge ends until 19 s after. The fast growth takes 0.2 mm a day.
+    result = compare_reef("60", "[3, 8, 14.4, 20]")
+    lines = result.stdout.lines()
+    expect result.exit_code == 0
+    expect lines[4].starts_with("   3 mm") and lines[4].ends_with(" never  hides the surge")
+    expect lines[5].ends_with(" 5 days  clogs too soon")
+    expect lines[6].ends_with(" 37 days  acceptable")
+    expect lines[7].ends_with(" 65 days  RECOMMENDED")
+    expect lines.has("Fit the 20 mm inlet, and clean it every 65 days.")
+    expect lines.has("  slow  0 mm a month  365+ days")
+  })
+}
+
+test "when every inlet hides the surge, none is recommended" with scenarios {
+  with_tool(() => {
+    result = compare_reef("60", "[0.1, 3]")
+    expect result.exit_code == 1 and result.stdout.ends_with("\nNo inlet is recommended.\n")
+    expect result.stdout.count("hides the surge") == 2 and result.stdout.contains("A dash means")
+  })
+}
+
+test "a logger that would miss the surge gets the blame" with scenarios {
+  with_tool(() => {
+    result = compare_reef("3600", "[30]")
+    expect result.exit_code == 1 and not result.stdout.contains("RECOMMENDED")
+    expect result.stdout.contains("as wide as the well would log only 0% of the surge")
+  })
+}
+
+test "explain adds the causes one at a time" with scenarios {
+  with_tool(() => {
+    result = run_command("explain wharf.json --inlet 20 --age 67 --age 200")
+    rows = result.stdout.lines()[3..8].map(line => line.words().list().join(" "))
+    expect result.exit_code == 0
+    expect rows[0] == "tide alone 20.0 mm 0.0 mm 1 s 98% 0.0 mm 0.1 mm"
+    expect rows[1] == "+ current 20.0 mm 0.0 mm 1 s 98% -4.9 mm 7.0 mm"
+    expect rows[2] == "+ swell 20.0 mm 10.0 mm 49 s 95% -7.0 mm 11.1 mm"
+    expect rows[3] == "+ growth, day 67 12.9 mm 4.2 mm 119 s 84% -6.9 mm 15.6 mm"
+    expect rows[4].starts_with("+ growth, day 200 0.0 mm 0.0 mm - 0% ")
+    expect run_command("explain wharf.json --inlet 301")
+      == refusal("an inlet of 301 mm is wider than the well")
   })
 }

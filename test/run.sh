@@ -1,7 +1,11 @@
 #!/bin/sh
 # Runs the built program, $PROGRAM, on the example site. It starts in an empty folder.
 set -eu
-site=$(dirname "$0")/../examples/wharf.json
+here=$(dirname "$0")
+site=$here/../examples/wharf.json
+
+"$PROGRAM" compare "$site" > out
+diff "$here/wharf-compare.txt" out
 
 # A month's record has a row for every six minutes, and spring tides uncover the inlet.
 "$PROGRAM" record "$site" --inlet 25 --days 30 > month.csv

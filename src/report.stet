@@ -1,0 +1,154 @@
+// The tables and sentences that the keepers read.
+import parallel
+import unicode
+import ./advice { Advice, Candidate, Life, Pick }
+import ./fit
+import ./record { fixed }
+import ./sea
+import ./site { Clogging, Days, Diameter, Site, millimetres }
+import ./surge
+import ./trials
+
+// The results of all the trials of one opening.
+type Figures {
+  ripple: trials.Millimetres?,
+  lag_seconds: Int?,
+  surge_percent: Int,
+  errors: fit.Errors,
+}
+
+fn Figures.new(site: Site, opening_mm: F64) -> Figures {
+  Figures {
+    ripple: trials.ripple(site, opening_mm),
+    lag_seconds: trials.lag_seconds(site, opening_mm),
+    surge_percent: surge.percent_shown(site, opening_mm),
+    errors: trials.log_errors(site, opening_mm),
+  }
+}
+
+const figure_titles: List<Text> = ["ripple", "tidal lag", "surge shown", "mean error", "rms error"]
+const unmeasured = "-"
+
+fn in_millimetres(metres: F64?) -> Text {
+  metres.map(length => "{fixed(length * 1000.0, 1)} mm") else unmeasured
+}
+
+fn Figures.cells(self) -> List<Text> {
+  [
+    @ripple.map(ripple => "{ripple} mm") else unmeasured,
+    @lag_seconds.map(lag => "{lag} s") else unmeasured,
+    "{@surge_percent}%",
+    in_millimetres(@errors.mean_m()),
+    in_millimetres(@errors.root_mean_square_m()),
+  ]
+}
+
+// Says what the table's figures leave out. The count is from the last row, which has the site's
+// whole sea, and that uncovers every size of inlet at the same times.
+fn footnotes(rows: [Figures]) -> Text {
+  errors = (rows.last() else panic("a table has a row")).errors
+  var text = "The inlet was above water for {errors.invalid} of {errors.valid + errors.invalid} logged values"
+  text += if errors.invalid > 0 { ", which are invalid and left out.\n" } else { ".\n" }
+  if rows.any(figures => figures.cells().has(unmeasured)) {
+    text += "A dash means too few valid readings, or a well that hardly follows the tide.\n"
+  }
+
+  text
+}
+
+fn size(inlet: Diameter) -> Text { "{inlet.text().without_trailing_zeros()} mm" }
+fn days(count: Int) -> Text { count.with_noun("day", "days") }
+
+fn life_cell(site: Site, life: Life) -> Text {
+  match life {
+    :unfit(_) => "never"
+    :lasts(count) if count == site.limits.max_cleaning_days => "{count}+ days"
+    :lasts(count) => days(count)
+  }
+}
+
+fn verdict(site: Site, candidate: Candidate, pick: Pick?) -> Str {
+  match candidate.life {
+    :unfit(:hides_surge) => "hides the surge"
+    :unfit(:lags) => "fails the lag limit"
+    :lasts(count) if count < site.limits.min_cleaning_days => "clogs too soon"
+    :lasts(_) => if pick?.inlet == candidate.inlet { "RECOMMENDED" } else { "acceptable" }
+  }
+}
+
+fn recommendation(site: Site, pick: Pick) -> Text {
+  lives = parallel.map(site.clogging, clogging => advice.life(site, pick.inlet, clogging))
+  var rows = List<List<Text>>()
+  for at, clogging in site.clogging {
+    rows.push([
+      "  {clogging.name}",
+      "{clogging.mm_per_month} mm a month",
+      life_cell(site, lives[at]),
+    ])
+  }
+
+  "Fit the {size(pick.inlet)} inlet, and clean it every {days(pick.cleaning_days)}.\n"
+    + "At each rate of clogging, it's good for:\n"
+    + unicode.format_table(rows, [:left, :right, :right])
+}
+
+// A wider inlet won't help if a pipe with no bottom would hide the surge too.
+fn refusal(site: Site) -> Text {
+  best = surge.percent_shown(site, millimetres(site.well.diameter_mm))
+  if best >= site.limits.min_surge_percent { return "No inlet is recommended.\n" }
+  "No inlet is recommended. Even one as wide as the well would log only {best}% of the surge,\n"
+    + "so look at the logger's timing and the inlet's height.\n"
+}
+
+pub fn comparison(site: Site, found: Advice) -> Text {
+  figures = parallel.map(found.candidates, candidate => Figures(site, millimetres(candidate.inlet)))
+  var rows: List<List<Text>> = [["inlet"] + figure_titles + ["good for", "verdict"]]
+  for at, candidate in found.candidates {
+    rows.push(
+      [size(candidate.inlet)]
+        + figures[at].cells()
+        + [life_cell(site, candidate.life), "{verdict(site, candidate, found.pick)}"]
+    )
+  }
+
+  limits = site.limits
+  "An inlet must show {limits.min_surge_percent}% of the surge and lag at most {limits.max_lag_s} s, "
+    + "for {days(limits.min_cleaning_days)} of the fastest clogging.\n"
+    + "These figures are for clean inlets.\n\n"
+    + unicode.format_table(rows, [:right; 7])
+    + "\n"
+    + footnotes(figures)
+    + "\n"
+    + if found.pick is some(pick) { recommendation(site, pick) } else { refusal(site) }
+}
+
+// One row of `distortions`.
+type Stage { name: Text, site: Site, opening_mm: F64 }
+
+// Shows what spoils one inlet's record, by adding the causes one at a time.
+pub fn distortions(site: Site, inlet: Diameter, clogging: Clogging, ages: [Days]) -> Text {
+  no_swell = Site { ..site, sea: sea.Conditions { ..site.sea, swell: [] } }
+  tide_alone = Site { ..site, sea: sea.Conditions { ..no_swell.sea, current: sea.Current {} } }
+  clean = millimetres(inlet)
+  var stages: List<Stage> = [
+    Stage { name: "tide alone", site: tide_alone, opening_mm: clean },
+    Stage { name: "+ current", site: no_swell, opening_mm: clean },
+    Stage { name: "+ swell", site, opening_mm: clean },
+  ]
+
+  for age in ages {
+    opening_mm = advice.opening_mm(inlet, clogging, age)
+    stages.push(Stage { name: "+ growth, day {age}", site, opening_mm })
+  }
+
+  figures = parallel.map(stages, stage => Figures(stage.site, stage.opening_mm))
+  var rows: List<List<Text>> = [["", "opening"] + figure_titles]
+  for at, stage in stages {
+    rows.push([stage.name, "{fixed(stage.opening_mm, 1)} mm"] + figures[at].cells())
+  }
+
+  "What distorts the record of the {size(inlet)} inlet, with growth of {clogging.mm_per_month} mm a month:\n\n"
+    + unicode.format_table(rows, [:left, :right, :right, :right, :right, :right, :right])
+    + "\n"
+    + footnotes(figures)
+}
