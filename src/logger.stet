@@ -19,6 +19,9 @@ pub data Logger { sample_every_s: Period, samples_per_value: Count, log_every_s:
 // Returns how many whole intervals fit in this time.
 pub fn Logger.values_in(self, seconds: Int) -> Int { seconds * 100 / @log_every_s.units }
 
+// Returns the number of sampling times from one value's first sample to the next one's.
+pub fn Logger.samples_per_interval(self) -> Int { @log_every_s.units / @sample_every_s.units }
+
 // Returns when a sample is taken, given its interval and its place among that interval's samples.
 pub fn Logger.sample_time(self, index: Int, at: Int) -> F64 {
   F64(index * @log_every_s.units + at * @sample_every_s.units) / 100.0
@@ -42,25 +45,54 @@ spec fn level_of(reading: Reading) -> Int {
   if reading is :valid(level) { level } else { 0 }
 }
 
-// Returns the logged value for one window of samples. A single dry sample spoils it, since the
-// others alone would be too few, and would be the wave crests without the troughs.
+spec fn dry_count(window: [Reading]) -> Int { window.count(reading => reading is :invalid) }
+spec fn total_level(window: [Reading]) -> Int { window.sum(reading => level_of(reading)) }
+
+// A value is the mean of the configured number of samples, to the nearest micrometre. A single dry
+// sample spoils it, since the others alone would be too few, and be crests without their troughs.
+spec fn Logger.is_value_of(self, value: Reading, window: [Reading]) -> Bool {
+  window.size == @samples_per_value and match value {
+    :invalid => dry_count(window) > 0
+    :valid(mean) =>
+      dry_count(window) == 0 and 2 * (mean * window.size - total_level(window)).abs() <= window.size
+  }
+}
+
+// Returns the logged value for one window of samples.
 pub fn Logger.average(self, window: [Reading]) -> Reading {
   proved require window.size == @samples_per_value
-  claim (result is :invalid) == window.any(reading => reading is :invalid)
+  claim @is_value_of(result, window)
 
-  // The value is the mean of the configured number of samples, to the nearest micrometre.
-  claim if result is :valid(mean) {
-    2 * (mean * @samples_per_value - window.sum(reading => level_of(reading))).abs()
-      <= @samples_per_value
+  @sliding_averages(window)[0]
+}
+
+// Returns the value of every window in a run of samples, without adding up each one afresh.
+pub fn Logger.sliding_averages(self, samples: [Reading]) -> List<Reading> {
+  claim result.size == max(samples.size - @samples_per_value + 1, 0)
+  claim every first in 0..result.size {
+    @is_value_of(result[first], samples[first..first + @samples_per_value])
   }
 
-  var total = 0
-  for at, reading in window {
-    invariant total == window[..at].sum(each_reading => level_of(each_reading))
+  width = @samples_per_value
+  var values = List<Reading>(), total = 0, dry = 0
+  for at, reading in samples {
+    invariant values.size == max(at - width + 1, 0)
+    invariant total == total_level(samples[values.size..at])
+    invariant dry == dry_count(samples[values.size..at])
+    invariant every first in 0..values.size {
+      @is_value_of(values[first], samples[first..first + width])
+    }
 
-    :valid(level) = reading else return :invalid
-    total += level
+    if reading is :valid(level) { total += level } else { dry += 1 }
+    if at + 1 < width { continue }
+    oldest = samples[values.size]
+    prove total == total_level(samples[values.size..at + 1])
+    prove dry == dry_count(samples[values.size..at + 1])
+    value: Reading = if dry > 0 { :invalid } else { :valid((total + width / 2) / width) }
+    prove @is_value_of(value, samples[values.size..values.size + width])
+    values.push(value)
+    if oldest is :valid(level) { total -= level } else { dry -= 1 }
   }
 
-  :valid((total + window.size / 2) / window.size)
+  values
 }

@@ -27,3 +27,11 @@ test "the logger's times" {
   expect three_samples.values_in(39) == 3
   expect three_samples.value_time(0) == 0.5 and three_samples.value_time(2) == 20.5
 }
+
+test "a sliding window gives each window's own value" (samples: List<Reading>) {
+  windows = List.filled_by(
+    max(samples.size - 2, 0),
+    first => three_samples.average(samples[first..first + 3]),
+  )
+  expect three_samples.sliding_averages(samples) == windows
+}

@@ -6,29 +6,17 @@ import ./gauge { Gauge }
 import ./logger { Logger, Reading }
 import ./site { Site }
 
-// The wells are read at ticks of at most a second, and the logger's samples fall on some of them.
-type Ticks { seconds: F64, per_sample: Int, per_window: Int, per_interval: Int }
-
-fn Ticks.new(logger: Logger) -> Ticks {
-  per_sample = logger.sample_every_s.to_int(:up)
-  Ticks {
-    seconds: logger.sample_time(0, 1) / F64(per_sample),
-    per_sample,
-    per_window: per_sample * logger.samples_per_value,
-    per_interval: per_sample * (logger.log_every_s.units / logger.sample_every_s.units),
+// Returns the values that the logger could record, one for each sample that could open a window.
+// Its samples could fall at any time too, so there's a list for each second between two of them.
+fn possible_values(take gauge: Gauge, logger: Logger, sample_count: Int) -> List<List<Reading>> {
+  phases = logger.sample_every_s.to_int(:up)
+  tick_seconds = logger.sample_time(0, 1) / F64(phases)
+  var samples = List.filled(phases, List<Reading>())
+  for tick in 0..sample_count * phases {
+    samples[tick % phases].push(gauge.sample(F64(tick) * tick_seconds))
   }
-}
 
-// Returns the value that the logger would record if its window opened at each of the first `count`
-// ticks.
-fn values(take gauge: Gauge, logger: Logger, ticks: Ticks, count: Int) -> List<Reading> {
-  var readings = List<Reading>()
-  for tick in 0..count + ticks.per_window { readings.push(gauge.sample(F64(tick) * ticks.seconds)) }
-
-  List.filled_by(count, first => {
-    window = List.filled_by(logger.samples_per_value, at => readings[first + at * ticks.per_sample])
-    logger.average(window)
-  })
+  samples.map(run => logger.sliding_averages(run))
 }
 
 // Returns the highest rise, in micrometres, in a log that keeps one value in each `stride`.
@@ -45,8 +33,8 @@ fn highest_rise(plain: [Reading], surged: [Reading], first: Int, stride: Int) ->
 // Returns the percentage of the surge's height that the log shows, rounded down. A surge doesn't
 // wait for the logger, so this is for the worst moment in the logger's interval that it could come.
 pub fn percent_shown(site: Site, opening_mm: F64) -> Int {
-  ticks = Ticks(site.logger)
-  from = F64(ticks.per_window) * ticks.seconds + 1.0
+  logger = site.logger
+  from = logger.sample_time(0, logger.samples_per_value) + 1.0
   until = from + F64(site.surge.duration_s)
 
   // The twins are settled once, before they part.
@@ -55,16 +43,18 @@ pub fn percent_shown(site: Site, opening_mm: F64) -> Int {
   var twin = gauge
   twin.set_pulse(gauge.Pulse { from, until, height_m: site.surge.metres() })
 
-  // After the surge the well only falls, so one more interval covers every log's peak.
-  last_tick = (until / ticks.seconds).ceil().to_int() else panic("a surge's times are finite")
-  count = last_tick + ticks.per_interval
-  plain = values(gauge, site.logger, ticks, count)
-  surged = values(twin, site.logger, ticks, count)
+  // After the surge the well only falls, so one more interval and window cover every log's peak.
+  stride = logger.samples_per_interval()
+  last = (until / logger.sample_time(0, 1)).ceil().to_int() else panic("a surge's times are finite")
+  plain = possible_values(gauge, logger, last + stride + logger.samples_per_value)
+  surged = possible_values(twin, logger, last + stride + logger.samples_per_value)
 
-  rises = List.filled_by(
-    ticks.per_interval,
-    first => highest_rise(plain, surged, first, ticks.per_interval),
-  )
-  worst = rises.min() else panic("an interval has a tick")
-  100 * worst / (site.surge.height_m.units * 1000)
+  var rises = List<Int>()
+  for phase in 0..plain.size {
+    for first in 0..stride {
+      rises.push(highest_rise(plain[phase], surged[phase], first, stride))
+    }
+  }
+
+  100 * (rises.min() else panic("an interval has a sample")) / (site.surge.height_m.units * 1000)
 }
