@@ -15,11 +15,11 @@ pub fn opening_mm(inlet: Diameter, clogging: Clogging, day: Int) -> F64 {
   well.opening_mm(millimetres(inlet), clogging.mm_per_month, F64(day))
 }
 
-pub spec fn shows_surge(site: Site, opening: F64) -> Bool {
+spec fn shows_surge(site: Site, opening: F64) -> Bool {
   surge.percent_shown(site, opening) >= site.limits.min_surge_percent
 }
 
-pub spec fn keeps_up(site: Site, opening: F64) -> Bool {
+spec fn keeps_up(site: Site, opening: F64) -> Bool {
   trials.lag_seconds(site, opening) is some(lag) and lag.abs() <= site.limits.max_lag_s
 }
 
@@ -52,6 +52,8 @@ pub fn life(site: Site, inlet: Diameter, clogging: Clogging) -> Life {
   var good = 0, bad = site.limits.max_cleaning_days + 1
   while bad - good > 1 {
     invariant 0 <= good < bad <= site.limits.max_cleaning_days + 1
+
+    // The inlet is sound on the good day, and the bad day has a fault or is past the limit.
     invariant is_sound(site, inlet, clogging, good)
     invariant bad > site.limits.max_cleaning_days or not is_sound(site, inlet, clogging, bad)
 

@@ -27,12 +27,9 @@ fn movement(difference: F64, reach: F64) -> F64 {
   // It moves by `reach` times the square root of what's left. Both sides are squared here.
   claim (result * result - reach * reach * (difference - result)).abs() <= 1e-8
 
+  // This is the square root of what's left, which solves root² + reach × root = difference.
   root = ((reach * reach + 4.0 * difference).sqrt() - reach) / 2.0
-  prove -1e-12 <= root <= 33.0
-  prove (root * root + reach * root - difference).abs() <= 1e-11
-  moved = max(reach * root, 0.0)
-  prove (moved - reach * root).abs() <= 1e-11
-  moved
+  max(reach * root, 0.0)
 }
 
 // Returns the level after one step of time.
