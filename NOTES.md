@@ -15,3 +15,15 @@
 4. Water flows toward the level outside, by the square root of the difference, and never past it.
 5. If we clean as often as proposed, the inlet still shows the surge and keeps up with the tide.
 6. A mistake in our site file is pointed out, and never turned into advice.
+
+## Other rules that a user would notice
+- An inlet whose lag can't be measured fails the lag limit. That's when the trial has fewer than ten
+  six-minute spans with the inlet under water, or the well passes less than half of the tide.
+- Of two inlets with the same ripple, to 0.1 mm, the wider is recommended.
+- The lag is rounded to a second and the surge down to a percent before they meet their limits, so
+  the table shows the very numbers that were judged.
+- The inlet counts as one point, at `inlet_height_m`. A sample is invalid if the surface, swell
+  included, is below that point at that instant. The well then drains no lower than the inlet.
+- A site whose tide, swell and surge could add up to more than the top of the well is refused.
+- A record has whole intervals only. Its time 0 is the tides' time 0, whatever `--age` is.
+- The well runs for an hour before time 0, so a shut inlet holds the tide of that earlier time.
