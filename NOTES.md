@@ -24,6 +24,8 @@
   the table shows the very numbers that were judged.
 - The inlet counts as one point, at `inlet_height_m`. A sample is invalid if the surface, swell
   included, is below that point at that instant. The well then drains no lower than the inlet.
+- A logged value counts toward the surge only if it would be valid without the surge too, and starts
+  within about one logging interval of the surge's end.
 - A site whose tide, swell and surge could add up to more than the top of the well is refused.
 - A record has whole intervals only. Its time 0 is the tides' time 0, whatever `--age` is.
 - The well runs for an hour before time 0, so a shut inlet holds the tide of that earlier time.

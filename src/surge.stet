@@ -44,6 +44,7 @@ pub fn percent_shown(site: Site, opening_mm: F64) -> Int {
   twin.set_pulse(gauge.Pulse { from, until, height_m: site.surge.metres() })
 
   // After the surge the well only falls, so one more interval and window cover every log's peak.
+  // If the values until then are invalid, a later one doesn't make up for them.
   stride = logger.samples_per_interval()
   last = (until / logger.sample_time(0, 1)).ceil().to_int() else panic("a surge's times are finite")
   plain = possible_values(gauge, logger, last + stride + logger.samples_per_value)

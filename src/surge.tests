@@ -1,4 +1,5 @@
-import ./helpers { lagoon, wharf, with_inlet_at, with_swell }
+import ./helpers { lagoon, metres_of, wharf, with_inlet_at, with_swell }
+import ./logger { Seconds }
 
 const every_second = Logger { sample_every_s: 1, samples_per_value: 1, log_every_s: 1 }
 
@@ -55,4 +56,116 @@ test "a narrower opening never shows more" {
   }
 
   expect shown >= 99
+}
+
+test "a value that's invalid in either well is no part of the rise" {
+  plain: List<Reading> = [:invalid, :valid(100), :valid(100), :invalid]
+  surged: List<Reading> = [:valid(900), :valid(130), :invalid, :invalid]
+  expect highest_rise(plain, surged, 0, 1) == 30
+  expect highest_rise(plain, surged, 0, 2) == 0
+}
+
+test "a surge that covers an inlet in the troughs isn't measured from the invalid values" {
+  // Every window of the plain well has a dry sample, and the surge's windows have none.
+  expect percent_shown(with_inlet_at(wharf(), 3.6), each(10.0, 300.0)) == 0
+}
+
+const every_five_minutes = Logger { sample_every_s: 300, samples_per_value: 1, log_every_s: 300 }
+
+test "the surge comes at the worst moment between two samples" {
+  expect percent_shown(calm(every_five_minutes, 295), 300.0) == 0
+  expect percent_shown(Site { ..wharf(), logger: every_five_minutes }, 10.0) == 81
+}
+
+// Returns the highest rise in the real log of a surge that starts at this time, in metres.
+fn logged_rise(site: Site, opening_mm: F64, from: F64) -> F64 {
+  until = from + F64(site.surge.duration_s)
+  var plain = Gauge(site, opening_mm, :held_high), surged = Gauge(site, opening_mm, :held_high)
+  surged.set_pulse(gauge.Pulse { from, until, height_m: site.surge.metres() })
+  var highest = 0.0
+  for index in 0..site.logger.values_in(3000) {
+    low = metres_of(plain.log_value(site.logger, index))
+    highest = max(highest, metres_of(surged.log_value(site.logger, index)) - low)
+  }
+
+  highest
+}
+
+// The trial moves the logger's timing about one surge. This moves the surge instead, as the sea
+// would, and reads the log that `record` prints.
+test "whenever the surge comes, the log shows what was promised, and at some time no more" {
+  bursts = Logger { sample_every_s: 20, samples_per_value: 3, log_every_s: 300 }
+  site = calm(each(every_five_minutes, bursts), 400)
+  opening_mm = each(7.0, 12.0)
+  rises = List.filled_by(150, at => logged_rise(site, opening_mm, 600.0 + 2.0 * F64(at)))
+  worst_percent = 100.0 * (rises.min() else panic("there are rises")) / 0.5
+
+  // The trial rounds down, and the two sets of times differ by up to a second.
+  shown = F64(percent_shown(site, opening_mm))
+  expect shown - 0.3 <= worst_percent < shown + 1.3
+}
+
+// A logger's settings in ticks, which are the times at which the trial lets a sample fall.
+data Ticks { seconds: F64, per_sample: Int, per_interval: Int }
+
+// Reads each possible log by itself, for some intervals past the surge, and adds up each window
+// afresh.
+fn plain_percent(site: Site, opening_mm: F64, ticks: Ticks, intervals_after: Int) -> Int {
+  width = site.logger.samples_per_value
+  from = F64(width * ticks.per_sample) * ticks.seconds + 1.0
+  until = from + F64(site.surge.duration_s)
+  var plain = Gauge(site, opening_mm, :held_high), surged = Gauge(site, opening_mm, :held_high)
+  surged.set_pulse(gauge.Pulse { from, until, height_m: site.surge.metres() })
+  var end = 0
+  while F64(end) * ticks.seconds < until { end += ticks.per_sample }
+  end += ticks.per_sample + intervals_after * ticks.per_interval
+  pairs = List.filled_by(
+    end + width * ticks.per_sample,
+    tick => (plain.sample(F64(tick) * ticks.seconds), surged.sample(F64(tick) * ticks.seconds)),
+  )
+
+  var worst = Int.max_value()
+  for start in 0..ticks.per_interval {
+    var best = 0
+    for first in start..end by ticks.per_interval {
+      var valid = 0, total_low = 0, total_high = 0
+      for at in 0..width {
+        (:valid(low), :valid(high)) = pairs[first + at * ticks.per_sample] else continue
+        valid += 1
+        total_low += low
+        total_high += high
+      }
+
+      if valid < width { continue }
+      best = max(best, (total_high + width / 2) / width - (total_low + width / 2) / width)
+    }
+
+    worst = min(worst, best)
+  }
+
+  worst / 5000  // A hundredth of the surge is 5000 micrometres.
+}
+
+test "the trial agrees with a plain model, whether the inlet is wet, dry or both" {
+  (sample_every_s, samples_per_value, log_every_s, ticks): (Seconds, Int, Seconds, Ticks) = each(
+    (0.5, 8, 20, Ticks { seconds: 0.5, per_sample: 1, per_interval: 40 }),
+    (1, 30, 30, Ticks { seconds: 1.0, per_sample: 1, per_interval: 30 }),
+    (1.5, 3, 15, Ticks { seconds: 0.75, per_sample: 2, per_interval: 20 }),
+    (8, 2, 24, Ticks { seconds: 1.0, per_sample: 8, per_interval: 24 }),
+    (50, 1, 50, Ticks { seconds: 1.0, per_sample: 50, per_interval: 50 }),
+  )
+
+  // At high water the surface swings from 3.2 m to 3.8 m, and the surge adds 0.5 m.
+  logger = Logger { sample_every_s, samples_per_value, log_every_s }
+  swelling = with_swell(calm(logger, each(20, 110)), 0.6, 11.0)
+  inlet_height_m = each(1.9, 3.22, 3.5, 3.9)
+  site = with_inlet_at(swelling, inlet_height_m)
+  for opening_mm in [8.0, 25.0, 300.0] {
+    shown = percent_shown(site, opening_mm)
+    expect shown == plain_percent(site, opening_mm, ticks, 1)
+
+    // Looking for longer finds more only where invalid values hid the peak.
+    with_tail = plain_percent(site, opening_mm, ticks, 30)
+    expect if inlet_height_m < 3.2 { shown == with_tail } else { shown <= with_tail }
+  }
 }
