@@ -20,7 +20,11 @@ pub data Logger { sample_every_s: Period, samples_per_value: Count, log_every_s:
 pub fn Logger.values_in(self, seconds: Int) -> Int { seconds * 100 / @log_every_s.units }
 
 // Returns the number of sampling times from one value's first sample to the next one's.
-pub fn Logger.samples_per_interval(self) -> Int { @log_every_s.units / @sample_every_s.units }
+pub fn Logger.samples_per_interval(self) -> Int {
+  claim result >= 1 and result * @sample_every_s.units == @log_every_s.units
+
+  @log_every_s.units / @sample_every_s.units
+}
 
 // Returns when a sample is taken, given its interval and its place among that interval's samples.
 pub fn Logger.sample_time(self, index: Int, at: Int) -> F64 {
