@@ -19,6 +19,8 @@
 ## Other rules that a user would notice
 - An inlet whose lag can't be measured fails the lag limit. That's when the trial has fewer than ten
   six-minute spans with the inlet under water, or the well passes less than half of the tide.
+- An inlet's life ends at its first fault, even if more growth would cure it. That can happen to the
+  lag of an inlet that's often dry.
 - Of two inlets with the same ripple, to 0.1 mm, the wider is recommended.
 - The lag is rounded to a second and the surge down to a percent before they meet their limits, so
   the table shows the very numbers that were judged.

@@ -28,6 +28,19 @@ spec fn is_sound(site: Site, inlet: Diameter, clogging: Clogging, day: Int) -> B
     and keeps_up(site, opening_mm(inlet, clogging, day))
 }
 
+// Whether the inlet is sound on this day, and the next one has a fault or is past the limit.
+spec fn is_edge(site: Site, inlet: Diameter, clogging: Clogging, day: Int) -> Bool {
+  0 <= day <= site.limits.max_cleaning_days
+    and is_sound(site, inlet, clogging, day)
+    and (day == site.limits.max_cleaning_days or not is_sound(site, inlet, clogging, day + 1))
+}
+
+// Whether it's also sound on every day before.
+spec fn is_life(site: Site, inlet: Diameter, clogging: Clogging, days: Int) -> Bool {
+  is_edge(site, inlet, clogging, days)
+    and every day in 0..days { is_sound(site, inlet, clogging, day) }
+}
+
 // A lag that can't be measured counts as too long.
 fn fault(site: Site, opening: F64) -> Fault? {
   claim (result is none) == (shows_surge(site, opening) and keeps_up(site, opening))
@@ -37,15 +50,12 @@ fn fault(site: Site, opening: F64) -> Fault? {
   if lag.abs() > site.limits.max_lag_s { :lags } else { none }
 }
 
-// Finds the last day on which a clogging inlet has no fault. It searches by halves, since growth
-// only makes the surge and the lag worse.
-pub fn life(site: Site, inlet: Diameter, clogging: Clogging) -> Life {
+// Finds a day on which a clogging inlet has no fault, and has one the day after. It searches by
+// halves, since growth usually only makes the surge and the lag worse. But a fault can come and go,
+// most of all in the lag of an inlet that's often dry, so the true life may be shorter.
+fn estimated_life(site: Site, inlet: Diameter, clogging: Clogging) -> Life {
   claim (result is :lasts(_)) == is_sound(site, inlet, clogging, 0)
-  claim if result is :lasts(days) {
-    days <= site.limits.max_cleaning_days
-      and is_sound(site, inlet, clogging, days)
-      and (days == site.limits.max_cleaning_days or not is_sound(site, inlet, clogging, days + 1))
-  }
+  claim if result is :lasts(days) { is_edge(site, inlet, clogging, days) }
 
   if fault(site, opening_mm(inlet, clogging, 0)) is some(found) { return :unfit(found) }
 
@@ -64,6 +74,35 @@ pub fn life(site: Site, inlet: Diameter, clogging: Clogging) -> Life {
   :lasts(good)
 }
 
+// Tries every day before `end`, and returns the first that has a fault.
+fn first_faulty_day(site: Site, inlet: Diameter, clogging: Clogging, end: Days) -> Int? {
+  claim every day in 0..(result else end) { is_sound(site, inlet, clogging, day) }
+  claim if result is some(day) { 0 <= day < end and not is_sound(site, inlet, clogging, day) }
+
+  // With no growth, each day's trials would be the clean inlet's again.
+  clean = opening_mm(inlet, clogging, 0)
+  has_fault = parallel.filled_by(end, day => {
+    opening = opening_mm(inlet, clogging, day)
+    (day == 0 or opening != clean) and fault(site, opening) is not none
+  })
+
+  has_fault.find(true)
+}
+
+// Finds the last day before a clogging inlet's first fault.
+fn life(site: Site, inlet: Diameter, clogging: Clogging) -> Life {
+  claim (result is :lasts(_)) == is_sound(site, inlet, clogging, 0)
+  claim if result is :lasts(days) { is_life(site, inlet, clogging, days) }
+
+  estimate = estimated_life(site, inlet, clogging)
+  :lasts(days) = estimate else return estimate
+  if first_faulty_day(site, inlet, clogging, days) is some(day) {
+    :lasts(day - 1)
+  } else {
+    estimate
+  }
+}
+
 // What decides whether an inlet is recommended.
 pub data Candidate {
   inlet: Diameter,
@@ -79,7 +118,7 @@ fn candidate(site: Site, inlet: Diameter) -> Candidate {
   Candidate {
     inlet,
     ripple: trials.ripple(site, millimetres(inlet)),
-    life: life(site, inlet, site.fastest_clogging()),
+    life: estimated_life(site, inlet, site.fastest_clogging()),
   }
 }
 
@@ -119,20 +158,58 @@ fn choose(candidates: [Candidate], min_days: Int) -> Pick? {
   best
 }
 
+// Whether an estimate has stepped over the opening whose fault ends the pick's life.
+fn is_refuted(site: Site, pick: Pick, inlet: Diameter, clogging: Clogging, estimate: Life) -> Bool {
+  :lasts(days) = estimate else return false
+  faulty = opening_mm(pick.inlet, site.fastest_clogging(), pick.cleaning_days + 1)
+  pick.cleaning_days < site.limits.max_cleaning_days
+    and opening_mm(inlet, clogging, days) <= faulty < opening_mm(inlet, clogging, 0)
+}
+
+// Whether the pick has no fault on any day, and no other estimate is known to be too long.
+fn estimates_hold(site: Site, estimates: [Candidate], pick: Pick) -> Bool {
+  fastest = site.fastest_clogging()
+  not estimates.any(other => is_refuted(site, pick, other.inlet, fastest, other.life))
+    and first_faulty_day(site, pick.inlet, fastest, pick.cleaning_days) is none
+}
+
+fn confirmed(site: Site, estimate: Candidate) -> Candidate {
+  Candidate { ..estimate, life: life(site, estimate.inlet, site.fastest_clogging()) }
+}
+
 pub fn advise(site: Site) -> Advice {
-  // The recommended inlet shows the surge and keeps up with the tide, both when it's clean and on
-  // the day that its cleaning is due.
+  // The recommended inlet shows the surge and keeps up with the tide on every day, from when it's
+  // clean until its cleaning is due. On the day after, it doesn't.
   claim if result.pick is some(pick) {
     site.inlets_mm.has(pick.inlet)
-      and site.limits.min_cleaning_days <= pick.cleaning_days <= site.limits.max_cleaning_days
-      and is_sound(site, pick.inlet, site.fastest_clogging(), 0)
-      and is_sound(site, pick.inlet, site.fastest_clogging(), pick.cleaning_days)
+      and site.limits.min_cleaning_days <= pick.cleaning_days
+      and is_life(site, pick.inlet, site.fastest_clogging(), pick.cleaning_days)
   }
 
-  claim result.candidates == site.inlets_mm.map(inlet => candidate(site, inlet))
+  spec estimated = site.inlets_mm.map(inlet => candidate(site, inlet))
+  claim result.candidates == estimated
+    or result.candidates == estimated.map(estimate => confirmed(site, estimate))
   claim result.pick == choose(result.candidates, site.limits.min_cleaning_days)
 
-  candidates = parallel.map(site.inlets_mm, inlet => candidate(site, inlet))
-  pick = choose(candidates, site.limits.min_cleaning_days)
-  Advice { candidates, pick }
+  estimates = parallel.map(site.inlets_mm, inlet => candidate(site, inlet))
+  first_pick = choose(estimates, site.limits.min_cleaning_days)
+
+  // Trying every day of every inlet takes many times as long, so it's kept for a site that needs
+  // it.
+  if first_pick is some(pick) and not estimates_hold(site, estimates, pick) {
+    candidates = estimates.map(estimate => confirmed(site, estimate))
+    return Advice { candidates, pick: choose(candidates, site.limits.min_cleaning_days) }
+  }
+
+  Advice { candidates: estimates, pick: first_pick }
+}
+
+// Returns how long the recommended inlet lasts at one of the site's rates of clogging. A slower
+// rate takes it through the same range of sizes as the fastest, and that range has been tried.
+pub fn life_of_pick(site: Site, pick: Pick, clogging: Clogging) -> Life {
+  claim if result is :lasts(days) { is_edge(site, pick.inlet, clogging, days) }
+
+  estimate = estimated_life(site, pick.inlet, clogging)
+  if not is_refuted(site, pick, pick.inlet, clogging, estimate) { return estimate }
+  life(site, pick.inlet, clogging)
 }

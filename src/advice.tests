@@ -1,4 +1,6 @@
 import ./helpers { lagoon, with_inlet_at, with_swell }
+import ./logger { Logger }
+import ./sea
 
 const one_mm_a_day = Clogging { name: "fast", mm_per_month: 15.0 }
 
@@ -62,4 +64,74 @@ test "the fastest rate of clogging sets the interval" {
   site.limits.min_cleaning_days = 5
   pick = advise(site).pick else panic("25 mm lasts five days")
   expect pick.inlet == 25 and life(site, 25, one_mm_a_day) == :lasts(pick.cleaning_days)
+}
+
+// The inlet is dry for most of the time, in a strong current and a slow swell. As it narrows, the
+// lag breaks the limit from about 20.4 mm to 14.5 mm, and then meets it again until 8.7 mm.
+fn tide_race(mm_per_month: F64) -> Site {
+  tides: List<sea.Tide> = [
+    sea.Tide { amplitude_m: 0.2, period_h: 12.42 },
+    sea.Tide { amplitude_m: 0.1, period_h: 24.0, phase_deg: 50.0 },
+  ]
+
+  current = sea.Current { steady_m_s: 0.2, tidal_m_s: 1.5 }
+  site = Site {
+    ..lagoon(),
+    sea: sea.Conditions { mean_depth_m: 3.0, tides, current },
+    clogging: [Clogging { name: "fast", mm_per_month }],
+    logger: Logger { sample_every_s: 1, samples_per_value: 60, log_every_s: 60 },
+    surge: site.Surge { height_m: 0.1, duration_s: 1800 },
+  }
+
+  with_inlet_at(with_swell(site, 0.3, 200.0), 3.03)
+}
+
+// Tries one day after another, with no search.
+fn plain_life(site: Site, inlet: Diameter, clogging: Clogging) -> Life {
+  for day in 0..=site.limits.max_cleaning_days {
+    opening = max(millimetres(inlet) - 2.0 * clogging.mm_per_month * F64(day) / 30.0, 0.0)
+    if fault(site, opening) is some(found) {
+      return if day == 0 { :unfit(found) } else { :lasts(day - 1) }
+    }
+  }
+
+  :lasts(site.limits.max_cleaning_days)
+}
+
+test "cleaning is due before a fault that would pass again" {
+  site = Site { ..tide_race(2.5), inlets_mm: [40] }
+  expect estimated_life(site, 40, site.clogging[0]) == :lasts(188)
+  expect plain_life(site, 40, site.clogging[0]) == :lasts(117)
+  expect advise(site).pick?.cleaning_days == 117
+}
+
+test "an inlet isn't recommended for a life that has a fault in its middle" {
+  var site = Site { ..tide_race(2.5), inlets_mm: [40] }
+  site.limits.min_cleaning_days = 150
+  expect advise(site).pick is none
+}
+
+test "no other inlet or rate is said to last past the fault that ends the pick's life" {
+  site = Site { ..tide_race(2.5), inlets_mm: [30, 40] }
+  found = advise(site)
+  expect found.candidates.map(candidate => candidate.life) == [:lasts(57), :lasts(117)]
+
+  slower = Clogging { name: "slower", mm_per_month: 2.5 }
+  faster = Site { ..tide_race(7.5), inlets_mm: [40] }
+  pick = advise(faster).pick else panic("40 mm lasts a month")
+  expect pick.cleaning_days == 39 and life_of_pick(faster, pick, slower) == :lasts(117)
+}
+
+test "the advice is the same as if every day of every inlet were tried" {
+  drying = Site { ..with_inlet_at(with_swell(lagoon(), 0.5, 60.0), 2.9), clogging: [one_mm_a_day] }
+  var site = each(tide_race(15.0), tide_race(22.0), drying)
+  site.inlets_mm = [24, 18, 40, 30]
+  site.limits = site.Limits { min_cleaning_days: each(3, 12), max_cleaning_days: each(28, 60) }
+  candidates = site.inlets_mm.map(inlet => Candidate {
+    inlet,
+    ripple: trials.ripple(site, millimetres(inlet)),
+    life: plain_life(site, inlet, site.clogging[0]),
+  })
+
+  expect advise(site).pick == choose(candidates, site.limits.min_cleaning_days)
 }

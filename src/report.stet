@@ -77,7 +77,7 @@ fn verdict(site: Site, candidate: Candidate, pick: Pick?) -> Str {
 }
 
 fn recommendation(site: Site, pick: Pick) -> Text {
-  lives = parallel.map(site.clogging, clogging => advice.life(site, pick.inlet, clogging))
+  lives = parallel.map(site.clogging, clogging => advice.life_of_pick(site, pick, clogging))
   var rows = List<List<Text>>()
   for at, clogging in site.clogging {
     rows.push([
