@@ -177,6 +177,12 @@ fn confirmed(site: Site, estimate: Candidate) -> Candidate {
   Candidate { ..estimate, life: life(site, estimate.inlet, site.fastest_clogging()) }
 }
 
+spec fn lasts_long_enough(site: Site, inlet: Diameter) -> Bool {
+  every day in 0..=site.limits.min_cleaning_days {
+    is_sound(site, inlet, site.fastest_clogging(), day)
+  }
+}
+
 pub fn advise(site: Site) -> Advice {
   // The recommended inlet shows the surge and keeps up with the tide on every day, from when it's
   // clean until its cleaning is due. On the day after, it doesn't.
@@ -185,6 +191,15 @@ pub fn advise(site: Site) -> Advice {
       and site.limits.min_cleaning_days <= pick.cleaning_days
       and is_life(site, pick.inlet, site.fastest_clogging(), pick.cleaning_days)
   }
+
+  // An inlet that would have done is only passed over for one that's at least as smooth.
+  claim every inlet in site.inlets_mm {
+    if lasts_long_enough(site, inlet) and trials.ripple(site, millimetres(inlet)) is some(ripple) {
+      result.pick is some(pick) and pick.ripple <= ripple
+    }
+  }
+
+  claim if result.pick is some(pick) { trials.ripple(site, millimetres(pick.inlet)) == pick.ripple }
 
   spec estimated = site.inlets_mm.map(inlet => candidate(site, inlet))
   claim result.candidates == estimated

@@ -66,6 +66,7 @@ pub fn Well.check_inlet(self, inlet: Diameter) {
 
 pub fn Site.fastest_clogging(self) -> Clogging {
   claim every rate in @clogging { rate.mm_per_month <= result.mm_per_month }
+  claim @clogging.has(result)
 
   @clogging.max_by(rate => rate.mm_per_month) else panic("a site has a rate of clogging")
 }
