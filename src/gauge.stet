@@ -32,6 +32,8 @@ pub type Gauge {
   before: Levels,    // one step ago
   now: Levels,
 }
+  // The well never drains below its inlet.
+  claim @now.inside >= @well.inlet_height_m
 
 pub fn mouth(site: Site) -> sea.Mouth {
   sea.Mouth {
@@ -50,7 +52,9 @@ pub fn Gauge.new(site: Site, opening_mm: F64, mode: sea.TideMode) -> Gauge {
     :held_high => site.sea.highest_tide()
   }
 
-  start = Levels { inside: max(still_level, site.well.inlet_height_m), surface: still_level }
+  inlet = site.well.inlet_height_m
+  inside = if still_level > inlet { still_level } else { inlet }
+  start = Levels { inside, surface: still_level }
   var gauge = Gauge {
     well: site.well,
     sea: Sea(site.sea, mouth(site), mode, -settling_seconds, step_seconds),
@@ -74,6 +78,9 @@ fn Gauge.time(self) -> F64 { F64(@steps) * @step_seconds - settling_seconds }
 
 // An inlet that's above water lets the well drain, but only down to its own height.
 fn Gauge.step(edit self) {
+  // No water comes in while the inlet is dry.
+  claim if @now.surface < @well.inlet_height_m { @now.inside <= old @now.inside }
+
   @steps += 1
   @sea.advance()
   var water = @sea.water()
@@ -108,7 +115,20 @@ pub fn Gauge.sample(edit self, time: F64) -> Reading {
 
 // Returns the logger's value for the interval with this index.
 pub fn Gauge.log_value(edit self, logger: Logger, index: Int) -> Reading {
+  // It takes just the configured samples, each at its own time, and the value is theirs.
+  claim before Gauge.sample(_, time) {
+    identical(time, logger.sample_time(index, Gauge.sample.calls.size))
+  }
+
+  claim Gauge.sample.calls.size == logger.samples_per_value
+  claim logger.is_value_of(result, Gauge.sample.calls.map(call => call.result else :invalid))
+
   var window = List<Reading>()
-  for at in 0..logger.samples_per_value { window.push(@sample(logger.sample_time(index, at))) }
+  for at in 0..logger.samples_per_value {
+    invariant window == Gauge.sample.calls.map(call => call.result else :invalid)
+
+    window.push(@sample(logger.sample_time(index, at)))
+  }
+
   logger.average(window)
 }

@@ -73,3 +73,16 @@ test "the level in a swell matches a plain model" {
   // The gauge's steps shift the ripple by up to half a step, which is 5% of its height.
   expect worst < 0.06 * widest
 }
+
+test "a well that's left above a dry inlet drains to it along Torricelli's parabola" {
+  // The sea stands at 3.5 m. A surge fills the well to 4.5 m, and then leaves the inlet dry.
+  var gauge = Gauge(with_inlet_at(lagoon(), 4.0), 300.0, :held_high)
+  gauge.set_pulse(Pulse { from: 10.0, until: 100.0, height_m: 1.0 })
+  expect gauge.sample(5.0) == :invalid and gauge.sample(99.0) == :valid(4_500_000)
+  gauge.set_opening(10.0)
+  for seconds in 100..=600 by 100 {
+    expect gauge.sample(100.0 + F64(seconds)) == :invalid
+    root = max(0.5.sqrt() - 0.6 * 4.4287 / 900.0 * F64(seconds) / 2.0, 0.0)
+    expect gauge.now.inside.is_near(4.0 + root * root, 0.002)
+  }
+}

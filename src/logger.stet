@@ -54,7 +54,7 @@ spec fn total_level(window: [Reading]) -> Int { window.sum(reading => level_of(r
 
 // A value is the mean of the configured number of samples, to the nearest micrometre. A single dry
 // sample spoils it, since the others alone would be too few, and be crests without their troughs.
-spec fn Logger.is_value_of(self, value: Reading, window: [Reading]) -> Bool {
+pub spec fn Logger.is_value_of(self, value: Reading, window: [Reading]) -> Bool {
   window.size == @samples_per_value and match value {
     :invalid => dry_count(window) > 0
     :valid(mean) =>

@@ -74,6 +74,16 @@ fn print_record(site: Site, options: RecordOptions) {
 }
 
 fn run(command: Command) -> u8 {
+  // A site with a mistake is never simulated.
+  claim before advice.advise(given) { given.fits_together() }
+  claim before report.distortions(given, inlet, _, _) {
+    given.fits_together() and inlet <= given.well.diameter_mm
+  }
+
+  claim before record.write(given, request, _) {
+    given.fits_together() and request.inlet <= given.well.diameter_mm
+  }
+
   match command {
     :compare(file) => return print_comparison(load(file))
     :explain(file, options) => print_distortions(load(file), options)

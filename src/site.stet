@@ -80,8 +80,21 @@ pub fn Site.clogging_named(self, name: Text?) -> Clogging {
   }
 }
 
+// Whether the fields make a gauge that can be simulated, and leave something to advise on.
+pub spec fn Site.fits_together(self) -> Bool {
+  not @inlets_mm.is_empty()
+    and not @sea.tides.is_empty()
+    and not @clogging.is_empty()
+    and Set.of(@clogging.map(rate => rate.name)).size == @clogging.size
+    and (every inlet in @inlets_mm { inlet <= @well.diameter_mm })
+    and @well.inlet_height_m < @well.top_m
+    and not (@sea.highest_crest() + @surge.metres() > @well.top_m)
+}
+
 // Checks what no single field can show.
 fn Site.check(self) {
+  claim succeeds == @fits_together()
+
   if @inlets_mm.is_empty() {
     fail Mistake { message: "inlets_mm needs at least one size" }
   }
@@ -110,6 +123,8 @@ fn Site.check(self) {
 }
 
 pub fn parse(text: Str) -> Site {
+  claim if succeeds { result.fits_together() }
+
   site = json.decode_strict<Site>(text, accepts_non_finite: false) catch e {
     fail Mistake { message: "{e}" }
   }
