@@ -86,3 +86,12 @@ test "a well that's left above a dry inlet drains to it along Torricelli's parab
     expect gauge.now.inside.is_near(4.0 + root * root, 0.002)
   }
 }
+
+test "a sample between two steps is judged by the surface at its own time" {
+  // The steps are 0.93 s apart, and the surface is below the inlet from 20 s to 40 s of each
+  // minute.
+  var gauge = Gauge(with_inlet_at(with_swell(lagoon(), 1.0, 60.0), 3.25), 30.0, :held_high)
+  for tenth in 0..1800 {
+    expect (gauge.sample((F64(tenth) + 0.5) / 10.0) is :invalid) == (200 <= tenth % 600 < 400)
+  }
+}

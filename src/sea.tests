@@ -61,3 +61,9 @@ test "a held tide stays at its highest" {
   sea.advance()
   expect sea.water() == Water { surface: 3.5, head: 3.5 }
 }
+
+test "a swell peaks after its phase" {
+  swell: List<Swell> = [Swell { height_m: 1.0, period_s: 12.0, phase_deg: 90.0 }]
+  conditions = Conditions { mean_depth_m: 3.0, tides: [], swell }
+  expect water_at(conditions, no_suction, 3.0).surface.is_near(3.5, 1e-9)
+}

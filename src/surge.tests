@@ -169,3 +169,17 @@ test "the trial agrees with a plain model, whether the inlet is wet, dry or both
     expect if inlet_height_m < 3.2 { shown == with_tail } else { shown <= with_tail }
   }
 }
+
+test "the site's own well and surge set how fast it fills" {
+  (diameter_mm, discharge_coefficient, height_m): (site.Diameter, F64, site.SurgeHeight) =
+    each((500, 0.6, 0.5), (300, 0.3, 0.5), (300, 0.6, 1.5))
+  var site = calm(every_second, 600)
+  site.well = site.Well { ..site.well, diameter_mm, discharge_coefficient }
+  site.surge.height_m = height_m
+
+  // The root of the share that's still to fill falls steadily from 1.
+  ratio = 700.0 / F64(diameter_mm.units)
+  fall = discharge_coefficient * ratio * ratio * 4.4287 / (F64(height_m.units) / 1000.0).sqrt()
+  filled = 100.0 * (1.0 - (1.0 - fall * 600.0 / 2.0).powi(2))
+  expect filled - 1.2 <= F64(percent_shown(site, 7.0)) <= filled
+}

@@ -76,3 +76,33 @@ test "a current makes the log read low" {
   site.sea.current = sea.Current { steady_m_s: 1.0 }
   expect log_errors(site, 60.0).mean_m() is some(offset) and offset.is_near(-0.0255, 1e-4)
 }
+
+test "a well that's still settling has no ripple for that" {
+  // The current draws the level down by 0.64 m, which takes this inlet over two hours.
+  var site = lagoon()
+  site.sea.current = sea.Current { steady_m_s: 5.0 }
+  expect ripple(site, 2.5) == 0
+}
+
+test "the ripple of the slowest swell is its whole root mean square" {
+  // A wide inlet passes all of the 0.25 m.
+  found = ripple(with_swell(lagoon(), 0.5, 600.0), 300.0) else panic("the inlet is wet")
+  expect is_within(F64(found.units) / 10_000.0, 0.25 / 2.0.sqrt(), 0.005)
+}
+
+test "the troughs that uncover an inlet are left out of its ripple" {
+  // Only the upper half of each wave is read. That has a mean of 2/π, and a mean square of 1/2.
+  site = with_inlet_at(with_swell(lagoon(), 0.5, 60.0), 3.5)
+  still = Site { ..site, well: site.Well { ..site.well, drawdown_coefficient: 0.0 } }
+  found = ripple(still, 300.0) else panic("the crests cover the inlet")
+  expect is_within(F64(found.units) / 10_000.0, 0.25 * (0.5 - (4.0 / tau).powi(2)).sqrt(), 0.01)
+}
+
+test "a lag is measured until the well passes only half of the tide" {
+  // With the swell's choking, the well is a first-order filter, and passes the cosine of its lag.
+  // By hand, that's 0.56 of the tide at 2 mm, and 0.44 at 1.7 mm.
+  site = Site { ..with_swell(lagoon(), 2.0, 30.0), trial_hours: 48 }
+  deep = with_inlet_at(site, 0.0)
+  expect is_within((lag_of(deep, 2.0) * tau / 43_200.0).cos(), 0.56, 0.05)
+  expect lag_seconds(deep, 1.7) is none
+}
