@@ -56,3 +56,71 @@ test "a damaged file is read or refused, without a panic" (position: u16, new_by
     return
   }
 }
+
+// Every field that has a default is left out.
+const bare = """
+  \{
+    "well": \{ "diameter_mm": 300, "top_m": 5, "inlet_height_m": 2 },
+    "inlets_mm": [30],
+    "sea": \{ "mean_depth_m": 3, "tides": [\{ "amplitude_m": 0.5, "period_h": 12 }] },
+    "clogging": [\{ "name": "slow", "mm_per_month": 1 }],
+    "logger": \{ "sample_every_s": 1, "samples_per_value": 2, "log_every_s": 60 },
+    "surge": \{ "height_m": 0.5, "duration_s": 600 }
+  }
+  """
+
+test "the defaults are those in the README" {
+  site = parse(bare)
+  expect site.well.discharge_coefficient == 0.6 and site.well.drawdown_coefficient == 0.5
+  expect site.sea.swell.is_empty() and site.sea.tides[0].phase_deg == 0.0
+  expect site.sea.current == sea.Current { steady_m_s: 0.0, tidal_m_s: 0.0 }
+  expect site.trial_hours == 25
+  expect site.limits == Limits {
+    min_surge_percent: 80,
+    max_lag_s: 120,
+    min_cleaning_days: 30,
+    max_cleaning_days: 365,
+  }
+}
+
+test "a number that's just out of range is refused, with its field's name" {
+  (field, right, too_low, too_high) = each(
+    ("diameter_mm", "300", "0.09", "10000.01"),
+    ("top_m", "6.0", "-0.1", "200.1"),
+    ("inlet_height_m", "1.9", "-0.1", "200.1"),
+    ("discharge_coefficient", "0.6", "0.009", "1.01"),
+    ("drawdown_coefficient", "0.5", "-0.01", "5.01"),
+    ("mean_depth_m", "3.0", "0.09", "100.1"),
+    ("amplitude_m", "0.56", "0", "20.1"),
+    ("period_h", "12.4206", "0.99", "200001"),
+    ("phase_deg", "20", "-361", "361"),
+    ("height_m", "0.2", "0", "20.1"),
+    ("period_s", "13.3", "1.99", "601"),
+    ("steady_m_s", "0.2", "-10.1", "10.1"),
+    ("tidal_m_s", "0.6", "-10.1", "10.1"),
+    ("mm_per_month", "0.8", "-0.01", "1001"),
+    ("sample_every_s", "1", "0.09", "3601"),
+    ("samples_per_value", "181", "0", "36001"),
+    ("log_every_s", "360", "0", "3601"),
+    ("duration_s", "600", "9", "86401"),
+    ("min_surge_percent", "80", "0", "101"),
+    ("max_lag_s", "120", "-1", "3601"),
+    ("min_cleaning_days", "30", "-1", "3651"),
+    ("max_cleaning_days", "365", "-1", "3651"),
+    ("trial_hours", "25", "12", "8785"),
+  )
+
+  wrong = each(too_low, too_high)
+  expect mistake("\"{field}\": {right}", "\"{field}\": {wrong}").contains("{field}\": must be ")
+}
+
+test "a surge needs a height" {
+  expect mistake(`0.5, "duration_s"`, each(`0.009, "duration_s"`, `50.001, "duration_s"`))
+    == `"surge.height_m": must be from 0.01 to 50`
+}
+
+test "a limit that's misspelled, doubled or null doesn't fall back to its default" {
+  expect mistake("max_lag_s", "max_lag").contains("max_lag isn't allowed here")
+  expect mistake("120", `120, "max_lag_s": 3000`) == `"limits.max_lag_s": appears twice`
+  expect mistake("120", "null") == `"limits.max_lag_s": is null`
+}
