@@ -118,3 +118,69 @@ test "explain adds the causes one at a time" with scenarios {
       == refusal("an inlet of 301 mm is wider than the well")
   })
 }
+
+// Runs `compare` on the reef with a value every minute, under these limits.
+fn compare_within(limits: Str, inlets: Str) -> CommandResult {
+  site = reef.replace("3600", "60").replace("[30]", "{inlets}, \"limits\": \{ {limits} }")
+  write_file("site.json", site)
+  run_command("compare site.json")
+}
+
+test "an inlet that lasts just long enough is recommended" with scenarios {
+  with_tool(() => {
+    enough = compare_within(`"min_cleaning_days": 37`, "[14.4]")
+    expect enough.exit_code == 0 and enough.stdout.contains(" 37 days  RECOMMENDED\n")
+    short = compare_within(`"min_cleaning_days": 38`, "[14.4]")
+    expect short.exit_code == 1 and short.stdout.contains(" 37 days  clogs too soon\n")
+  })
+}
+
+test "an inlet that lags is refused, and the logger isn't blamed" with scenarios {
+  with_tool(() => {
+    result = compare_within(`"max_lag_s": 0, "min_surge_percent": 100`, "[12]")
+    expect result.exit_code == 1 and result.stdout.contains(" never  fails the lag limit\n")
+    expect result.stdout.ends_with("\nNo inlet is recommended.\n")
+  })
+}
+
+test "compare counts the invalid values, and gives each rate its own life" with scenarios {
+  with_tool(() => {
+    // Two low tides each uncover the inlet for 240 minutes.
+    lines = compare_reef("60", "[20]").stdout.lines().map(line => "{line}")
+    expect lines.has(
+      "The inlet was above water for 480 of 1500 logged values, which are invalid and left out."
+    )
+    expect lines.last_items(2)
+      == ["  slow  0 mm a month  365+ days", "  fast  3 mm a month    65 days"]
+  })
+}
+
+test "a mistake in the site file is never turned into advice" with scenarios {
+  with_tool(() => {
+    write_file("site.json", reef.replace(`"top_m": 5`, `"top_m": 3.9`))
+    command =
+      each("compare site.json", "explain site.json --inlet 30", "record site.json --inlet 30")
+    expect run_command(command)
+      == refusal("site.json: tide, swell and surge can reach 4.000 m, which is over well.top_m")
+  })
+}
+
+test "explain uses the rate of clogging that's named" with scenarios {
+  with_tool(() => {
+    slow = run_command("explain reef.json --inlet 30 --age 100 --clogging slow")
+    expect slow.stdout.contains("+ growth, day 100  30.0 mm")
+    fastest = run_command("explain reef.json --inlet 30 --age 100")
+    expect fastest.stdout.contains("+ growth, day 100  10.0 mm")
+  })
+}
+
+test "an inlet that shuts during a record holds its level from then on" with scenarios {
+  with_tool(() => {
+    fresh = run_command("record reef.json --inlet 0.3 --days 3")
+    levels = fresh.stdout.lines()[1..].map(row => "{row.split(',').get(3) else ""}")
+
+    // Growth shuts 0.3 mm in a day and a half.
+    expect Set.of(levels[..36].filter(level => level != "")).size > 1
+    expect Set.of(levels[37..].filter(level => level != "")).size == 1
+  })
+}

@@ -68,6 +68,10 @@ fn life_cell(site: Site, life: Life) -> Text {
 }
 
 fn verdict(site: Site, candidate: Candidate, pick: Pick?) -> Str {
+  claim if result == "RECOMMENDED" { pick?.inlet == candidate.inlet }
+  claim (result == "RECOMMENDED" or result == "acceptable")
+    == (candidate.life is :lasts(count) and count >= site.limits.min_cleaning_days)
+
   match candidate.life {
     :unfit(:hides_surge) => "hides the surge"
     :unfit(:lags) => "fails the lag limit"

@@ -15,3 +15,11 @@ grep -q '^20 mm .* 100% .* RECOMMENDED$' out
 "$PROGRAM" record "$site" --inlet 20 --days 200 > long.csv
 test "$(wc -l < long.csv)" -eq 48001
 test "$(tail -n 2400 long.csv | grep ',valid$' | cut -d, -f4 | sort -u | wc -l)" -eq 1
+
+# Slow growth makes the longest cleaning interval, and every day of it is tried.
+sed -e '/"swell": \[/,/\],/d' \
+  -e 's/"mm_per_month": [0-9.]*/"mm_per_month": 0.01/' \
+  -e 's/"max_cleaning_days": 365/"max_cleaning_days": 3650/' \
+  -e 's/"inlets_mm": .*/"inlets_mm": [20],/' "$site" > slow.json
+"$PROGRAM" compare slow.json > out
+grep -q '^Fit the 20 mm inlet, and clean it every 3,*650 days' out

@@ -18,4 +18,11 @@ code=0
 test "$code" -eq 2
 grep -q 'no such file or folder' err
 
+if [ -w /dev/full ]; then
+  code=0
+  "$PROGRAM" record "$site" --inlet 25 > /dev/full 2> err || code=$?
+  test "$code" -eq 3
+  grep -q 'the output is incomplete' err
+fi
+
 "$PROGRAM" --help | grep -q usage
