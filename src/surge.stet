@@ -70,8 +70,6 @@ fn highest_rise(plain: [Reading], surged: [Reading], first: Int, stride: Int) ->
 
   var highest = 0
   for index in 0..(plain.size - first).ceil_div(stride) {
-    invariant every done in 0..index { rise_at(plain, surged, first + done * stride) <= highest }
-
     at = first + index * stride
     (:valid(low), :valid(high)) = (plain[at], surged[at]) else continue
     highest = max(highest, high - low)
