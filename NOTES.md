@@ -7,6 +7,8 @@
   average the configured number, so the whole value is invalid.
 - **Which of several "rates of clogging" sets the cleaning interval?** They're read as alternatives,
   such as seasons, and the fastest one sets it.
+- **Should an inlet that's dry for most of the tide be recommended at all?** It can be, if its valid
+  readings meet the limits. But its lag rests on the top of the tide alone, and can even be negative.
 
 ## Rules that must always hold
 1. An inlet that hides the test surge is never recommended, however smooth its record.

@@ -32,8 +32,11 @@ if the output couldn't be written.
 - **Surge shown** is how much of the test surge's height reaches the log. The surge comes at high
   water, in the swell, and at the worst moment in the logger's interval.
 - **The errors** are the valid logged values less the true tide. Suction makes the mean negative.
-- **Good for** is the last day on which the inlet meets the limits on surge and lag, at the fastest
-  rate of clogging. That's also the proposed cleaning interval, with no margin added.
+- **Good for** is the last day before the inlet breaks a limit on surge or lag, at the fastest rate
+  of clogging. That's also the proposed cleaning interval, with no margin added. Every day is tried
+  for the recommended inlet. The other inlets and the slower rates are searched by halves, and then
+  day by day if they'd outlast an opening that's known to fail. To have another inlet tried on every
+  day, list it alone.
 
 The smoothest inlet that's good for at least `min_cleaning_days` is recommended.
 
@@ -52,7 +55,7 @@ Heights are in metres above the seabed. A value in brackets is the default.
 | `logger` | Every `log_every_s`, it averages `samples_per_value` samples, `sample_every_s` apart. The value is timed at their middle |
 | `surge` | The sea jumps by `height_m` for `duration_s`, and drops back |
 | `limits` | `min_surge_percent` (80), `max_lag_s` (120), `min_cleaning_days` (30), `max_cleaning_days` (365) |
-| `trial_hours` (25) | How much tide the lag and the errors are measured over. The example takes about 2 s, and with 720 hours about 40 s |
+| `trial_hours` (25) | How much tide the lag and the errors are measured over. The example takes about 2 s, and with 720 hours about a minute. A longer cleaning interval takes longer to try |
 
 The level moves at Cd × (inlet ÷ well)² × √(2g × difference). The swell's pressure and speed at the
 inlet follow linear wave theory at the mean depth, and it travels along the current. The model has
@@ -60,19 +63,44 @@ no inertia in the water column, no friction in a long intake pipe and no differe
 hasn't been checked against a real well.
 
 ## What's proved, and what's tested
-Proved, for every site:
-- The recommended inlet's surge and lag meet your limits, both when it's clean and on its cleaning
-  day at the fastest rate. Its interval is within your limits, and one day more would break one.
-- Among the inlets that were found to last long enough, none has less ripple, and if there's any
-  such inlet with a measured ripple, one is recommended.
-- Each logged value is the mean of exactly the configured number of samples, to the nearest
-  micrometre, and is invalid just when one of them is.
-- A sample is invalid just when the simulated surface is below the inlet. An invalid reading adds
-  nothing to the sums behind the ripple, the lag and the errors.
-- Each step moves the level toward the one outside, by the square-root law, and never past it.
+The proofs are about the simulation's figures, and cover every run that ends without a panic.
+
+Proved:
+- **The advice.** The recommended inlet's surge and lag meet your limits on every whole day from a
+  cleaning to the next, at the fastest rate. Its interval is within your limits, and one day more
+  would break one. No other row is marked `RECOMMENDED` unless it's the same size.
+- **Nothing better is missed.** If an inlet with a measured ripple meets the limits on every day up
+  to `min_cleaning_days`, then an inlet is recommended, and it has no more ripple than that one.
+- **Surge shown.** Given the simulated values with and without the surge, every timing of the logger
+  that's tried has a value that's valid in both and shows that percentage, unless it's 0. Some
+  timing doesn't show one percent more. The timings are each sample of an interval, with one offset
+  for each second between two samples.
+- **Averaging.** Each logged value is the mean of exactly the configured number of samples, to the
+  nearest micrometre, and is invalid just when one of them is. In the record, the lag and the errors,
+  those are the samples that the well gave at the logger's times for that interval.
+- **Dry readings.** A sample is invalid just when the simulated surface is below the inlet. An
+  invalid reading adds nothing to the sums behind the ripple, the lag and the errors.
+- **Flow.** Each step moves the level toward the one outside, by the square-root law, and never past
+  it. The well takes in nothing through a dry inlet, and never drains below the inlet.
+- **Mistakes.** No command simulates a site that has no inlet, tide or rate of clogging, two rates
+  with one name, an inlet that's wider than the well or not below its top, or a sea that could come
+  over the top.
+
+Checked at run time: each number's range, as the site file is read, and that the levels and the
+flow in each step are within the bounds that its proof needs.
 
 Only tested:
-- The measuring of ripple, lag and surge, and the sea's motion, against answers worked out by hand
-  and a plain model with tiny steps. That includes leaving invalid values out of the surge.
-- That the limits also hold on the days between a cleaning and the next.
-- How growth narrows the inlet, when the samples are taken, reading the site file, and printing.
+- The sea's motion, the inlet's conductance, and the measuring of ripple and lag, against answers
+  worked out by hand and a plain model with tiny steps.
+- The running of the two wells in the surge trial, and the times of their samples, against a plain
+  model on wet and dry inlets, and against the real log as the surge moves through an interval.
+- How growth narrows the inlet, the working out of the logger's times, the levels between two steps,
+  the sum of tide, swell and surge that's compared with the top, reading the site file, and printing.
+
+Neither proved nor tried in a run:
+- The limits between two whole days, or on every day at a slower rate. The well then passes through
+  the same range of openings, but a fault that lasts under a day at the fastest rate could be missed.
+- Every day of an inlet that isn't recommended. Its "good for" can be too long if a fault comes and
+  goes, as the lag of an inlet that's often dry can.
+- The worst moment in the swell. The surge starts at one point in it, and only the logger's timing
+  is varied.
