@@ -135,3 +135,15 @@ test "the advice is the same as if every day of every inlet were tried" {
 
   expect advise(site).pick == choose(candidates, site.limits.min_cleaning_days)
 }
+
+test "an inlet isn't recommended if it hides a surge that comes at another point in the swell" {
+  site = Site {
+    ..with_swell(lagoon(), 0.6, 300.0),
+    inlets_mm: [25],
+    logger: Logger { sample_every_s: 1, samples_per_value: 15, log_every_s: 15 },
+    surge: site.Surge { height_m: 0.2, duration_s: 60 },
+  }
+
+  // The log shows over 90% of a surge just after a crest, and under 70% of one in the trough.
+  expect advise(site).pick is none
+}
