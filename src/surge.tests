@@ -1,5 +1,6 @@
 import ./helpers { lagoon, metres_of, wharf, with_inlet_at, with_swell }
 import ./logger { Seconds }
+import ./sea
 
 const every_second = Logger { sample_every_s: 1, samples_per_value: 1, log_every_s: 1 }
 
@@ -182,4 +183,46 @@ test "the site's own well and surge set how fast it fills" {
   fall = discharge_coefficient * ratio * ratio * 4.4287 / (F64(height_m.units) / 1000.0).sqrt()
   filled = 100.0 * (1.0 - (1.0 - fall * 600.0 / 2.0).powi(2))
   expect filled - 1.2 <= F64(percent_shown(site, 7.0)) <= filled
+}
+
+// Returns the least percentage that the real log shows of 600 surges, each of which comes by itself
+// at some time in six hours.
+fn least_logged_percent(site: Site, opening_mm: F64) -> F64 {
+  logger = site.logger
+  var gauge = Gauge(site, opening_mm, :held_high), next = 0, least = F64.infinity()
+  for at in 0..600 {
+    from = 1.0 + 36.180_34 * F64(at)
+    until = from + F64(site.surge.duration_s)
+    while logger.sample_time(next + 1, 0) < from {
+      _ = gauge.log_value(logger, next)
+      next += 1
+    }
+
+    var plain = copy gauge, surged = copy gauge, index = next, highest = 0.0
+    surged.set_pulse(gauge.Pulse { from, until, height_m: site.surge.metres() })
+    while logger.sample_time(index - 1, 0) < until {
+      low = metres_of(plain.log_value(logger, index))
+      highest = max(highest, metres_of(surged.log_value(logger, index)) - low)
+      index += 1
+    }
+
+    least = min(least, highest)
+  }
+
+  100.0 * least / site.surge.metres()
+}
+
+test "wherever in the swell the surge comes, the log shows about what was promised" {
+  // These are one swell, slow or quick, two that beat, quickly or slowly, and mixtures.
+  periods: List<F64> =
+    each([12.0], [300.0], [14.0, 14.5], [13.3, 13.4], [11.0, 170.0], [12.0, 13.0, 14.0])
+  (samples_per_value, log_every_s, duration_s, opening_mm): (Int, Seconds, Int, F64) =
+    each((1, 1, 15, 50.0), (15, 15, 60, 25.0), (181, 360, 600, 13.0))
+  var site = calm(Logger { sample_every_s: 1, samples_per_value, log_every_s }, duration_s)
+  site.sea.swell = periods.map(period_s => sea.Swell { height_m: 0.6, period_s })
+  site.sea.swell[0].phase_deg = each(0.0, 110.0, 250.0)
+
+  // The trial rounds down, and neither it nor this model can try every moment.
+  shown = F64(percent_shown(site, opening_mm))
+  expect shown - 2.0 <= least_logged_percent(site, opening_mm) < shown + 2.0
 }
