@@ -30,7 +30,7 @@ if the output couldn't be written.
 - **Ripple** is the root mean square of the swell left in the well at high water, before averaging.
 - **Tidal lag** is how far the well runs behind the tide. Swell chokes an inlet, and adds a lot to it.
 - **Surge shown** is how much of the test surge's height reaches the log. The surge comes at high
-  water, in the swell, and at the worst moment in the logger's interval.
+  water, at the worst of many moments in the swell, and at the worst in the logger's interval.
 - **The errors** are the valid logged values less the true tide. Suction makes the mean negative.
 - **Good for** is the last day before the inlet breaks a limit on surge or lag, at the fastest rate
   of clogging. That's also the proposed cleaning interval, with no margin added. Every day is tried
@@ -71,9 +71,9 @@ Proved:
   would break one. No other row is marked `RECOMMENDED` unless it's the same size.
 - **Nothing better is missed.** If an inlet with a measured ripple meets the limits on every day up
   to `min_cleaning_days`, then an inlet is recommended, and it has no more ripple than that one.
-- **Surge shown.** Given the simulated values with and without the surge, every timing of the logger
-  that's tried has a value that's valid in both and shows that percentage, unless it's 0. Some
-  timing doesn't show one percent more. The timings are each sample of an interval, with one offset
+- **Surge shown.** Given the simulated values with and without the surge, every start of the surge and
+  timing of the logger that's tried has a value that's valid in both and shows that percentage, unless
+  it's 0. One of them doesn't show one percent more. The timings are each sample of an interval, with one offset
   for each second between two samples.
 - **Averaging.** Each logged value is the mean of exactly the configured number of samples, to the
   nearest micrometre, and is invalid just when one of them is. In the record, the lag and the errors,
@@ -93,7 +93,8 @@ Only tested:
 - The sea's motion, the inlet's conductance, and the measuring of ripple and lag, against answers
   worked out by hand and a plain model with tiny steps.
 - The running of the two wells in the surge trial, and the times of their samples, against a plain
-  model on wet and dry inlets, and against the real log as the surge moves through an interval.
+  model on wet and dry inlets, and against the real log as the surge moves through an interval and
+  through the swell.
 - How growth narrows the inlet, the working out of the logger's times, the levels between two steps,
   the sum of tide, swell and surge that's compared with the top, reading the site file, and printing.
 
@@ -102,5 +103,5 @@ Neither proved nor tried in a run:
   the same range of openings, but a fault that lasts under a day at the fastest rate could be missed.
 - Every day of an inlet that isn't recommended. Its "good for" can be too long if a fault comes and
   goes, as the lag of an inlet that's often dry can.
-- The worst moment in the swell. The surge starts at one point in it, and only the logger's timing
-  is varied.
+- Every moment in the swell. The surge's starts are spread over the slowest wave or beat, within a
+  day. The very worst moment usually shows at most a point less, but can show a few points less.

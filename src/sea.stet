@@ -55,6 +55,21 @@ pub fn Conditions.highest_crest(self) -> F64 {
   @highest_tide() + @swell.sum(swell => swell.height_m / 2.0)
 }
 
+// Returns how long the swell takes to go through its slowest pattern, which is either one wave or
+// the beat in which two swells add up and then cancel. Two with the same period never beat.
+pub fn Conditions.slowest_pattern_seconds(self) -> F64 {
+  var slowest = 0.0
+  for long in @swell {
+    slowest = max(slowest, long.period_s)
+    for short in @swell {
+      if short.period_s >= long.period_s { continue }
+      slowest = max(slowest, long.period_s * short.period_s / (long.period_s - short.period_s))
+    }
+  }
+
+  slowest
+}
+
 // Returns the tidal current, in m/s, for each m/s that the tide rises.
 fn Conditions.current_per_rise(self) -> F64 {
   @current.tidal_m_s / @tides.sum(tide => tide.amplitude_m * tide.frequency())

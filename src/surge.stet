@@ -6,6 +6,46 @@ import ./gauge { Gauge }
 import ./logger { Logger, Reading }
 import ./site { Site }
 
+// A shift of under a sixteenth of the surge's duration leaves it in nearly the same waves.
+const starts_per_duration = 16.0
+
+// However slowly two swells beat, the starts fall within a day, and take about a day to run.
+const most_seconds = 86_400.0
+
+// Each start is put off by a multiple of this share of the gap between two, so that they can't keep
+// time with a quicker wave.
+const golden_fraction = 0.618_033_988_7
+
+// Returns the times at which the trial starts, in order. Swell chokes an inlet more at some moments
+// than at others, so they're spread over its slowest pattern. The more swells there are, the more
+// seldom they all line up, and the more repeats of that pattern are covered.
+fn start_times(site: Site) -> List<F64> {
+  claim not result.is_empty()
+
+  span = min(site.sea.slowest_pattern_seconds() * F64(site.sea.swell.size), most_seconds)
+  duration = F64(site.surge.duration_s)
+  run_seconds = duration + site.logger.sample_time(1, 2 * site.logger.samples_per_value)
+  wanted = min(starts_per_duration * span / duration, most_seconds / run_seconds)
+  count = max(wanted.ceil().to_int() else panic("a surge has a duration"), 1)
+  List.filled_by(count, at => span * (F64(at) + F64(at) * golden_fraction % 1.0) / F64(count))
+}
+
+// A settled gauge, and the time that it has reached.
+type Start { gauge: Gauge, time: F64 }
+
+// One gauge runs through all the starts, so that it only has to settle once.
+fn starts(site: Site, opening_mm: F64) -> List<Start> {
+  claim result.size == start_times(site).size
+
+  var gauge = Gauge(site, opening_mm, :held_high), found = List<Start>()
+  for time in start_times(site) {
+    _ = gauge.sample(time)
+    found.push(Start { gauge, time })
+  }
+
+  found
+}
+
 // Whether this many phases cut the time between two samples into parts of a second or just under.
 spec fn is_phase_count(logger: Logger, phases: Int) -> Bool {
   100 * (phases - 1) < logger.sample_every_s.units <= 100 * phases
@@ -13,14 +53,14 @@ spec fn is_phase_count(logger: Logger, phases: Int) -> Bool {
 
 // Returns the values that the logger could record, one for each sample that could open a window.
 // Its samples could fall at any time too, so there's a list for each second between two of them.
-fn possible_values(take gauge: Gauge, logger: Logger, sample_count: Int) -> List<List<Reading>> {
+fn possible_values(take start: Start, logger: Logger, sample_count: Int) -> List<List<Reading>> {
   claim is_phase_count(logger, result.size)
 
   phases = logger.sample_every_s.to_int(:up)
   tick_seconds = logger.sample_time(0, 1) / F64(phases)
   var samples = List.filled(phases, List<Reading>())
   for tick in 0..sample_count * phases {
-    samples[tick % phases].push(gauge.sample(F64(tick) * tick_seconds))
+    samples[tick % phases].push(start.gauge.sample(start.time + F64(tick) * tick_seconds))
   }
 
   samples.map(run => logger.sliding_averages(run))
@@ -29,25 +69,26 @@ fn possible_values(take gauge: Gauge, logger: Logger, sample_count: Int) -> List
 // The possible values of the well without the surge and of the one with it, for each phase.
 type Twins { plain: List<List<Reading>>, surged: List<List<Reading>> }
 
-fn run_twins(site: Site, opening_mm: F64) -> Twins {
+fn run_twins(site: Site, start: Start) -> Twins {
   claim is_phase_count(site.logger, result.plain.size) and result.surged.size == result.plain.size
 
   logger = site.logger
   from = logger.sample_time(0, logger.samples_per_value) + 1.0
   until = from + F64(site.surge.duration_s)
 
-  // The twins are settled once, before they part.
-  var gauge = Gauge(site, opening_mm, :held_high)
-  _ = gauge.sample(0.0)
-  var twin = gauge
-  twin.set_pulse(gauge.Pulse { from, until, height_m: site.surge.metres() })
+  var twin = start
+  twin.gauge.set_pulse(gauge.Pulse {
+    from: start.time + from,
+    until: start.time + until,
+    height_m: site.surge.metres(),
+  })
 
   // After the surge the well only falls, so one more interval and window cover every log's peak.
   // If the values until then are invalid, a later one doesn't make up for them.
   last = (until / logger.sample_time(0, 1)).ceil().to_int() else panic("a surge's times are finite")
   sample_count = last + logger.samples_per_interval() + logger.samples_per_value
   Twins {
-    plain: possible_values(gauge, logger, sample_count),
+    plain: possible_values(start, logger, sample_count),
     surged: possible_values(twin, logger, sample_count),
   }
 }
@@ -116,11 +157,15 @@ fn Twins.percent_shown(self, site: Site) -> Int {
   100 * (rises.min() else panic("a logger has a phase")) / (site.surge.height_m.units * 1000)
 }
 
-// Returns the percentage of the surge's height that the log shows, rounded down. A surge doesn't
-// wait for the logger, so this is for the worst moment in the logger's interval that it could come.
+// Returns the percentage of the surge's height that the log shows, rounded down. A surge waits for
+// neither the swell nor the logger, so this is for the worst start and the logger's worst timing.
 pub fn percent_shown(site: Site, opening_mm: F64) -> Int {
-  claim every_log_shows(site, run_twins(site, opening_mm), result)
-  claim not every_log_shows(site, run_twins(site, opening_mm), result + 1)
+  spec tried = starts(site, opening_mm)
+  claim every start in tried { every_log_shows(site, run_twins(site, start), result) }
+  claim any start in tried {
+    not every_log_shows(site, run_twins(site, start), result + 1)
+  }
 
-  run_twins(site, opening_mm).percent_shown(site)
+  percents = starts(site, opening_mm).map(start => run_twins(site, start).percent_shown(site))
+  percents.min() else panic("a trial has a start")
 }

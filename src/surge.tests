@@ -111,24 +111,30 @@ data Ticks { seconds: F64, per_sample: Int, per_interval: Int }
 
 // Reads each possible log by itself, for some intervals past the surge, and adds up each window
 // afresh.
-fn plain_percent(site: Site, opening_mm: F64, ticks: Ticks, intervals_after: Int) -> Int {
+fn plain_percent_from(
+  start: F64,
+  site: Site,
+  opening_mm: F64,
+  ticks: Ticks,
+  intervals_after: Int,
+) -> Int {
   width = site.logger.samples_per_value
-  from = F64(width * ticks.per_sample) * ticks.seconds + 1.0
+  from = start + (F64(width * ticks.per_sample) * ticks.seconds + 1.0)
   until = from + F64(site.surge.duration_s)
   var plain = Gauge(site, opening_mm, :held_high), surged = Gauge(site, opening_mm, :held_high)
   surged.set_pulse(gauge.Pulse { from, until, height_m: site.surge.metres() })
   var end = 0
-  while F64(end) * ticks.seconds < until { end += ticks.per_sample }
+  while start + F64(end) * ticks.seconds < until { end += ticks.per_sample }
   end += ticks.per_sample + intervals_after * ticks.per_interval
-  pairs = List.filled_by(
-    end + width * ticks.per_sample,
-    tick => (plain.sample(F64(tick) * ticks.seconds), surged.sample(F64(tick) * ticks.seconds)),
-  )
+  pairs = List.filled_by(end + width * ticks.per_sample, tick => {
+    time = start + F64(tick) * ticks.seconds
+    (plain.sample(time), surged.sample(time))
+  })
 
   var worst = Int.max_value()
-  for start in 0..ticks.per_interval {
+  for offset in 0..ticks.per_interval {
     var best = 0
-    for first in start..end by ticks.per_interval {
+    for first in offset..end by ticks.per_interval {
       var valid = 0, total_low = 0, total_high = 0
       for at in 0..width {
         (:valid(low), :valid(high)) = pairs[first + at * ticks.per_sample] else continue
@@ -145,6 +151,13 @@ fn plain_percent(site: Site, opening_mm: F64, ticks: Ticks, intervals_after: Int
   }
 
   worst / 5000  // A hundredth of the surge is 5000 micrometres.
+}
+
+fn plain_percent(site: Site, opening_mm: F64, ticks: Ticks, intervals_after: Int) -> Int {
+  start_times(site)
+      .map(start => plain_percent_from(start, site, opening_mm, ticks, intervals_after))
+      .min()
+    else panic("a trial has a start")
 }
 
 test "the trial agrees with a plain model, whether the inlet is wet, dry or both" {
@@ -185,13 +198,13 @@ test "the site's own well and surge set how fast it fills" {
   expect filled - 1.2 <= F64(percent_shown(site, 7.0)) <= filled
 }
 
-// Returns the least percentage that the real log shows of 600 surges, each of which comes by itself
-// at some time in six hours.
+// Returns the least percentage that the real log shows of any surge in three hours. Each comes by
+// itself, and starts about a fortieth of its duration after the one before.
 fn least_logged_percent(site: Site, opening_mm: F64) -> F64 {
   logger = site.logger
   var gauge = Gauge(site, opening_mm, :held_high), next = 0, least = F64.infinity()
-  for at in 0..600 {
-    from = 1.0 + 36.180_34 * F64(at)
+  for at in 0..40 * 3 * 3600 / site.surge.duration_s {
+    from = 1.0 + F64(at * site.surge.duration_s) / 40.618
     until = from + F64(site.surge.duration_s)
     while logger.sample_time(next + 1, 0) < from {
       _ = gauge.log_value(logger, next)
@@ -225,4 +238,10 @@ test "wherever in the swell the surge comes, the log shows about what was promis
   // The trial rounds down, and neither it nor this model can try every moment.
   shown = F64(percent_shown(site, opening_mm))
   expect shown - 2.0 <= least_logged_percent(site, opening_mm) < shown + 2.0
+}
+
+test "swells with the same period, or all but the same, can be tried" {
+  var site = with_swell(calm(every_second, 10), 0.6, 12.0)
+  site.sea.swell.push(sea.Swell { height_m: 0.6, period_s: each(12.0, 12.000_000_001) })
+  expect percent_shown(site, 300.0) == 100
 }
