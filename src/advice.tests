@@ -147,3 +147,18 @@ test "an inlet isn't recommended if it hides a surge that comes at another point
   // The log shows over 90% of a surge just after a crest, and under 70% of one in the trough.
   expect advise(site).pick is none
 }
+
+test "a site that's described at neap tides gets an interval that holds at springs" {
+  var springs = Site { ..lagoon(), inlets_mm: [12], trial_hours: 25 }
+  springs.surge.duration_s = 3600
+  springs.sea.tides = [
+    sea.Tide { amplitude_m: 0.56, period_h: 12.4206 },
+    sea.Tide { amplitude_m: 0.3, period_h: 12.0 },
+  ]
+
+  // This is the same sea, with its time 0 a week later.
+  var neaps = copy springs
+  neaps.sea.tides[1].phase_deg = 180.0
+  pick = advise(neaps).pick else panic("12 mm lasts a month")
+  expect fault(springs, opening_mm(12, springs.fastest_clogging(), pick.cleaning_days)) is none
+}
