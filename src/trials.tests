@@ -106,3 +106,38 @@ test "a lag is measured until the well passes only half of the tide" {
   expect is_within((lag_of(deep, 2.0) * tau / 43_200.0).cos(), 0.56, 0.05)
   expect lag_seconds(deep, 1.7) is none
 }
+
+// By hand, a calm well is (rise / conductance)² behind. Returns the lag that best fits that, on the
+// worst day of a year.
+fn worst_calm_lag(conditions: sea.Conditions, opening_mm: F64) -> F64 {
+  var worst = 0.0
+  for day in 0..365 {
+    rises = List.filled_by(100, quarter_hour => {
+      time = 86_400.0 * F64(day) + 900.0 * F64(quarter_hour)
+      (conditions.tide_at(time + 0.5) - conditions.tide_at(time - 0.5)).abs()
+    })
+
+    worst = max(worst, rises.sum(rise => rise.powi(3)) / rises.sum(rise => rise.powi(2)))
+  }
+
+  worst / conductance(opening_mm).powi(2)
+}
+
+test "the lag is that of the year's worst day, whenever time 0 is" {
+  // These are a twice-daily tide, a daily one and a mixed one, as amplitudes and periods.
+  parts: List<(F64, F64)> = each(
+    [(0.56, 12.4206), (0.3, 12.0)],
+    [(0.4, 23.9345), (0.3, 25.8193)],
+    [(0.4, 12.4206), (0.15, 12.0), (0.1, 12.6583), (0.25, 23.9345), (0.15, 25.8193)],
+  )
+
+  hours = 24.0 * each(0.0, 3.3, 7.4, 11.0, 100.0)
+  var site = Site { ..lagoon(), trial_hours: 25 }
+  site.sea.tides = parts.map(((amplitude_m, period_h)) => sea.Tide {
+    amplitude_m,
+    period_h,
+    phase_deg: -360.0 * hours / period_h % 360.0,
+  })
+
+  expect is_within(lag_of(site, 5.0), worst_calm_lag(site.sea, 5.0), 0.03)
+}
