@@ -19,7 +19,7 @@
 6. A mistake in our site file is pointed out, and never turned into advice.
 
 ## Other rules that a user would notice
-- An inlet whose lag can't be measured fails the lag limit. That's when the trial has fewer than ten
+- An inlet whose lag can't be measured fails the lag limit. That's when either trial has fewer than ten
   six-minute spans with the inlet under water, or the well passes less than half of the tide.
 - An inlet's life ends at its first fault, even if more growth would cure it. That can happen to the
   lag of an inlet that's often dry.

@@ -29,6 +29,7 @@ if the output couldn't be written.
 
 - **Ripple** is the root mean square of the swell left in the well at high water, before averaging.
 - **Tidal lag** is how far the well runs behind the tide. Swell chokes an inlet, and adds a lot to it.
+  It's the worse of two trials: one from time 0, and one of 25 hours at the year's strongest tides.
 - **Surge shown** is how much of the test surge's height reaches the log. The surge comes at high
   water, at the worst of many moments in the swell, and at the worst in the logger's interval.
 - **The errors** are the valid logged values less the true tide. Suction makes the mean negative.
@@ -55,7 +56,7 @@ Heights are in metres above the seabed. A value in brackets is the default.
 | `logger` | Every `log_every_s`, it averages `samples_per_value` samples, `sample_every_s` apart. The value is timed at their middle |
 | `surge` | The sea jumps by `height_m` for `duration_s`, and drops back |
 | `limits` | `min_surge_percent` (80), `max_lag_s` (120), `min_cleaning_days` (30), `max_cleaning_days` (365) |
-| `trial_hours` (25) | How much tide the lag and the errors are measured over. The example takes about 2 s, and with 720 hours about a minute. A longer cleaning interval takes longer to try |
+| `trial_hours` (25) | How much tide, from time 0, the lag and the errors are measured over. The example takes about 2 s, and with 720 hours about a minute. A longer cleaning interval takes longer to try |
 
 The level moves at Cd × (inlet ÷ well)² × √(2g × difference). The swell's pressure and speed at the
 inlet follow linear wave theory at the mean depth, and it travels along the current. The model has

@@ -67,7 +67,8 @@ test "the fastest rate of clogging sets the interval" {
 }
 
 // The inlet is dry for most of the time, in a strong current and a slow swell. As it narrows, the
-// lag breaks the limit from about 20.4 mm to 14.5 mm, and then meets it again until 8.7 mm.
+// lag breaks the limit from about 20.4 mm to 14.5 mm, and then meets it again until 11.6 mm. The
+// longest interval is one that leads a search by halves into that second stretch.
 fn tide_race(mm_per_month: F64) -> Site {
   tides: List<sea.Tide> = [
     sea.Tide { amplitude_m: 0.2, period_h: 12.42 },
@@ -81,6 +82,7 @@ fn tide_race(mm_per_month: F64) -> Site {
     clogging: [Clogging { name: "fast", mm_per_month }],
     logger: Logger { sample_every_s: 1, samples_per_value: 60, log_every_s: 60 },
     surge: site.Surge { height_m: 0.1, duration_s: 1800 },
+    limits: site.Limits { max_cleaning_days: 320 },
   }
 
   with_inlet_at(with_swell(site, 0.3, 200.0), 3.03)
@@ -100,7 +102,7 @@ fn plain_life(site: Site, inlet: Diameter, clogging: Clogging) -> Life {
 
 test "cleaning is due before a fault that would pass again" {
   site = Site { ..tide_race(2.5), inlets_mm: [40] }
-  expect estimated_life(site, 40, site.clogging[0]) == :lasts(188)
+  expect estimated_life(site, 40, site.clogging[0]) == :lasts(170)
   expect plain_life(site, 40, site.clogging[0]) == :lasts(117)
   expect advise(site).pick?.cleaning_days == 117
 }

@@ -3,6 +3,8 @@
 import math { tau }
 import ./well { gravity }
 
+const days_per_year = 365
+
 pub type Height = F64 where 0.0 <= it <= 200.0, "must be from 0 to 200"
 type Depth = F64 where 0.1 <= it <= 100.0, "must be from 0.1 to 100"
 type Amplitude = F64 where 0.001 <= it <= 20.0, "must be from 0.001 to 20"
@@ -44,6 +46,10 @@ pub data Water {
 fn Tide.frequency(self) -> F64 { tau / (@period_h * 3600.0) }
 fn Tide.angle(self, time: F64) -> F64 { @frequency() * time - @phase_deg.to_radians() }
 
+fn Tide.hours_later(self, hours: F64) -> Tide {
+  Tide { ..self, phase_deg: (@phase_deg - 360.0 * hours / @period_h) % 360.0 }
+}
+
 // Returns the true tide, which a perfect gauge would record. Times are in seconds.
 pub fn Conditions.tide_at(self, time: F64) -> F64 {
   @mean_depth_m + @tides.sum(tide => tide.amplitude_m * tide.angle(time).cos())
@@ -79,10 +85,24 @@ fn Mouth.drawdown(self, speed: F64) -> F64 {
   @drawdown_coefficient * speed * speed / (2.0 * gravity)
 }
 
+// Returns how fast the tide rises, in m/s.
+fn Conditions.rise_at(self, time: F64) -> F64 {
+  @tides.sum(tide => -tide.amplitude_m * tide.frequency() * tide.angle(time).sin())
+}
+
+// Returns the same sea with its time 0 moved on by whole days, to the stretch of this many hours in
+// which the tide runs hardest in a year.
+pub fn Conditions.at_springs(self, hours: Int) -> Conditions {
+  squared_rises =
+    List.filled_by(24 * days_per_year + hours, hour => @rise_at(3600.0 * F64(hour)).powi(2))
+  strengths = List.filled_by(days_per_year, day => squared_rises[24 * day..24 * day + hours].sum())
+  day = strengths.find_max_by(strength => strength) else panic("a year has a day")
+  Conditions { ..self, tides: @tides.map(tide => tide.hours_later(F64(24 * day))) }
+}
+
 // Returns the head at the inlet without the swell: the tide, less the current's suction.
 pub fn Conditions.calm_head_at(self, mouth: Mouth, time: F64) -> F64 {
-  rise = @tides.sum(tide => -tide.amplitude_m * tide.frequency() * tide.angle(time).sin())
-  @tide_at(time) - mouth.drawdown(@current.steady_m_s + rise * @current_per_rise())
+  @tide_at(time) - mouth.drawdown(@current.steady_m_s + @rise_at(time) * @current_per_rise())
 }
 
 // Solves ω² = g k tanh(k d) for the wave number k, by Newton's method from Eckart's estimate.

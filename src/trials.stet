@@ -11,6 +11,9 @@ pub type Millimetres = Decimal(1)
 const ripple_samples_per_second = 10
 const lag_logger = Logger { sample_every_s: 1, samples_per_value: 360, log_every_s: 360 }
 
+// This is a lunar day, which has a whole cycle of both the daily and the twice-daily tides.
+const spring_hours = 25
+
 // A well that passes less of the tide than this has no lag worth the name.
 const least_tide_gain = 0.5
 
@@ -33,12 +36,19 @@ pub fn ripple(site: Site, opening_mm: F64) -> Millimetres? {
 }
 
 // Returns how many seconds the well runs behind the tide, or none if it's too often dry to tell or
-// hardly follows the tide at all.
-//
+// hardly follows the tide at all. In calm water the lag grows with the tide's range, so this is the
+// worse of the site's own trial and one at the year's strongest tides.
+pub fn lag_seconds(site: Site, opening_mm: F64) -> Int? {
+  springs = Site { ..site, sea: site.sea.at_springs(spring_hours), trial_hours: spring_hours }
+  in_trial = try trial_lag_seconds(site, opening_mm)
+  at_springs = try trial_lag_seconds(springs, opening_mm)
+  if at_springs.abs() > in_trial.abs() { at_springs } else { in_trial }
+}
+
 // A late copy of the tide is a mix of the tide and its rate of rise, so this fits the record to
 // those two. It takes the current's suction as part of the tide. Otherwise a flood that's stronger
 // than the ebb would pass for a lag, and a stronger ebb would hide one.
-pub fn lag_seconds(site: Site, opening_mm: F64) -> Int? {
+fn trial_lag_seconds(site: Site, opening_mm: F64) -> Int? {
   mouth = gauge.mouth(site)
   var gauge = Gauge(site, opening_mm, :running), fit = Fit()
   for index in 0..lag_logger.values_in(site.trial_hours * 3600) {
