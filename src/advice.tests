@@ -164,3 +164,10 @@ test "a site that's described at neap tides gets an interval that holds at sprin
   pick = advise(neaps).pick else panic("12 mm lasts a month")
   expect fault(springs, opening_mm(12, springs.fastest_clogging(), pick.cleaning_days)) is none
 }
+
+test "an inlet that's passed over isn't acceptable if it has a fault too soon" {
+  limits = site.Limits { min_cleaning_days: 12, max_cleaning_days: 200 }
+  site = Site { ..tide_race(2.5), inlets_mm: [14, 22], limits }
+  expect plain_life(site, 22, site.clogging[0]) == :lasts(9)
+  expect advise(site).candidates.map(candidate => candidate.life) == [:lasts(14), :lasts(9)]
+}
