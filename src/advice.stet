@@ -201,6 +201,13 @@ pub fn advise(site: Site) -> Advice {
 
   claim if result.pick is some(pick) { trials.ripple(site, millimetres(pick.inlet)) == pick.ripple }
 
+  // No inlet is said to last long enough unless it does, whether it's recommended or not.
+  claim every other in result.candidates {
+    if other.life is :lasts(days) and days >= site.limits.min_cleaning_days {
+      lasts_long_enough(site, other.inlet)
+    }
+  }
+
   spec estimated = site.inlets_mm.map(inlet => candidate(site, inlet))
   claim result.candidates == estimated
     or result.candidates == estimated.map(estimate => confirmed(site, estimate))
