@@ -35,9 +35,9 @@ if the output couldn't be written.
 - **The errors** are the valid logged values less the true tide. Suction makes the mean negative.
 - **Good for** is the last day before the inlet breaks a limit on surge or lag, at the fastest rate
   of clogging. That's also the proposed cleaning interval, with no margin added. Every day is tried
-  for the recommended inlet. The other inlets and the slower rates are searched by halves, and then
-  day by day if they'd outlast an opening that's known to fail. To have another inlet tried on every
-  day, list it alone.
+  for the recommended inlet, and every day up to `min_cleaning_days` for the others. Past that, they
+  and the slower rates are searched by halves, and then day by day if they'd outlast an opening
+  that's known to fail. To have another inlet tried on every day, list it alone.
 
 The smoothest inlet that's good for at least `min_cleaning_days` is recommended.
 
@@ -72,6 +72,8 @@ Proved:
   would break one. No other row is marked `RECOMMENDED` unless it's the same size.
 - **Nothing better is missed.** If an inlet with a measured ripple meets the limits on every day up
   to `min_cleaning_days`, then an inlet is recommended, and it has no more ripple than that one.
+- **The other verdicts.** An inlet is marked `RECOMMENDED` or `acceptable` just when it meets the
+  limits on every whole day up to `min_cleaning_days`, at the fastest rate.
 - **Surge shown.** Given the simulated values with and without the surge, every start of the surge and
   timing of the logger that's tried has a value that's valid in both and shows that percentage, unless
   it's 0. One of them doesn't show one percent more. The timings are each sample of an interval, with one offset
@@ -102,7 +104,7 @@ Only tested:
 Neither proved nor tried in a run:
 - The limits between two whole days, or on every day at a slower rate. The well then passes through
   the same range of openings, but a fault that lasts under a day at the fastest rate could be missed.
-- Every day of an inlet that isn't recommended. Its "good for" can be too long if a fault comes and
-  goes, as the lag of an inlet that's often dry can.
+- The days past `min_cleaning_days` of an inlet that isn't recommended. Its "good for" can be too
+  long if a fault comes and goes, as the lag of an inlet that's often dry can. The table says so.
 - Every moment in the swell. The surge's starts are spread over the slowest wave or beat, within a
   day. The very worst moment usually shows at most a point less, but can show a few points less.

@@ -89,18 +89,29 @@ fn first_faulty_day(site: Site, inlet: Diameter, clogging: Clogging, end: Days) 
   has_fault.find(true)
 }
 
+// Estimates a life, and cuts it short if any day up to `last_day` has a fault.
+fn life_tried_until(site: Site, inlet: Diameter, clogging: Clogging, last_day: Days) -> Life {
+  claim (result is :lasts(_)) == is_sound(site, inlet, clogging, 0)
+  claim if result is :lasts(days) {
+    is_edge(site, inlet, clogging, days)
+      and every day in 0..=min(days, last_day) { is_sound(site, inlet, clogging, day) }
+  }
+
+  estimate = estimated_life(site, inlet, clogging)
+  :lasts(days) = estimate else return estimate
+  if first_faulty_day(site, inlet, clogging, min(days, last_day + 1)) is some(day) {
+    :lasts(day - 1)
+  } else {
+    estimate
+  }
+}
+
 // Finds the last day before a clogging inlet's first fault.
 fn life(site: Site, inlet: Diameter, clogging: Clogging) -> Life {
   claim (result is :lasts(_)) == is_sound(site, inlet, clogging, 0)
   claim if result is :lasts(days) { is_life(site, inlet, clogging, days) }
 
-  estimate = estimated_life(site, inlet, clogging)
-  :lasts(days) = estimate else return estimate
-  if first_faulty_day(site, inlet, clogging, days) is some(day) {
-    :lasts(day - 1)
-  } else {
-    estimate
-  }
+  life_tried_until(site, inlet, clogging, site.limits.max_cleaning_days)
 }
 
 // What decides whether an inlet is recommended.
@@ -114,11 +125,24 @@ pub data Pick { inlet: Diameter, ripple: Millimetres, cleaning_days: Days }
 
 pub data Advice { candidates: List<Candidate>, pick: Pick? }
 
+// Whether its life ends at a fault or the limit, and is long enough just when the inlet really is.
+spec fn has_true_verdict(site: Site, candidate: Candidate) -> Bool {
+  match candidate.life {
+    :unfit(_) => not lasts_long_enough(site, candidate.inlet)
+    :lasts(days) => is_edge(site, candidate.inlet, site.fastest_clogging(), days)
+      and (days >= site.limits.min_cleaning_days) == lasts_long_enough(site, candidate.inlet)
+  }
+}
+
+// Its verdict rests on the days up to `min_cleaning_days`, so each of those is tried.
 fn candidate(site: Site, inlet: Diameter) -> Candidate {
+  claim result.inlet == inlet and result.ripple == trials.ripple(site, millimetres(inlet))
+  claim has_true_verdict(site, result)
+
   Candidate {
     inlet,
     ripple: trials.ripple(site, millimetres(inlet)),
-    life: estimated_life(site, inlet, site.fastest_clogging()),
+    life: life_tried_until(site, inlet, site.fastest_clogging(), site.limits.min_cleaning_days),
   }
 }
 
@@ -174,6 +198,12 @@ fn estimates_hold(site: Site, estimates: [Candidate], pick: Pick) -> Bool {
 }
 
 fn confirmed(site: Site, estimate: Candidate) -> Candidate {
+  claim result.inlet == estimate.inlet and result.ripple == estimate.ripple
+  claim has_true_verdict(site, result)
+  claim if result.life is :lasts(days) {
+    is_life(site, result.inlet, site.fastest_clogging(), days)
+  }
+
   Candidate { ..estimate, life: life(site, estimate.inlet, site.fastest_clogging()) }
 }
 
@@ -201,12 +231,8 @@ pub fn advise(site: Site) -> Advice {
 
   claim if result.pick is some(pick) { trials.ripple(site, millimetres(pick.inlet)) == pick.ripple }
 
-  // No inlet is said to last long enough unless it does, whether it's recommended or not.
-  claim every other in result.candidates {
-    if other.life is :lasts(days) and days >= site.limits.min_cleaning_days {
-      lasts_long_enough(site, other.inlet)
-    }
-  }
+  // An inlet is said to last long enough just when it does, whether it's recommended or not.
+  claim every other in result.candidates { has_true_verdict(site, other) }
 
   spec estimated = site.inlets_mm.map(inlet => candidate(site, inlet))
   claim result.candidates == estimated

@@ -88,6 +88,14 @@ test "compare gives each inlet a verdict, and recommends one" with scenarios {
   })
 }
 
+test "compare says so when a life in its table is an estimate" with scenarios {
+  with_tool(() => {
+    warning = "Past 30 days, an acceptable inlet's life is an estimate, which can be too long."
+    expect compare_reef("60", "[14.4, 20]").stdout.lines().has(warning)
+    expect not compare_reef("60", "[8, 20]").stdout.contains("estimate")
+  })
+}
+
 test "when every inlet hides the surge, none is recommended" with scenarios {
   with_tool(() => {
     result = compare_reef("60", "[0.1, 3]")

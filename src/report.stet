@@ -80,6 +80,16 @@ fn verdict(site: Site, candidate: Candidate, pick: Pick?) -> Str {
   }
 }
 
+// Only the recommended inlet is always tried on every day of its life.
+fn estimate_footnote(site: Site, found: Advice) -> Text {
+  if not found.candidates.any(candidate => verdict(site, candidate, found.pick) == "acceptable") {
+    return ""
+  }
+
+  "Past {days(site.limits.min_cleaning_days)}, an acceptable inlet's life is an estimate, which can be too long.\n"
+    + "To have it tried on every day, list that inlet alone.\n"
+}
+
 fn recommendation(site: Site, pick: Pick) -> Text {
   lives = parallel.map(site.clogging, clogging => advice.life_of_pick(site, pick, clogging))
   var rows = List<List<Text>>()
@@ -122,6 +132,7 @@ pub fn comparison(site: Site, found: Advice) -> Text {
     + unicode.format_table(rows, [:right; 7])
     + "\n"
     + footnotes(figures)
+    + estimate_footnote(site, found)
     + "\n"
     + if found.pick is some(pick) { recommendation(site, pick) } else { refusal(site) }
 }

@@ -11,6 +11,8 @@ inlet   ripple  tidal lag  surge shown  mean error  rms error   good for  verdic
 60 mm  80.9 mm        5 s         100%     -7.4 mm     9.3 mm  365+ days  acceptable
 
 The inlet was above water for 21 of 250 logged values, which are invalid and left out.
+Past 30 days, an acceptable inlet's life is an estimate, which can be too long.
+To have it tried on every day, list that inlet alone.
 
 Fit the 20 mm inlet, and clean it every 67 days.
 At each rate of clogging, it's good for:
