@@ -124,3 +124,17 @@ test "a limit that's misspelled, doubled or null doesn't fall back to its defaul
   expect mistake("120", `120, "max_lag_s": 3000`) == `"limits.max_lag_s": appears twice`
   expect mistake("120", "null") == `"limits.max_lag_s": is null`
 }
+
+test "a sea that just reaches the top of the well isn't over it" {
+  var site = wharf()
+  site.sea = sea.Conditions {
+    mean_depth_m: 1.1,
+    tides: [
+      sea.Tide { amplitude_m: 0.1, period_h: 12.0 },
+      sea.Tide { amplitude_m: 0.2, period_h: 12.4 },
+    ],
+  }
+
+  site.well = Well { ..site.well, top_m: 1.9, inlet_height_m: 0.2 }
+  site.check()
+}
