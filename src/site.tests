@@ -138,3 +138,25 @@ test "a sea that just reaches the top of the well isn't over it" {
   site.well = Well { ..site.well, top_m: 1.9, inlet_height_m: 0.2 }
   site.check()
 }
+
+type Millimetres = Int where 1 <= it <= 20_000
+
+test "a well is refused just when the sea comes over it, to the millimetre" (
+  depth: Millimetres,
+  tide: Millimetres,
+  swell: Millimetres,
+) {
+  var site = wharf()
+  site.sea = sea.Conditions {
+    mean_depth_m: F64(2000 + depth) / 1000.0,
+    tides: [sea.Tide { amplitude_m: F64(tide) / 1000.0, period_h: 12.0 }],
+    swell: [sea.Swell { height_m: F64(swell) / 1000.0, period_s: 12.0 }],
+  }
+
+  // The swell's crest is half of its height up, and the surge is 500 mm.
+  highest = F64(2 * (2000 + depth + tide + 500) + swell) / 2.0
+  site.well.top_m = highest / 1000.0
+  site.check()
+  site.well.top_m = (highest - 1.0) / 1000.0
+  expect site.check() fails Mistake { .. }
+}
