@@ -80,6 +80,9 @@ pub fn Site.clogging_named(self, name: Text?) -> Clogging {
   }
 }
 
+// It's rounded to a micrometre, so that heights that add up to the well's top don't pass it.
+fn Site.highest_water(self) -> F64 { (@sea.highest_crest() + @surge.metres()).round_to(6) }
+
 // Whether the fields make a gauge that can be simulated, and leave something to advise on.
 pub spec fn Site.fits_together(self) -> Bool {
   not @inlets_mm.is_empty()
@@ -88,7 +91,7 @@ pub spec fn Site.fits_together(self) -> Bool {
     and Set.of(@clogging.map(rate => rate.name)).size == @clogging.size
     and (every inlet in @inlets_mm { inlet <= @well.diameter_mm })
     and @well.inlet_height_m < @well.top_m
-    and not (@sea.highest_crest() + @surge.metres() > @well.top_m)
+    and not (@highest_water() > @well.top_m)
 }
 
 // Checks what no single field can show.
@@ -114,7 +117,7 @@ fn Site.check(self) {
   }
 
   // The model has no water coming in over the top.
-  highest = @sea.highest_crest() + @surge.metres()
+  highest = @highest_water()
   if highest > @well.top_m {
     fail Mistake {
       message: "tide, swell and surge can reach {highest.to_fixed(3)} m, which is over well.top_m",
