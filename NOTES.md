@@ -9,6 +9,13 @@
   such as seasons, and the fastest one sets it.
 - **Should an inlet that's dry for most of the tide be recommended at all?** It can be, if its valid
   readings meet the limits. But its lag rests on the top of the tide alone, and can even be negative.
+  Its surge is still tried at the highest tide, so one that's dry for 230 of 250 values can be
+  recommended as showing 98%, though it would miss most real surges. A limit on invalid values would
+  refuse it.
+- **Should a swell or a tide that's too big for the depth be refused?** A 5 m swell in 3 m of water,
+  or a tide that falls below the seabed, gets advice if the well is tall enough. The first would
+  break, so its figures mean little, and its surge can show as over 100%. The second may be a reef
+  that dries, or a slipped decimal point.
 
 ## Rules that must always hold
 1. An inlet that hides the test surge is never recommended, however smooth its record.
@@ -19,8 +26,9 @@
 6. A mistake in our site file is pointed out, and never turned into advice.
 
 ## Other rules that a user would notice
-- An inlet whose lag can't be measured fails the lag limit. That's when either trial has fewer than ten
-  six-minute spans with the inlet under water, or the well passes less than half of the tide.
+- An inlet whose lag can't be measured fails the lag limit. That's when either of its trials has
+  fewer than ten six-minute spans with the inlet under water, or the well passes less than half of
+  the tide.
 - An inlet's life ends at its first fault, even if more growth would cure it. That can happen to the
   lag of an inlet that's often dry.
 - Of two inlets with the same ripple, to 0.1 mm, the wider is recommended.
@@ -30,6 +38,7 @@
   included, is below that point at that instant. The well then drains no lower than the inlet.
 - A logged value counts toward the surge only if it would be valid without the surge too, and starts
   within about one logging interval of the surge's end.
+- The errors and the count of invalid values are from time 0 alone, even if that's at neaps.
 - A site whose tide, swell and surge could add up to more than the top of the well is refused.
 - A record has whole intervals only. Its time 0 is the tides' time 0, whatever `--age` is.
 - The well runs for an hour before time 0, so a shut inlet holds the tide of that earlier time.

@@ -56,7 +56,7 @@ Heights are in metres above the seabed. A value in brackets is the default.
 | `logger` | Every `log_every_s`, it averages `samples_per_value` samples, `sample_every_s` apart. The value is timed at their middle |
 | `surge` | The sea jumps by `height_m` for `duration_s`, and drops back |
 | `limits` | `min_surge_percent` (80), `max_lag_s` (120), `min_cleaning_days` (30), `max_cleaning_days` (365) |
-| `trial_hours` (25) | How much tide, from time 0, the lag and the errors are measured over. The example takes about 2 s, and with 720 hours about a minute. A longer cleaning interval takes longer to try |
+| `trial_hours` (25) | How much tide, from time 0, the lag and the errors are measured over. The example takes about 3 s, and with 720 hours about a minute. A longer cleaning interval takes longer to try |
 
 The level moves at Cd × (inlet ÷ well)² × √(2g × difference). The swell's pressure and speed at the
 inlet follow linear wave theory at the mean depth, and it travels along the current. The model has
@@ -95,16 +95,21 @@ flow in each step are within the bounds that its proof needs.
 Only tested:
 - The sea's motion, the inlet's conductance, and the measuring of ripple and lag, against answers
   worked out by hand and a plain model with tiny steps.
-- The running of the two wells in the surge trial, and the times of their samples, against a plain
-  model on wet and dry inlets, and against the real log as the surge moves through an interval and
-  through the swell.
+- The running of the two wells in the surge trial, and the times of their starts and samples, against
+  a plain model on wet and dry inlets, and against the real log as the surge moves through an
+  interval and through the swell.
+- Finding the year's strongest tides, against the worst day's lag worked out by hand in calm water.
 - How growth narrows the inlet, the working out of the logger's times, the levels between two steps,
   the sum of tide, swell and surge that's compared with the top, reading the site file, and printing.
 
 Neither proved nor tried in a run:
 - The limits between two whole days, or on every day at a slower rate. The well then passes through
-  the same range of openings, but a fault that lasts under a day at the fastest rate could be missed.
+  the same range of openings, but a fault that lasts under a day at the fastest rate could be missed,
+  and the life at a slower rate would then be too long.
 - The days past `min_cleaning_days` of an inlet that isn't recommended. Its "good for" can be too
   long if a fault comes and goes, as the lag of an inlet that's often dry can. The table says so.
 - Every moment in the swell. The surge's starts are spread over the slowest wave or beat, within a
   day. The very worst moment usually shows at most a point less, but can show a few points less.
+- The lag outside its two trials. In a slight swell it can be a few percent longer at neaps, and that
+  of an inlet that's often dry can change a lot from day to day.
+- A surge that doesn't come at the highest tide. One that comes while the inlet is dry isn't logged.
