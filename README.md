@@ -74,10 +74,10 @@ Proved:
   to `min_cleaning_days`, then an inlet is recommended, and it has no more ripple than that one.
 - **The other verdicts.** An inlet is marked `RECOMMENDED` or `acceptable` just when it meets the
   limits on every whole day up to `min_cleaning_days`, at the fastest rate.
-- **Surge shown.** Given the simulated values with and without the surge, every start of the surge and
-  timing of the logger that's tried has a value that's valid in both and shows that percentage, unless
-  it's 0. One of them doesn't show one percent more. The timings are each sample of an interval, with one offset
-  for each second between two samples.
+- **Surge shown.** Given the simulated values with and without the surge, every start of the surge
+  and timing of the logger that's tried has a value that's valid in both and shows that percentage,
+  unless it's 0. One of them doesn't show one percent more. The timings are each sample of an
+  interval, with one offset for each second between two samples.
 - **Averaging.** Each logged value is the mean of exactly the configured number of samples, to the
   nearest micrometre, and is invalid just when one of them is. In the record, the lag and the errors,
   those are the samples that the well gave at the logger's times for that interval.
