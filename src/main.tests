@@ -192,3 +192,39 @@ test "an inlet that shuts during a record holds its level from then on" with sce
     expect Set.of(levels[37..].filter(level => level != "")).size == 1
   })
 }
+
+// Writes site.json: the example with a 25 mm inlet, cleaned within 30 days, and with these edits.
+fn write_wharf(edits: [(Str, Str)]) {
+  var site = wharf_text().replace("10, 15, 20, 25, 30, 40, 60", "25").replace("365", "30")
+  for (from, to) in edits {
+    if site.count(from) != 1 { panic("an edit names one place in the site") }
+    site = site.replace(from, to)
+  }
+
+  write_file("site.json", site)
+}
+
+fn inlet_at(height_m: Str) -> (Str, Str) { ("1.9", height_m) }
+const from_neaps = (`"phase_deg": 20`, `"phase_deg": 180`)
+
+fn too_dry(percent: Int, limit: Int) -> CommandResult {
+  CommandResult {
+    exit_code: 1,
+    stdout: "Over a year the inlet is dry for {percent}% of the time, and the limit is {limit}%.\n"
+      + "No inlet is recommended. Set it lower, or raise limits.max_dry_percent.\n",
+  }
+}
+
+test "an inlet that's mostly dry gets no advice" with scenarios {
+  with_tool(() => {
+    write_wharf([inlet_at("3.0")])
+    expect run_command("compare site.json") == too_dry(75, 5)
+  })
+}
+
+test "an inlet that's too dry gets no advice, even if the trial never uncovers it" with scenarios {
+  with_tool(() => {
+    write_wharf([inlet_at("2.1"), from_neaps])
+    expect run_command("compare site.json") == too_dry(12, 5)
+  })
+}
