@@ -31,7 +31,8 @@
     "min_surge_percent": 80,
     "max_lag_s": 120,
     "min_cleaning_days": 30,
-    "max_cleaning_days": 365
+    "max_cleaning_days": 365,
+    "max_dry_percent": 5
   },
   "trial_hours": 25
 }

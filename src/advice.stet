@@ -213,7 +213,14 @@ spec fn lasts_long_enough(site: Site, inlet: Diameter) -> Bool {
   }
 }
 
+spec fn is_wet_enough(site: Site) -> Bool {
+  100 * site.sea.dry_moments(site.well.inlet_height_m) <= site.limits.max_dry_percent * 87_600
+}
+
 pub fn advise(site: Site) -> Advice {
+  // No inlet is recommended if it would be dry for more of the year than the keepers allow.
+  claim if result.pick is not none { is_wet_enough(site) }
+
   // The recommended inlet shows the surge and keeps up with the tide on every day, from when it's
   // clean until its cleaning is due. On the day after, it doesn't.
   claim if result.pick is some(pick) {

@@ -61,6 +61,17 @@ pub fn Conditions.highest_crest(self) -> F64 {
   @highest_tide() + @swell.sum(swell => swell.height_m / 2.0)
 }
 
+// Whether the tide, less half the height of every swell, is below the inlet, to the micrometre.
+pub fn Conditions.is_dry_at(self, inlet_height_m: F64, time: F64) -> Bool {
+  trough = @tide_at(time) - @swell.sum(swell => swell.height_m / 2.0)
+  trough.round_to(6) < inlet_height_m.round_to(6)
+}
+
+// How many of a year's moments are dry. They're six minutes apart, and the first is at time 0.
+pub spec fn Conditions.dry_moments(self, inlet_height_m: F64) -> Int {
+  range_list(0, 87_600).count(moment => @is_dry_at(inlet_height_m, 360.0 * F64(moment)))
+}
+
 // Returns how long the swell takes to go through its slowest pattern, which is either one wave or
 // the beat in which two swells add up and then cancel. Two with the same period never beat.
 pub fn Conditions.slowest_pattern_seconds(self) -> F64 {

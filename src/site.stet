@@ -12,6 +12,7 @@ type GrowthRate = F64 where 0.0 <= it <= 1000.0, "must be from 0 to 1000"
 pub type SurgeHeight = Decimal(3) where 0.01 <= it <= 50, "must be from 0.01 to 50"
 type SurgeSeconds = Int where 10 <= it <= 86_400
 type Percent = Int where 1 <= it <= 100
+type DryPercent = Int where 0 <= it <= 100
 type LagSeconds = Int where 0 <= it <= 3600
 type TrialHours = Int where 13 <= it <= 8784
 
@@ -34,6 +35,7 @@ pub data Limits {
   max_lag_s: LagSeconds = 120,
   min_cleaning_days: Days = 30,
   max_cleaning_days: Days = 365,
+  max_dry_percent: DryPercent = 5,
 }
   where 1 <= min_cleaning_days <= max_cleaning_days,
     "min_cleaning_days must be from 1 to max_cleaning_days"

@@ -80,6 +80,7 @@ test "the defaults are those in the README" {
     max_lag_s: 120,
     min_cleaning_days: 30,
     max_cleaning_days: 365,
+    max_dry_percent: 5,
   }
 }
 
@@ -107,6 +108,7 @@ test "a number that's just out of range is refused, with its field's name" {
     ("max_lag_s", "120", "-1", "3601"),
     ("min_cleaning_days", "30", "-1", "3651"),
     ("max_cleaning_days", "365", "-1", "3651"),
+    ("max_dry_percent", "5", "-1", "101"),
     ("trial_hours", "25", "12", "8785"),
   )
 
@@ -123,6 +125,17 @@ test "a limit that's misspelled, doubled or null doesn't fall back to its defaul
   expect mistake("max_lag_s", "max_lag").contains("max_lag isn't allowed here")
   expect mistake("120", `120, "max_lag_s": 3000`) == `"limits.max_lag_s": appears twice`
   expect mistake("120", "null") == `"limits.max_lag_s": is null`
+}
+
+test "the limit on dry time is a whole number from 0 to 100" {
+  given = `"max_dry_percent": 5`
+  for right in [0, 100] {
+    site = parse(wharf_text().replace(given, "\"max_dry_percent\": {right}"))
+    expect site.limits.max_dry_percent == right
+  }
+
+  wrong = each("5.5", `"5"`, "null", "true", "[5]")
+  expect mistake(given, "\"max_dry_percent\": {wrong}").starts_with(`"limits.max_dry_percent": `)
 }
 
 test "a sea that just reaches the top of the well isn't over it" {
