@@ -1,17 +1,6 @@
 # Notes
 
 ## Open questions about the spec
-- **When does an inlet "hide" the surge?** The spec gives no threshold. Here it's when the log shows
-  less than a share of the surge's height, which the keepers set.
-- **What of a logged value with only some of its samples dry?** It can't both leave them out and
-  average the configured number, so the whole value is invalid.
-- **Which of several "rates of clogging" sets the cleaning interval?** They're read as alternatives,
-  such as seasons, and the fastest one sets it.
-- **Should an inlet that's dry for most of the tide be recommended at all?** It can be, if its valid
-  readings meet the limits. But its lag rests on the top of the tide alone, and can even be negative.
-  Its surge is still tried at the highest tide, so one that's dry for 230 of 250 values can be
-  recommended as showing 98%, though it would miss most real surges. A limit on invalid values would
-  refuse it.
 - **Should a swell or a tide that's too big for the depth be refused?** A 5 m swell in 3 m of water,
   or a tide that falls below the seabed, gets advice if the well is tall enough. The first would
   break, so its figures mean little, and its surge can show as over 100%. The second may be a reef
@@ -24,8 +13,15 @@
 4. Water flows toward the level outside, by the square root of the difference, and never past it.
 5. If we clean as often as proposed, the inlet still shows the surge and keeps up with the tide.
 6. A mistake in our site file is pointed out, and never turned into advice.
+7. No inlet is recommended if it would be dry for more of the year than we allow.
 
 ## Other rules that a user would notice
+- An inlet "hides" the surge when the log shows less than `min_surge_percent` of the surge's height.
+- A logged value with only some of its samples dry is wholly invalid, since it can't both leave them
+  out and average the configured number.
+- The rates of clogging are alternatives, such as seasons, and the fastest sets the interval.
+- For the dry share, the trough and the inlet's height are each rounded to a micrometre, and a trough
+  that's exactly at the inlet isn't dry.
 - An inlet whose lag can't be measured fails the lag limit. That's when either of its trials has
   fewer than ten six-minute spans with the inlet under water, or the well passes less than half of
   the tide.

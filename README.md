@@ -41,6 +41,14 @@ if the output couldn't be written.
 
 The smoothest inlet that's good for at least `min_cleaning_days` is recommended.
 
+Below the table is the **dry share**: how much of a year the inlet is out of the water. The true tide
+is taken every six minutes for 365 days from time 0, and a moment is dry when that tide, less half
+the height of every swell, is below the inlet. The percentage is rounded up. If it's over
+`max_dry_percent`, `compare` prints just this, though `explain` and `record` work as usual:
+
+    Over a year the inlet is dry for 75% of the time, and the limit is 5%.
+    No inlet is recommended. Set it lower, or raise limits.max_dry_percent.
+
 ## The site file
 Heights are in metres above the seabed. A value in brackets is the default.
 
@@ -55,7 +63,7 @@ Heights are in metres above the seabed. A value in brackets is the default.
 | `clogging` | For each season or coating, a `name`, and the `mm_per_month` (30 days) that growth adds all round the inlet's rim |
 | `logger` | Every `log_every_s`, it averages `samples_per_value` samples, `sample_every_s` apart. The value is timed at their middle |
 | `surge` | The sea jumps by `height_m` for `duration_s`, and drops back |
-| `limits` | `min_surge_percent` (80), `max_lag_s` (120), `min_cleaning_days` (30), `max_cleaning_days` (365) |
+| `limits` | `min_surge_percent` (80), `max_lag_s` (120), `min_cleaning_days` (30), `max_cleaning_days` (365), and `max_dry_percent` (5), a whole number from 0 to 100 |
 | `trial_hours` (25) | How much tide, from time 0, the lag and the errors are measured over. The example takes about 3 s, and with 720 hours about a minute. A longer cleaning interval takes longer to try |
 
 The level moves at Cd × (inlet ÷ well)² × √(2g × difference). The swell's pressure and speed at the
@@ -70,8 +78,12 @@ Proved:
 - **The advice.** The recommended inlet's surge and lag meet your limits on every whole day from a
   cleaning to the next, at the fastest rate. Its interval is within your limits, and one day more
   would break one. No other row is marked `RECOMMENDED` unless it's the same size.
-- **Nothing better is missed.** If an inlet with a measured ripple meets the limits on every day up
-  to `min_cleaning_days`, then an inlet is recommended, and it has no more ripple than that one.
+- **The dry share.** It's the percentage of the year's 87,600 moments that are found to be dry,
+  rounded up. No inlet is recommended if it's over `max_dry_percent`. Whether one moment is dry is
+  only tested.
+- **Nothing better is missed.** If the dry share is within its limit, and an inlet with a measured
+  ripple meets the other limits on every day up to `min_cleaning_days`, then an inlet is
+  recommended, and it has no more ripple than that one.
 - **The other verdicts.** An inlet is marked `RECOMMENDED` or `acceptable` just when it meets the
   limits on every whole day up to `min_cleaning_days`, at the fastest rate.
 - **Surge shown.** Given the simulated values with and without the surge, every start of the surge
@@ -99,6 +111,8 @@ Only tested:
   a plain model on wet and dry inlets, and against the real log as the surge moves through an
   interval and through the swell.
 - Finding the year's strongest tides, against the worst day's lag worked out by hand in calm water.
+- Whether a moment of the year is dry, against shares worked out by hand, troughs at the inlet to the
+  micrometre, and a year of the running sea.
 - How growth narrows the inlet, the working out of the logger's times, the levels between two steps,
   the sum of tide, swell and surge that's compared with the top, reading the site file, and printing.
 

@@ -123,7 +123,11 @@ pub data Candidate {
 
 pub data Pick { inlet: Diameter, ripple: Millimetres, cleaning_days: Days }
 
-pub data Advice { candidates: List<Candidate>, pick: Pick? }
+pub data Advice {
+  dry_percent: Int,             // of a year
+  candidates: List<Candidate>,  // empty if that's over the limit
+  pick: Pick?,
+}
 
 // Whether its life ends at a fault or the limit, and is long enough just when the inlet really is.
 spec fn has_true_verdict(site: Site, candidate: Candidate) -> Bool {
@@ -192,6 +196,10 @@ fn is_refuted(site: Site, pick: Pick, inlet: Diameter, clogging: Clogging, estim
 
 // Whether the pick has no fault on any day, and no other estimate is known to be too long.
 fn estimates_hold(site: Site, estimates: [Candidate], pick: Pick) -> Bool {
+  claim if result {
+    every day in 0..pick.cleaning_days { is_sound(site, pick.inlet, site.fastest_clogging(), day) }
+  }
+
   fastest = site.fastest_clogging()
   not estimates.any(other => is_refuted(site, pick, other.inlet, fastest, other.life))
     and first_faulty_day(site, pick.inlet, fastest, pick.cleaning_days) is none
@@ -221,6 +229,10 @@ pub fn advise(site: Site) -> Advice {
   // No inlet is recommended if it would be dry for more of the year than the keepers allow.
   claim if result.pick is not none { is_wet_enough(site) }
 
+  // The share that's reported is the site's, and it's over the limit just when the site is too dry.
+  claim result.dry_percent == site.sea.dry_percent(site.well.inlet_height_m)
+  claim site.limits.allows_dry(result.dry_percent) == is_wet_enough(site)
+
   // The recommended inlet shows the surge and keeps up with the tide on every day, from when it's
   // clean until its cleaning is due. On the day after, it doesn't.
   claim if result.pick is some(pick) {
@@ -231,7 +243,9 @@ pub fn advise(site: Site) -> Advice {
 
   // An inlet that would have done is only passed over for one that's at least as smooth.
   claim every inlet in site.inlets_mm {
-    if lasts_long_enough(site, inlet) and trials.ripple(site, millimetres(inlet)) is some(ripple) {
+    if is_wet_enough(site)
+        and lasts_long_enough(site, inlet)
+        and trials.ripple(site, millimetres(inlet)) is some(ripple) {
       result.pick is some(pick) and pick.ripple <= ripple
     }
   }
@@ -242,9 +256,19 @@ pub fn advise(site: Site) -> Advice {
   claim every other in result.candidates { has_true_verdict(site, other) }
 
   spec estimated = site.inlets_mm.map(inlet => candidate(site, inlet))
-  claim result.candidates == estimated
-    or result.candidates == estimated.map(estimate => confirmed(site, estimate))
+  claim if is_wet_enough(site) {
+    result.candidates == estimated
+      or result.candidates == estimated.map(estimate => confirmed(site, estimate))
+  } else {
+    result.candidates.is_empty()
+  }
+
   claim result.pick == choose(result.candidates, site.limits.min_cleaning_days)
+
+  dry_percent = site.sea.dry_percent(site.well.inlet_height_m)
+  if not site.limits.allows_dry(dry_percent) {
+    return Advice { dry_percent, candidates: [], pick: none }
+  }
 
   estimates = parallel.map(site.inlets_mm, inlet => candidate(site, inlet))
   first_pick = choose(estimates, site.limits.min_cleaning_days)
@@ -253,10 +277,14 @@ pub fn advise(site: Site) -> Advice {
   // it.
   if first_pick is some(pick) and not estimates_hold(site, estimates, pick) {
     candidates = estimates.map(estimate => confirmed(site, estimate))
-    return Advice { candidates, pick: choose(candidates, site.limits.min_cleaning_days) }
+    return Advice {
+      dry_percent,
+      candidates,
+      pick: choose(candidates, site.limits.min_cleaning_days),
+    }
   }
 
-  Advice { candidates: estimates, pick: first_pick }
+  Advice { dry_percent, candidates: estimates, pick: first_pick }
 }
 
 // Returns how long the recommended inlet lasts at one of the site's rates of clogging. A slower

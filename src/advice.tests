@@ -82,7 +82,7 @@ fn tide_race(mm_per_month: F64) -> Site {
     clogging: [Clogging { name: "fast", mm_per_month }],
     logger: Logger { sample_every_s: 1, samples_per_value: 60, log_every_s: 60 },
     surge: site.Surge { height_m: 0.1, duration_s: 1800 },
-    limits: site.Limits { max_cleaning_days: 320 },
+    limits: site.Limits { max_cleaning_days: 320, max_dry_percent: 100 },
   }
 
   with_inlet_at(with_swell(site, 0.3, 200.0), 3.03)
@@ -128,7 +128,12 @@ test "the advice is the same as if every day of every inlet were tried" {
   drying = Site { ..with_inlet_at(with_swell(lagoon(), 0.5, 60.0), 2.9), clogging: [one_mm_a_day] }
   var site = each(tide_race(15.0), tide_race(22.0), drying)
   site.inlets_mm = [24, 18, 40, 30]
-  site.limits = site.Limits { min_cleaning_days: each(3, 12), max_cleaning_days: each(28, 60) }
+  site.limits = site.Limits {
+    min_cleaning_days: each(3, 12),
+    max_cleaning_days: each(28, 60),
+    max_dry_percent: 100,
+  }
+
   candidates = site.inlets_mm.map(inlet => Candidate {
     inlet,
     ripple: trials.ripple(site, millimetres(inlet)),
@@ -166,7 +171,7 @@ test "a site that's described at neap tides gets an interval that holds at sprin
 }
 
 test "an inlet that's passed over isn't acceptable if it has a fault too soon" {
-  limits = site.Limits { min_cleaning_days: 12, max_cleaning_days: 200 }
+  limits = site.Limits { min_cleaning_days: 12, max_cleaning_days: 200, max_dry_percent: 100 }
   site = Site { ..tide_race(2.5), inlets_mm: [14, 22], limits }
   expect plain_life(site, 22, site.clogging[0]) == :lasts(9)
   expect advise(site).candidates.map(candidate => candidate.life) == [:lasts(14), :lasts(9)]

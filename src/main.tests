@@ -3,6 +3,7 @@ import server/scenarios { CommandResult, run_command, start_command, write_file 
 import ./helpers { wharf_text }
 
 // A tide of 0.5 m, which is below the inlet from hour 4 to hour 8, and a value every hour.
+// That's dry for a third of the time, so the site allows it.
 const reef = """
   \{
     "well": \{ "diameter_mm": 300, "top_m": 5, "inlet_height_m": 2.75 },
@@ -10,7 +11,8 @@ const reef = """
     "sea": \{ "mean_depth_m": 3, "tides": [\{ "amplitude_m": 0.5, "period_h": 12 }] },
     "clogging": [\{ "name": "slow", "mm_per_month": 0 }, \{ "name": "fast", "mm_per_month": 3 }],
     "logger": \{ "sample_every_s": 1, "samples_per_value": 2, "log_every_s": 3600 },
-    "surge": \{ "height_m": 0.5, "duration_s": 600 }
+    "surge": \{ "height_m": 0.5, "duration_s": 600 },
+    "limits": \{ "max_dry_percent": 40 }
   }
   """
 
@@ -129,8 +131,8 @@ test "explain adds the causes one at a time" with scenarios {
 
 // Runs `compare` on the reef with a value every minute, under these limits.
 fn compare_within(limits: Str, inlets: Str) -> CommandResult {
-  site = reef.replace("3600", "60").replace("[30]", "{inlets}, \"limits\": \{ {limits} }")
-  write_file("site.json", site)
+  site = reef.replace("3600", "60").replace("[30]", inlets)
+  write_file("site.json", site.replace(`"max_dry_percent"`, "{limits}, \"max_dry_percent\""))
   run_command("compare site.json")
 }
 
@@ -226,5 +228,68 @@ test "an inlet that's too dry gets no advice, even if the trial never uncovers i
   with_tool(() => {
     write_wharf([inlet_at("2.1"), from_neaps])
     expect run_command("compare site.json") == too_dry(12, 5)
+  })
+}
+
+// What `compare` prints for a site from `write_wharf`, given all but its heading.
+fn comparison(exit_code: u8, body: Str) -> CommandResult {
+  CommandResult {
+    exit_code,
+    stdout: "An inlet must show 80% of the surge and lag at most 120 s, for 30 days of the fastest clogging.\n"
+      + "These figures are for clean inlets.\n\n{body}\n",
+  }
+}
+
+test "the dry share follows the count of invalid values" with scenarios {
+  set_time_limit(120s)
+  with_tool(() => {
+    write_wharf([("[25]", "[15, 20]"), (",\n    \"max_dry_percent\": 5", "")])
+    expected = """
+      inlet   ripple  tidal lag  surge shown  mean error  rms error  good for  verdict
+      15 mm   5.6 mm       88 s          89%     -6.9 mm    13.5 mm   20 days  clogs too soon
+      20 mm  10.0 mm       49 s          95%     -7.0 mm    11.1 mm  30+ days  RECOMMENDED
+
+      The inlet was above water for 21 of 250 logged values, which are invalid and left out.
+      Over a year the inlet is dry for 3% of the time, and the limit is 5%.
+
+      Fit the 20 mm inlet, and clean it every 30 days.
+      At each rate of clogging, it's good for:
+        cool season  0.8 mm a month  30+ days
+        warm season  1.6 mm a month  30+ days
+      """
+    expect run_command("compare site.json") == comparison(0, expected)
+  })
+}
+
+test "a dry share that's at the limit gets advice, and one that's over doesn't" with scenarios {
+  set_time_limit(120s)
+  with_tool(() => {
+    write_wharf([inlet_at("2.1"), from_neaps, (`dry_percent": 5`, `dry_percent": 11`)])
+    expect run_command("compare site.json") == too_dry(12, 11)
+
+    write_wharf([inlet_at("2.1"), from_neaps, (`dry_percent": 5`, `dry_percent": 12`)])
+    expected = """
+      inlet   ripple  tidal lag  surge shown  mean error  rms error  good for  verdict
+      25 mm  15.6 mm       31 s          98%     -3.7 mm     4.8 mm  30+ days  RECOMMENDED
+
+      The inlet was above water for 0 of 250 logged values.
+      Over a year the inlet is dry for 12% of the time, and the limit is 12%.
+
+      Fit the 25 mm inlet, and clean it every 30 days.
+      At each rate of clogging, it's good for:
+        cool season  0.8 mm a month  30+ days
+        warm season  1.6 mm a month  30+ days
+      """
+    expect run_command("compare site.json") == comparison(0, expected)
+  })
+}
+
+test "explain and record take no notice of the limit on dry time" with scenarios {
+  with_tool(() => {
+    command = each("explain", "record")
+    write_file("site.json", reef.replace(`dry_percent": 40`, `dry_percent": 0`))
+    result = run_command("{command} site.json --inlet 30")
+    expect result == run_command("{command} reef.json --inlet 30")
+    expect result.exit_code == 0 and not result.stdout.contains("Over a year")
   })
 }

@@ -45,15 +45,15 @@ fn Figures.cells(self) -> List<Text> {
 
 // Says what the table's figures leave out. The count is from the last row, which has the site's
 // whole sea, and that uncovers every size of inlet at the same times.
-fn footnotes(rows: [Figures]) -> Text {
+fn invalid_footnote(rows: [Figures]) -> Text {
   errors = (rows.last() else panic("a table has a row")).errors
-  var text = "The inlet was above water for {errors.invalid} of {errors.valid + errors.invalid} logged values"
-  text += if errors.invalid > 0 { ", which are invalid and left out.\n" } else { ".\n" }
-  if rows.any(figures => figures.cells().has(unmeasured)) {
-    text += "A dash means too few valid readings, or a well that hardly follows the tide.\n"
-  }
+  "The inlet was above water for {errors.invalid} of {errors.valid + errors.invalid} logged values"
+    + if errors.invalid > 0 { ", which are invalid and left out.\n" } else { ".\n" }
+}
 
-  text
+fn dash_footnote(rows: [Figures]) -> Text {
+  if not rows.any(figures => figures.cells().has(unmeasured)) { return "" }
+  "A dash means too few valid readings, or a well that hardly follows the tide.\n"
 }
 
 fn size(inlet: Diameter) -> Text { "{inlet.text().without_trailing_zeros()} mm" }
@@ -114,7 +114,17 @@ fn refusal(site: Site) -> Text {
     + "so look at the logger's timing and the inlet's height.\n"
 }
 
+fn dry_share(site: Site, found: Advice) -> Text {
+  "Over a year the inlet is dry for {found.dry_percent}% of the time, "
+    + "and the limit is {site.limits.max_dry_percent}%.\n"
+}
+
 pub fn comparison(site: Site, found: Advice) -> Text {
+  if not site.limits.allows_dry(found.dry_percent) {
+    return dry_share(site, found)
+      + "No inlet is recommended. Set it lower, or raise limits.max_dry_percent.\n"
+  }
+
   figures = parallel.map(found.candidates, candidate => Figures(site, millimetres(candidate.inlet)))
   var rows: List<List<Text>> = [["inlet"] + figure_titles + ["good for", "verdict"]]
   for at, candidate in found.candidates {
@@ -131,7 +141,9 @@ pub fn comparison(site: Site, found: Advice) -> Text {
     + "These figures are for clean inlets.\n\n"
     + unicode.format_table(rows, [:right; 7])
     + "\n"
-    + footnotes(figures)
+    + invalid_footnote(figures)
+    + dry_share(site, found)
+    + dash_footnote(figures)
     + estimate_footnote(site, found)
     + "\n"
     + if found.pick is some(pick) { recommendation(site, pick) } else { refusal(site) }
@@ -165,5 +177,6 @@ pub fn distortions(site: Site, inlet: Diameter, clogging: Clogging, ages: [Days]
   "What distorts the record of the {size(inlet)} inlet, with growth of {clogging.mm_per_month} mm a month:\n\n"
     + unicode.format_table(rows, [:left, :right, :right, :right, :right, :right, :right])
     + "\n"
-    + footnotes(figures)
+    + invalid_footnote(figures)
+    + dash_footnote(figures)
 }

@@ -58,6 +58,8 @@ pub data Mistake { message: Text }
 pub fn millimetres(diameter: Diameter) -> F64 { F64(diameter.units) / 100.0 }
 pub fn Surge.metres(self) -> F64 { F64(@height_m.units) / 1000.0 }
 
+pub fn Limits.allows_dry(self, percent: Int) -> Bool { percent <= @max_dry_percent }
+
 pub fn Well.check_inlet(self, inlet: Diameter) {
   if inlet > @diameter_mm {
     fail Mistake {

@@ -11,6 +11,7 @@ inlet   ripple  tidal lag  surge shown  mean error  rms error   good for  verdic
 60 mm  80.9 mm        5 s         100%     -7.4 mm     9.3 mm  365+ days  acceptable
 
 The inlet was above water for 21 of 250 logged values, which are invalid and left out.
+Over a year the inlet is dry for 3% of the time, and the limit is 5%.
 Past 30 days, an acceptable inlet's life is an estimate, which can be too long.
 To have it tried on every day, list that inlet alone.
 
