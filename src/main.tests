@@ -293,3 +293,29 @@ test "explain and record take no notice of the limit on dry time" with scenarios
     expect result.exit_code == 0 and not result.stdout.contains("Over a year")
   })
 }
+
+fn any_command() -> Str {
+  each("record site.json --inlet 25", "explain site.json --inlet 25", "compare site.json")
+}
+
+test "a tide that can fall below the seabed is refused" with scenarios {
+  with_tool(() => {
+    write_wharf([("6.0", "12"), ("0.56", "5.6")])
+    expect run_command(any_command()) == refusal(
+      "site.json: the tide can fall below the seabed: its amplitudes add up to 5.95 m, "
+        + "and sea.mean_depth_m allows at most 3 m"
+    )
+  })
+}
+
+test "a swell that would break is refused" with scenarios {
+  with_tool(() => {
+    (long, short, sum) = each(("4.8", "0.2", "5"), ("2.0", "0.341", "2.341"))
+    (first, second) = ("{long}, \"period_s\"", "{short}, \"period_s\"")
+    write_wharf([("6.0", "9"), (`0.5, "period_s"`, first), (`0.2, "period_s"`, second)])
+    expect run_command(any_command()) == refusal(
+      "site.json: the swell would break: its heights add up to {sum} m, "
+        + "and sea.mean_depth_m allows at most 2.34 m"
+    )
+  })
+}
