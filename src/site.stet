@@ -87,6 +87,9 @@ pub fn Site.clogging_named(self, name: Text?) -> Clogging {
 // It's rounded to a micrometre, so that heights that add up to the well's top don't pass it.
 fn Site.highest_water(self) -> F64 { (@sea.highest_crest() + @surge.metres()).round_to(6) }
 
+// Compares two heights to the micrometre, so that a sum that's exactly at its limit isn't over it.
+fn is_over(height_m: F64, most_m: F64) -> Bool { height_m.round_to(6) > most_m.round_to(6) }
+
 // Whether the fields make a gauge that can be simulated, and leave something to advise on.
 pub spec fn Site.fits_together(self) -> Bool {
   not @inlets_mm.is_empty()
@@ -96,6 +99,8 @@ pub spec fn Site.fits_together(self) -> Bool {
     and (every inlet in @inlets_mm { inlet <= @well.diameter_mm })
     and @well.inlet_height_m < @well.top_m
     and not (@highest_water() > @well.top_m)
+    and not is_over(@sea.tides.sum(tide => tide.amplitude_m), @sea.mean_depth_m)
+    and not is_over(@sea.swell.sum(swell => swell.height_m), 0.78 * @sea.mean_depth_m)
 }
 
 // Checks what no single field can show.

@@ -173,3 +173,42 @@ test "a well is refused just when the sea comes over it, to the millimetre" (
   site.well.top_m = (highest - 1.0) / 1000.0
   expect site.check() fails Mistake { .. }
 }
+
+// Returns what's said about a site, or none if it's accepted.
+fn complaint(site: Site) -> Text? {
+  site.check() catch e { return e.message }
+  none
+}
+
+// Cuts a height in micrometres into this many unequal parts, which are in metres.
+fn parts(micrometres: Int, count: Int) -> List<F64> {
+  found = List.filled_by(count - 1, at => micrometres / (at + 3))
+  (found + [micrometres - found.sum()]).map(part => F64(part) / 1e6)
+}
+
+type DepthMillimetres = Int where 100 <= it <= 20_000
+type PartCount = Int where 1 <= it <= 4
+
+test "a tide or a swell is refused just when it's too big for the depth, to the micrometre" (
+  depth: DepthMillimetres,
+  count: PartCount,
+) {
+  var site = wharf()
+  site.well.top_m = 200.0
+  site.sea.mean_depth_m = F64(depth) / 1000.0
+  for (tide_excess, swell_excess) in [(-1, -1), (0, 0), (0, 1), (1, 0), (1, 1)] {
+    site.sea.tides = parts(1000 * depth + tide_excess, count + 1)
+      .map(amplitude_m => sea.Tide { amplitude_m, period_h: 12.0 })
+    site.sea.swell = parts(780 * depth + swell_excess, count)
+      .map(height_m => sea.Swell { height_m, period_s: 12.0 })
+
+    said = complaint(site)
+    if tide_excess > 0 {
+      expect said is some(message) and message.starts_with("the tide can fall below the seabed")
+    } else if swell_excess > 0 {
+      expect said is some(message) and message.starts_with("the swell would break")
+    } else {
+      expect said is none
+    }
+  }
+}
