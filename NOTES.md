@@ -1,10 +1,7 @@
 # Notes
 
 ## Open questions about the spec
-- **Should a swell or a tide that's too big for the depth be refused?** A 5 m swell in 3 m of water,
-  or a tide that falls below the seabed, gets advice if the well is tall enough. The first would
-  break, so its figures mean little, and its surge can show as over 100%. The second may be a reef
-  that dries, or a slipped decimal point.
+None.
 
 ## Rules that must always hold
 1. An inlet that hides the test surge is never recommended, however smooth its record.
@@ -14,6 +11,7 @@
 5. If we clean as often as proposed, the inlet still shows the surge and keeps up with the tide.
 6. A mistake in our site file is pointed out, and never turned into advice.
 7. No inlet is recommended if it would be dry for more of the year than we allow.
+8. A tide or swell that's too big for the depth is pointed out, and never turned into advice.
 
 ## Other rules that a user would notice
 - An inlet "hides" the surge when the log shows less than `min_surge_percent` of the surge's height.
@@ -36,5 +34,7 @@
   within about one logging interval of the surge's end.
 - The errors and the count of invalid values are from time 0 alone, even if that's at neaps.
 - A site whose tide, swell and surge could add up to more than the top of the well is refused.
+- Only the first mistake is reported. A tide that's too big for the depth comes after the site file's
+  other mistakes, and then a swell that is. A wrong `--inlet` or `--clogging` for the site comes last.
 - A record has whole intervals only. Its time 0 is the tides' time 0, whatever `--age` is.
 - The well runs for an hour before time 0, so a shut inlet holds the tide of that earlier time.

@@ -66,6 +66,10 @@ Heights are in metres above the seabed. A value in brackets is the default.
 | `limits` | `min_surge_percent` (80), `max_lag_s` (120), `min_cleaning_days` (30), `max_cleaning_days` (365), and `max_dry_percent` (5), a whole number from 0 to 100 |
 | `trial_hours` (25) | How much tide, from time 0, the lag and the errors are measured over. The example takes about 3 s, and with 720 hours about a minute. A longer cleaning interval takes longer to try |
 
+Every command refuses a sea that's too big for its depth: tides whose amplitudes add up to more than
+`mean_depth_m`, which could fall below the seabed, or swells whose heights add up to more than 0.78
+times it, which would break. A sum that's at its limit, to the micrometre, is accepted.
+
 The level moves at Cd × (inlet ÷ well)² × √(2g × difference). The swell's pressure and speed at the
 inlet follow linear wave theory at the mean depth, and it travels along the current. The model has
 no inertia in the water column, no friction in a long intake pipe and no difference in density, and
@@ -98,8 +102,8 @@ Proved:
 - **Flow.** Each step moves the level toward the one outside, by the square-root law, and never past
   it. The well takes in nothing through a dry inlet, and never drains below the inlet.
 - **Mistakes.** No command simulates a site that has no inlet, tide or rate of clogging, two rates
-  with one name, an inlet that's wider than the well or not below its top, or a sea that could come
-  over the top.
+  with one name, an inlet that's wider than the well or not below its top, a sea that could come
+  over the top, or tides or swells that add up to more than the depth allows.
 
 Checked at run time: each number's range, as the site file is read, and that the levels and the
 flow in each step are within the bounds that its proof needs.
@@ -114,7 +118,8 @@ Only tested:
 - Whether a moment of the year is dry, against shares worked out by hand, troughs at the inlet to the
   micrometre, and a year of the running sea.
 - How growth narrows the inlet, the working out of the logger's times, the levels between two steps,
-  the sum of tide, swell and surge that's compared with the top, reading the site file, and printing.
+  the sum of tide, swell and surge that's compared with the top, comparing heights to the micrometre,
+  reading the site file, and printing.
 
 Neither proved nor tried in a run:
 - The limits between two whole days, or on every day at a slower rate. The well then passes through

@@ -4,6 +4,9 @@ import json { Json }
 import ./logger { Logger }
 import ./sea
 
+// A swell breaks when its height passes this share of the depth.
+const breaking_share = 0.78
+
 pub type Diameter = Decimal(2) where 0.1 <= it <= 10_000, "must be from 0.1 to 10000"
 pub type Days = Int where 0 <= it <= 3650
 type Discharge = F64 where 0.01 <= it <= 1.0, "must be from 0.01 to 1"
@@ -103,6 +106,20 @@ pub spec fn Site.fits_together(self) -> Bool {
     and not is_over(@sea.swell.sum(swell => swell.height_m), 0.78 * @sea.mean_depth_m)
 }
 
+// Refuses heights whose sum is over the most that the depth allows.
+fn check_against_depth(sum_m: F64, most_m: F64, problem: Str) {
+  if is_over(sum_m, most_m) {
+    (sum, most) = (to_the_micrometre(sum_m), to_the_micrometre(most_m))
+    fail Mistake {
+      message: "{problem} add up to {sum} m, and sea.mean_depth_m allows at most {most} m",
+    }
+  }
+}
+
+fn to_the_micrometre(metres: F64) -> Text {
+  metres.round_to(6).to_fixed(6).without_trailing_zeros()
+}
+
 // Checks what no single field can show.
 fn Site.check(self) {
   claim succeeds == @fits_together()
@@ -132,6 +149,18 @@ fn Site.check(self) {
       message: "tide, swell and surge can reach {highest.to_fixed(3)} m, which is over well.top_m",
     }
   }
+
+  check_against_depth(
+    @sea.tides.sum(tide => tide.amplitude_m),
+    @sea.mean_depth_m,
+    "the tide can fall below the seabed: its amplitudes",
+  )
+
+  check_against_depth(
+    @sea.swell.sum(swell => swell.height_m),
+    breaking_share * @sea.mean_depth_m,
+    "the swell would break: its heights",
+  )
 }
 
 pub fn parse(text: Str) -> Site {

@@ -169,9 +169,15 @@ test "a well is refused just when the sea comes over it, to the millimetre" (
   // The swell's crest is half of its height up, and the surge is 500 mm.
   highest = F64(2 * (2000 + depth + tide + 500) + swell) / 2.0
   site.well.top_m = highest / 1000.0
-  site.check()
+  if tide <= 2000 + depth and 100 * swell <= 78 * (2000 + depth) {
+    site.check()
+  } else {
+    expect complaint(site) is some(message) and message.contains("sea.mean_depth_m allows")
+  }
+
+  // This comes first, even if the sea is too big for its depth as well.
   site.well.top_m = (highest - 1.0) / 1000.0
-  expect site.check() fails Mistake { .. }
+  expect complaint(site) is some(said) and said.ends_with("which is over well.top_m")
 }
 
 // Returns what's said about a site, or none if it's accepted.
@@ -211,4 +217,10 @@ test "a tide or a swell is refused just when it's too big for the depth, to the 
       expect said is none
     }
   }
+}
+
+test "a sum that's only just too big isn't printed as equal to its limit" {
+  expect mistake(`0.5, "period_s"`, `2.140001, "period_s"`)
+    == "the swell would break: its heights add up to 2.340001 m, "
+      + "and sea.mean_depth_m allows at most 2.34 m"
 }
