@@ -90,6 +90,8 @@ Proved:
   recommended, and it has no more ripple than that one.
 - **The other verdicts.** An inlet is marked `RECOMMENDED` or `acceptable` just when it meets the
   limits on every whole day up to `min_cleaning_days`, at the fastest rate.
+- **Tidal lag.** Given what the two trials measure, the lag is the larger of theirs. If either can't
+  measure one, the inlet fails the lag limit.
 - **Surge shown.** Given the simulated values with and without the surge, every start of the surge
   and timing of the logger that's tried has a value that's valid in both and shows that percentage,
   unless it's 0. One of them doesn't show one percent more. The timings are each sample of an

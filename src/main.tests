@@ -369,3 +369,21 @@ test "a tide and a swell that are exactly at their limits are recorded" with sce
     expect run_command("record site.json --inlet 25") == CommandResult { stdout: "{expected}\n" }
   })
 }
+
+test "an inlet whose lag can't be measured at springs fails the lag limit" with scenarios {
+  with_tool(() => {
+    // Without the higher limit, it would be refused as too dry, and its lag would never be tried.
+    write_wharf([inlet_at("3.5"), (`dry_percent": 5`, `dry_percent": 100`)])
+    expected = """
+      inlet   ripple  tidal lag  surge shown  mean error  rms error  good for  verdict
+      25 mm  15.8 mm          -          98%     -3.7 mm     4.0 mm     never  fails the lag limit
+
+      The inlet was above water for 235 of 250 logged values, which are invalid and left out.
+      Over a year the inlet is dry for 100% of the time, and the limit is 100%.
+      A dash means too few valid readings, or a well that hardly follows the tide.
+
+      No inlet is recommended.
+      """
+    expect run_command("compare site.json") == comparison(1, expected)
+  })
+}

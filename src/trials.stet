@@ -35,11 +35,27 @@ pub fn ripple(site: Site, opening_mm: F64) -> Millimetres? {
   Millimetres.from_float(residual_m * 1000.0, :half_even) else panic("a ripple fits in the well")
 }
 
+// Returns the site with its trial moved to the year's strongest tides.
+fn spring_trial(site: Site) -> Site {
+  Site { ..site, sea: site.sea.at_springs(spring_hours), trial_hours: spring_hours }
+}
+
 // Returns how many seconds the well runs behind the tide, or none if it's too often dry to tell or
 // hardly follows the tide at all. In calm water the lag grows with the tide's range, so this is the
 // worse of the site's own trial and one at the year's strongest tides.
 pub fn lag_seconds(site: Site, opening_mm: F64) -> Int? {
-  springs = Site { ..site, sea: site.sea.at_springs(spring_hours), trial_hours: spring_hours }
+  // There's a lag just when both trials measure one, and it's the larger of theirs.
+  claim match (
+    trial_lag_seconds(site, opening_mm),
+    trial_lag_seconds(spring_trial(site), opening_mm),
+  ) {
+    (some(first), some(second)) => result is some(lag)
+      and (lag == first or lag == second)
+      and lag.abs() == max(first.abs(), second.abs())
+    else => result is none
+  }
+
+  springs = spring_trial(site)
   in_trial = try trial_lag_seconds(site, opening_mm)
   at_springs = try trial_lag_seconds(springs, opening_mm)
   if at_springs.abs() > in_trial.abs() { at_springs } else { in_trial }

@@ -1,5 +1,5 @@
 import math { tau }
-import ./helpers { lagoon, with_inlet_at, with_swell }
+import ./helpers { lagoon, wharf, with_inlet_at, with_swell }
 import ./sea
 
 // The expected figures here come from solving the square-root law by hand, for small inlets.
@@ -140,4 +140,19 @@ test "the lag is that of the year's worst day, whenever time 0 is" {
   })
 
   expect is_within(lag_of(site, 5.0), worst_calm_lag(site.sea, 5.0), 0.03)
+}
+
+test "there's no lag if just one of the two trials can't measure it" {
+  // The year's strongest tides don't cover this inlet for long enough, though the first day's do.
+  high = with_inlet_at(wharf(), 3.5)
+  expect trial_lag_seconds(high, 25.0) is not none
+  expect trial_lag_seconds(spring_trial(high), 25.0) is none
+  expect lag_seconds(high, 25.0) is none
+
+  // This one is only covered at springs, and time 0 is at neaps.
+  var neaps = with_inlet_at(lagoon(), 3.5)
+  neaps.sea.tides.push(sea.Tide { amplitude_m: 0.3, period_h: 12.42, phase_deg: 180.0 })
+  expect trial_lag_seconds(neaps, 25.0) is none
+  expect trial_lag_seconds(spring_trial(neaps), 25.0) is not none
+  expect lag_seconds(neaps, 25.0) is none
 }
