@@ -41,7 +41,7 @@ if the output couldn't be written.
 
 The smoothest inlet that's good for at least `min_cleaning_days` is recommended.
 
-Below the table is the **dry share**: how much of a year the inlet is out of the water. The true tide
+`compare` also gives the **dry share**: how much of a year the inlet is out of the water. The true tide
 is taken every six minutes for 365 days from time 0, and a moment is dry when that tide, less half
 the height of every swell, is below the inlet. The percentage is rounded up. If it's over
 `max_dry_percent`, `compare` prints just this, though `explain` and `record` work as usual:
@@ -90,8 +90,8 @@ Proved:
   recommended, and it has no more ripple than that one.
 - **The other verdicts.** An inlet is marked `RECOMMENDED` or `acceptable` just when it meets the
   limits on every whole day up to `min_cleaning_days`, at the fastest rate.
-- **Tidal lag.** Given what the two trials measure, the lag is the larger of theirs. If either can't
-  measure one, the inlet fails the lag limit.
+- **Tidal lag.** Given what the two trials measure, the lag is the one that's further from zero. If
+  either can't measure one, the inlet fails the lag limit.
 - **Surge shown.** Given the simulated values with and without the surge, every start of the surge
   and timing of the logger that's tried has a value that's valid in both and shows that percentage,
   unless it's 0. One of them doesn't show one percent more. The timings are each sample of an
