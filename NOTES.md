@@ -12,12 +12,24 @@ None.
 6. A mistake in our site file is pointed out, and never turned into advice.
 7. No inlet is recommended if it would be dry for more of the year than we allow.
 8. A tide or swell that's too big for the depth is pointed out, and never turned into advice.
+9. From each cleaning in a plan until the spare days after the next, the inlet shows the surge and
+   keeps up with the tide every day, in that day's season.
+10. An inlet that hides the test surge in any season's swell is never recommended.
+11. A site without seasons gets the same answers as it did before there were seasons.
 
 ## Other rules that a user would notice
 - An inlet "hides" the surge when the log shows less than `min_surge_percent` of the surge's height.
 - A logged value with only some of its samples dry is wholly invalid, since it can't both leave them
   out and average the configured number.
-- The rates of clogging are alternatives, such as seasons, and the fastest sets the interval.
+- The rates of clogging are alternatives, and the fastest sets `compare`'s interval, even if no
+  season names it. Only `plan` follows the seasons' rates.
+- A season's `"swell": []` is a calm sea. A null is refused, there and for `seasons`.
+- 29 February is in the same season as 28 February.
+- `plan` never tries the site's own swell, unless a season leaves its own out or there are no seasons.
+- `plan` takes any inlet that fits the well, whether or not it's in `inlets_mm`.
+- "all year" is a season only in `plan`. A site without seasons refuses every `--season`.
+- A record with `--season` stays in that season, however many days it has.
+- The worst of several lags is the one that's furthest from zero.
 - For the dry share, the trough and the inlet's height are each rounded to a micrometre, and a trough
   that's exactly at the inlet isn't dry.
 - An inlet whose lag can't be measured fails the lag limit. That's when either of its trials has
@@ -34,7 +46,9 @@ None.
   within about one logging interval of the surge's end.
 - The errors and the count of invalid values are from time 0 alone, even if that's at neaps.
 - A site whose tide, swell and surge could add up to more than the top of the well is refused.
-- Only the first mistake is reported. A tide that's too big for the depth comes after the site file's
-  other mistakes, and then a swell that is. A wrong `--inlet` or `--clogging` for the site comes last.
+- Only the first mistake is reported. A tide that's too big for the depth comes after the other
+  mistakes in the site's own fields, then a swell that is, and then seasons that don't fit the site or
+  each other. A wrong `--inlet`, `--season` or `--clogging` for the site comes last, in that order, but
+  still before a dry share that's over its limit.
 - A record has whole intervals only. Its time 0 is the tides' time 0, whatever `--age` is.
 - The well runs for an hour before time 0, so a shut inlet holds the tide of that earlier time.
