@@ -3,6 +3,7 @@
 import json { Json }
 import ./logger { Logger }
 import ./sea
+import ./season { Season }
 
 // A swell breaks when its height passes this share of the depth.
 const breaking_share = 0.78
@@ -52,9 +53,10 @@ pub data Site {
   surge: Surge,
   limits: Limits = Limits {},
   trial_hours: TrialHours = 25,
+  seasons: List<Season>? = none,
 }
 
-Site is Json
+Site is Json { null_is_none = false }
 
 pub data Mistake { message: Text }
 
@@ -87,6 +89,16 @@ pub fn Site.clogging_named(self, name: Text?) -> Clogging {
   }
 }
 
+// Returns the site as it would be with this swell all year round.
+pub fn Site.with_only_swell(self, swell: [sea.Swell]) -> Site {
+  Site { ..self, sea: sea.Conditions { ..@sea, swell }, seasons: none }
+}
+
+// Returns the site as it would be with this season's swell all year round.
+pub fn Site.in_season(self, season: Season) -> Site {
+  @with_only_swell(season.swell else @sea.swell)
+}
+
 // It's rounded to a micrometre, so that heights that add up to the well's top don't pass it.
 fn Site.highest_water(self) -> F64 { (@sea.highest_crest() + @surge.metres()).round_to(6) }
 
@@ -101,9 +113,23 @@ pub spec fn Site.fits_together(self) -> Bool {
     and Set.of(@clogging.map(rate => rate.name)).size == @clogging.size
     and (every inlet in @inlets_mm { inlet <= @well.diameter_mm })
     and @well.inlet_height_m < @well.top_m
-    and not (@highest_water() > @well.top_m)
+    and @has_room_for_sea()
+    and (if @seasons is some(seasons) { @fits_seasons(seasons) })
+}
+
+spec fn Site.has_room_for_sea(self) -> Bool {
+  not (@highest_water() > @well.top_m)
     and not is_over(@sea.tides.sum(tide => tide.amplitude_m), @sea.mean_depth_m)
     and not is_over(@sea.swell.sum(swell => swell.height_m), 0.78 * @sea.mean_depth_m)
+}
+
+spec fn Site.fits_seasons(self, seasons: [Season]) -> Bool {
+  not seasons.is_empty()
+    and Set.of(seasons.map(season => season.name)).size == seasons.size
+    and Set.of(seasons.map(season => season.starts)).size == seasons.size
+    and every season in seasons {
+      @clogging.any(rate => rate.name == season.clogging) and @in_season(season).has_room_for_sea()
+    }
 }
 
 // Refuses heights whose sum is over the most that the depth allows.
@@ -142,6 +168,13 @@ fn Site.check(self) {
     fail Mistake { message: "well.inlet_height_m must be below well.top_m" }
   }
 
+  @check_sea()
+  if @seasons is some(seasons) { @check_seasons(seasons) }
+}
+
+fn Site.check_sea(self) {
+  claim succeeds == @has_room_for_sea()
+
   // The model has no water coming in over the top.
   highest = @highest_water()
   if highest > @well.top_m {
@@ -161,6 +194,31 @@ fn Site.check(self) {
     breaking_share * @sea.mean_depth_m,
     "the swell would break: its heights",
   )
+}
+
+fn Site.check_seasons(self, seasons: [Season]) {
+  claim succeeds == @fits_seasons(seasons)
+
+  if seasons.is_empty() {
+    fail Mistake { message: "seasons needs at least one season, or to be left out" }
+  }
+
+  if Set.of(seasons.map(season => season.name)).size < seasons.size {
+    fail Mistake { message: "each season needs its own name" }
+  }
+
+  if Set.of(seasons.map(season => season.starts)).size < seasons.size {
+    fail Mistake { message: "each season needs its own start" }
+  }
+
+  for season in seasons {
+    {
+      _ = @clogging_named(season.clogging)
+      @in_season(season).check_sea()
+    } catch e {
+      fail Mistake { message: "in the season \"{season.name}\", {e.message}" }
+    }
+  }
 }
 
 pub fn parse(text: Str) -> Site {

@@ -224,3 +224,66 @@ test "a sum that's only just too big isn't printed as equal to its limit" {
     == "the swell would break: its heights add up to 2.340001 m, "
       + "and sea.mean_depth_m allows at most 2.34 m"
 }
+
+const two_seasons = `
+  "seasons": [
+    { "name": "cyclones", "starts": "11-01", "clogging": "warm season",
+      "swell": [{ "height_m": 1.6, "period_s": 15 }] },
+    { "name": "trades", "starts": "05-01", "clogging": "cool season" }
+  ],
+  "trial_hours"
+  `
+
+// Returns what's said about the example with two seasons, once a part of those has been replaced.
+fn season_mistake(right: Str, wrong: Str) -> Text {
+  mistake(`"trial_hours"`, two_seasons.replace(right, wrong))
+}
+
+test "a season has its own swell, or else the site's" {
+  calm = two_seasons.replace(`{ "height_m": 1.6, "period_s": 15 }`, "")
+  rough: List<sea.Swell> = [sea.Swell { height_m: 1.6, period_s: 15.0 }]
+  (seasons, swell) = each((two_seasons, rough), (calm, List<sea.Swell>()))
+  site = parse(wharf_text().replace(`"trial_hours"`, seasons))
+  some([cyclones, trades]) = site.seasons else panic("there are two seasons")
+  expect cyclones.starts == season.Start { month: 11, day: 1 }
+  expect site.in_season(cyclones).sea == sea.Conditions { ..wharf().sea, swell }
+  expect site.in_season(trades) == wharf()
+}
+
+test "seasons that don't fit together are refused" {
+  expect mistake(`"trial_hours"`, `"seasons": [], "trial_hours"`)
+    == "seasons needs at least one season, or to be left out"
+  expect season_mistake("trades", "cyclones") == "each season needs its own name"
+  expect season_mistake("05-01", "11-01") == "each season needs its own start"
+  expect season_mistake("cool season", "cool")
+    == `in the season "trades", no rate of clogging is named "cool", `
+      + `only "cool season", "warm season"`
+}
+
+test "a season starts on a day that every year has" {
+  for right in ["01-01", "02-28", "12-31"] { expect season_mistake("05-01", right) == "no mistake" }
+  wrong =
+    each("02-29", "04-31", "13-01", "00-10", "05-00", "5-1", "+5-01", "05-01 ", "2027-05-01", "")
+  expect season_mistake("05-01", wrong)
+    == `"seasons[1].starts": must be a day that every year has, such as "11-01"`
+}
+
+test "null isn't taken for no seasons, or for the site's own swell" {
+  expect mistake(`"trial_hours"`, `"seasons": null, "trial_hours"`) == `"seasons": is null`
+  expect season_mistake(`"cool season"`, `"cool season", "swell": null`)
+    == `"seasons[1].swell": is null`
+}
+
+test "a season's swell that would break or come over the top is refused, with its name" {
+  expect season_mistake("1.6", "2.34") == "no mistake"
+  expect season_mistake("1.6", "2.340001")
+    == `in the season "cyclones", the swell would break: its heights add up to 2.340001 m, `
+      + "and sea.mean_depth_m allows at most 2.34 m"
+
+  var site = parse(wharf_text().replace(`"trial_hours"`, two_seasons))
+  site.well.top_m = 5.21
+  expect complaint(site) is none
+  site.well.top_m = 5.209
+  expect complaint(site)
+    == `in the season "cyclones", tide, swell and surge can reach 5.210 m, which is over well.top_m`
+}
