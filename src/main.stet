@@ -18,14 +18,16 @@ type Command =
 data ExplainOptions {
   inlet: site.Diameter,  // the inlet's diameter when clean
   ages: List<site.Days> = [30, 90, 180],  // days since cleaning, if not 30, 90 and 180
-  clogging: Text?,  // which of the site's rates of clogging to use, if not the fastest
+  season: Text?,  // which season's swell and rate of clogging to use
+  clogging: Text?,  // which rate of clogging to use, if not the season's or the fastest
 }
 
 data RecordOptions {
   inlet: site.Diameter,  // the inlet's diameter when clean
   days: RecordDays = 1,  // how long to record
   age: site.Days = 0,    // days since the last cleaning, when the record starts
-  clogging: Text?,       // which of the site's rates of clogging to use, if not the fastest
+  season: Text?,         // which season's swell and rate of clogging to use
+  clogging: Text?,       // which rate of clogging to use, if not the season's or the fastest
 }
 
 type RecordDays = Int where 1 <= it <= 3650
@@ -33,11 +35,17 @@ type RecordDays = Int where 1 <= it <= 3650
 Options is cli.Cli { command as "COMMAND" }
 
 ExplainOptions is cli.Cli {
-  inlet as "--inlet MM", ages as "--age DAYS", clogging as "--clogging NAME"
+  inlet as "--inlet MM",
+  ages as "--age DAYS",
+  season as "--season NAME",
+  clogging as "--clogging NAME"
 }
 
 RecordOptions is cli.Cli {
-  inlet as "--inlet MM", age as "--age DAYS", clogging as "--clogging NAME"
+  inlet as "--inlet MM",
+  age as "--age DAYS",
+  season as "--season NAME",
+  clogging as "--clogging NAME"
 }
 
 const no_inlet: u8 = 1
@@ -55,22 +63,24 @@ fn print_comparison(site: Site) -> u8 {
   if found.pick is none { no_inlet } else { 0 }
 }
 
+// Returns the site and the rate of clogging that `--season` and `--clogging` ask for.
+fn apply_options(site: Site, season_name: Text?, rate_name: Text?) -> (Site, site.Clogging) {
+  name = season_name else return (site, site.clogging_named(rate_name))
+  season = site.season_named(name)
+  (site.in_season(season), site.clogging_named(rate_name else season.clogging))
+}
+
 fn print_distortions(site: Site, options: ExplainOptions) {
   site.well.check_inlet(options.inlet)
-  clogging = site.clogging_named(options.clogging)
-  io.write_stdout(report.distortions(site, options.inlet, clogging, options.ages))
+  (chosen, clogging) = apply_options(site, options.season, options.clogging)
+  io.write_stdout(report.distortions(chosen, options.inlet, clogging, options.ages))
 }
 
 fn print_record(site: Site, options: RecordOptions) {
   site.well.check_inlet(options.inlet)
-  request = record.Request {
-    inlet: options.inlet,
-    clogging: site.clogging_named(options.clogging),
-    age: options.age,
-    days: options.days,
-  }
-
-  io.with_stdout(add => record.write(site, request, add))
+  (chosen, clogging) = apply_options(site, options.season, options.clogging)
+  request = record.Request { inlet: options.inlet, clogging, age: options.age, days: options.days }
+  io.with_stdout(add => record.write(chosen, request, add))
 }
 
 fn run(command: Command) -> u8 {

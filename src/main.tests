@@ -387,3 +387,98 @@ test "an inlet whose lag can't be measured at springs fails the lag limit" with 
     expect run_command("compare site.json") == comparison(1, expected)
   })
 }
+
+// A site with two seasons, which aren't listed in the year's order.
+const harbour = `
+  {
+    "well": { "diameter_mm": 300, "top_m": 6.0, "inlet_height_m": 1.4 },
+    "inlets_mm": [20, 25],
+    "sea": {
+      "mean_depth_m": 3.0,
+      "tides": [
+        { "name": "M2", "amplitude_m": 0.56, "period_h": 12.4206 },
+        { "name": "S2", "amplitude_m": 0.22, "period_h": 12.0, "phase_deg": 20 }
+      ],
+      "swell": [{ "height_m": 0.4, "period_s": 13 }]
+    },
+    "clogging": [{ "name": "cool", "mm_per_month": 0.8 }, { "name": "warm", "mm_per_month": 1.6 }],
+    "logger": { "sample_every_s": 1, "samples_per_value": 181, "log_every_s": 360 },
+    "surge": { "height_m": 0.5, "duration_s": 600 },
+    "seasons": [
+      {
+        "name": "cyclones",
+        "starts": "11-01",
+        "clogging": "warm",
+        "swell": [{ "height_m": 1.8, "period_s": 15 }]
+      },
+      { "name": "trades", "starts": "05-01", "clogging": "cool" }
+    ],
+    "trial_hours": 13
+  }
+  `
+
+test "explain uses a season's swell, with the rate that's named" with scenarios {
+  with_tool(() => {
+    write_file("site.json", harbour)
+    expected = """
+      What distorts the record of the 25 mm inlet, with growth of 0.8 mm a month:
+
+                        opening   ripple  tidal lag  surge shown  mean error  rms error
+      tide alone        25.0 mm   0.0 mm        0 s          99%      0.0 mm     0.0 mm
+      + current         25.0 mm   0.0 mm        0 s          99%      0.0 mm     0.0 mm
+      + swell           25.0 mm  32.5 mm       61 s          93%    -22.0 mm    22.5 mm
+      + growth, day 60  21.8 mm  24.7 mm       80 s          90%    -22.0 mm    22.9 mm
+
+      The inlet was above water for 15 of 130 logged values, which are invalid and left out.
+      """
+    expect run_command("explain site.json --inlet 25 --age 60 --season cyclones --clogging cool")
+      == CommandResult { stdout: "{expected}\n" }
+  })
+}
+
+// Returns the harbour with no seasons, and this swell as its own.
+fn harbour_without_seasons(swell: Str) -> Text {
+  (before, _) = harbour.cut_text(`"seasons"`)
+  before.replace(`0.4, "period_s": 13`, swell) + `"trial_hours": 13 }`
+}
+
+test "a season is the same as its swell and rate, and none is the site's own" with scenarios {
+  with_tool(() => {
+    command = each("explain site.json --inlet 25 --age 60", "record site.json --inlet 25 --age 60")
+    (options, swell, rate) = each(
+      ("", `0.4, "period_s": 13`, "warm"),
+      (" --season trades", `0.4, "period_s": 13`, "cool"),
+      (" --season trades --clogging warm", `0.4, "period_s": 13`, "warm"),
+      (" --season cyclones", `1.8, "period_s": 15`, "warm"),
+    )
+
+    write_file("site.json", harbour)
+    result = run_command("{command}{options}")
+    write_file("site.json", harbour_without_seasons(swell))
+    expect result.exit_code == 0 and result == run_command("{command} --clogging {rate}")
+  })
+}
+
+test "an unknown season is bad input" with scenarios {
+  with_tool(() => {
+    command = each("explain", "record")
+    write_file("site.json", harbour)
+    expect run_command("{command} site.json --inlet 25 --season warm")
+      == refusal(`no season is named "warm", only "cyclones", "trades"`)
+    expect run_command("{command} reef.json --inlet 25 --season trades")
+      == refusal(`no season is named "trades", and the site has none`)
+  })
+}
+
+test "a season's swell that would break is refused, whichever season is asked for" with scenarios {
+  with_tool(() => {
+    write_file("site.json", harbour.replace("1.8", "2.4"))
+    expected = refusal(
+      `site.json: in the season "cyclones", the swell would break: its heights add up to 2.4 m, `
+        + "and sea.mean_depth_m allows at most 2.34 m"
+    )
+
+    expect run_command(any_command()) == expected
+    expect run_command("record site.json --inlet 25 --season trades") == expected
+  })
+}

@@ -89,6 +89,21 @@ pub fn Site.clogging_named(self, name: Text?) -> Clogging {
   }
 }
 
+pub fn Site.listed_seasons(self) -> [Season] {
+  if @seasons is some(seasons) { seasons } else { [] }
+}
+
+pub fn Site.season_named(self, name: Str) -> Season {
+  claim if succeeds { result.name == name }
+
+  seasons = @listed_seasons()
+  seasons.first_where(season => season.name == name) else {
+    names = seasons.map(season => "\"{season.name}\"").join(", ")
+    others = if seasons.is_empty() { "and the site has none" } else { "only {names}" }
+    fail Mistake { message: "no season is named \"{name}\", {others}" }
+  }
+}
+
 // Returns the site as it would be with this swell all year round.
 pub fn Site.with_only_swell(self, swell: [sea.Swell]) -> Site {
   Site { ..self, sea: sea.Conditions { ..@sea, swell }, seasons: none }
