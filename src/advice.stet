@@ -1,5 +1,6 @@
 // Which inlet to fit, and how often to clean it.
 import parallel
+import ./dry { is_wet_enough }
 import ./site { Clogging, Days, Diameter, Site, millimetres }
 import ./surge
 import ./trials { Millimetres }
@@ -221,16 +222,12 @@ spec fn lasts_long_enough(site: Site, inlet: Diameter) -> Bool {
   }
 }
 
-spec fn is_wet_enough(site: Site) -> Bool {
-  100 * site.sea.dry_moments(site.well.inlet_height_m) <= site.limits.max_dry_percent * 87_600
-}
-
 pub fn advise(site: Site) -> Advice {
   // No inlet is recommended if it would be dry for more of the year than the keepers allow.
   claim if result.pick is not none { is_wet_enough(site) }
 
   // The share that's reported is the site's, and it's over the limit just when the site is too dry.
-  claim result.dry_percent == site.sea.dry_percent(site.well.inlet_height_m)
+  claim result.dry_percent == dry.percent(site)
   claim site.limits.allows_dry(result.dry_percent) == is_wet_enough(site)
 
   // The recommended inlet shows the surge and keeps up with the tide on every day, from when it's
@@ -265,7 +262,7 @@ pub fn advise(site: Site) -> Advice {
 
   claim result.pick == choose(result.candidates, site.limits.min_cleaning_days)
 
-  dry_percent = site.sea.dry_percent(site.well.inlet_height_m)
+  dry_percent = dry.percent(site)
   if not site.limits.allows_dry(dry_percent) {
     return Advice { dry_percent, candidates: [], pick: none }
   }

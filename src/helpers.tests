@@ -1,6 +1,7 @@
 // The sites that the tests share.
 import ./logger
 import ./sea
+import ./season { Season }
 import ./site { Site }
 
 const wharf_bytes: [u8] = embed "../examples/wharf.json"
@@ -25,6 +26,16 @@ pub fn with_inlet_at(take site: Site, height_m: F64) -> Site {
 pub fn with_swell(take site: Site, height_m: F64, period_s: F64) -> Site {
   site.sea.swell = [sea.Swell { height_m, period_s }]
   site
+}
+
+// Returns a season that's named after its start.
+pub fn season_from(
+  start: Str,
+  clogging: Str = "cool season",
+  swell: List<sea.Swell>? = none,
+) -> Season {
+  starts = season.Start.read(start) else panic("every year has that day")
+  Season { name: start, starts, clogging, swell }
 }
 
 pub fn metres_of(reading: logger.Reading) -> F64 {

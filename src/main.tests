@@ -482,3 +482,10 @@ test "a season's swell that would break is refused, whichever season is asked fo
     expect run_command("record site.json --inlet 25 --season trades") == expected
   })
 }
+
+test "a season's swell counts toward the dry share" with scenarios {
+  with_tool(() => {
+    write_file("site.json", harbour.replace("1.4", "1.8"))
+    expect run_command("compare site.json") == too_dry(16, 5)
+  })
+}

@@ -5,10 +5,6 @@ import ./well { gravity }
 
 const days_per_year = 365
 
-// The dry share is taken from the tide at moments that are this far apart.
-const seconds_per_moment = 360
-const moments_per_year = days_per_year * 86_400 / seconds_per_moment
-
 pub type Height = F64 where 0.0 <= it <= 200.0, "must be from 0 to 200"
 type Depth = F64 where 0.1 <= it <= 100.0, "must be from 0.1 to 100"
 type Amplitude = F64 where 0.001 <= it <= 20.0, "must be from 0.001 to 20"
@@ -66,26 +62,9 @@ pub fn Conditions.highest_crest(self) -> F64 {
 }
 
 // Whether the tide, less half the height of every swell, is below the inlet, to the micrometre.
-fn Conditions.is_dry_at(self, inlet_height_m: F64, time: F64) -> Bool {
+pub fn Conditions.is_dry_at(self, inlet_height_m: F64, time: F64) -> Bool {
   trough = @tide_at(time) - @swell.sum(swell => swell.height_m / 2.0)
   trough.round_to(6) < inlet_height_m.round_to(6)
-}
-
-// How many of a year's moments are dry. They're six minutes apart, and the first is at time 0.
-pub spec fn Conditions.dry_moments(self, inlet_height_m: F64) -> Int {
-  range_list(0, 87_600).count(moment => @is_dry_at(inlet_height_m, 360.0 * F64(moment)))
-}
-
-// Returns the percentage of a year's moments that are dry, rounded up.
-pub fn Conditions.dry_percent(self, inlet_height_m: F64) -> Int {
-  claim (result - 1) * 87_600 < 100 * @dry_moments(inlet_height_m) <= result * 87_600
-
-  var dry = 0
-  for moment in 0..moments_per_year {
-    if @is_dry_at(inlet_height_m, F64(seconds_per_moment) * F64(moment)) { dry += 1 }
-  }
-
-  (100 * dry).ceil_div(moments_per_year)
 }
 
 // Returns how long the swell takes to go through its slowest pattern, which is either one wave or

@@ -32,3 +32,38 @@ pub data Season {
 }
 
 Season is Json { null_is_none = false }
+
+// Returns the date that's this many days after 1 January, in a year with no leap day.
+pub fn common_date(day: Int) -> time.Date {
+  require 0 <= day < 365
+
+  time.Date { year: common_year, month: 1, day: 1 }.plus_days(day) else panic("it's in that year")
+}
+
+// Returns a number that orders the days of any year, such as 1101 for 1 November.
+fn place_in_year(month: time.Month, day: time.Day) -> Int { 100 * month + day }
+
+// Whether a season has started by this date, in the date's own year.
+spec fn has_started(start: Start, date: time.Date) -> Bool {
+  start.month < date.month or start.month == date.month and start.day <= date.day
+}
+
+// Returns the season that started most recently, which may be last year, or none if there's none.
+pub fn running_on(seasons: [Season], date: time.Date) -> Season? {
+  claim (result is none) == seasons.is_empty()
+  claim if result is some(running) {
+    seasons.has(running) and every other in seasons {
+      if has_started(other.starts, date) == has_started(running.starts, date) {
+        (other.starts.month, other.starts.day) <= (running.starts.month, running.starts.day)
+      } else {
+        has_started(running.starts, date)
+      }
+    }
+  }
+
+  today = place_in_year(date.month, date.day)
+  seasons.max_by(season => {
+    start = place_in_year(season.starts.month, season.starts.day)
+    (start <= today, start)
+  })
+}

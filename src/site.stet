@@ -1,6 +1,7 @@
 // The site file, in which the keepers describe their gauge and what they need of it. The ranges are
 // far wider than any real gauge's. They catch a wrong unit, and keep the arithmetic finite.
 import json { Json }
+import time
 import ./logger { Logger }
 import ./sea
 import ./season { Season }
@@ -101,6 +102,15 @@ pub fn Site.season_named(self, name: Str) -> Season {
     names = seasons.map(season => "\"{season.name}\"").join(", ")
     others = if seasons.is_empty() { "and the site has none" } else { "only {names}" }
     fail Mistake { message: "no season is named \"{name}\", {others}" }
+  }
+}
+
+// A site that lists no seasons has one, with its own swell and its fastest rate.
+pub fn Site.season_on(self, date: time.Date) -> Season {
+  season.running_on(@listed_seasons(), date) else Season {
+    name: "all year",
+    starts: season.Start { month: 1, day: 1 },
+    clogging: @fastest_clogging().name,
   }
 }
 
