@@ -5,6 +5,7 @@ import ./site { Clogging, Days, Diameter, Site, millimetres }
 import ./surge
 import ./trials { Millimetres }
 import ./well
+import ./worst
 
 pub type Fault = hides_surge | lags
 
@@ -16,6 +17,7 @@ pub fn opening_mm(inlet: Diameter, clogging: Clogging, day: Int) -> F64 {
   well.opening_mm(millimetres(inlet), clogging.mm_per_month, F64(day))
 }
 
+// These two are about the site's own swell alone.
 spec fn shows_surge(site: Site, opening: F64) -> Bool {
   surge.percent_shown(site, opening) >= site.limits.min_surge_percent
 }
@@ -24,9 +26,19 @@ spec fn keeps_up(site: Site, opening: F64) -> Bool {
   trials.lag_seconds(site, opening) is some(lag) and lag.abs() <= site.limits.max_lag_s
 }
 
+spec fn always_shows_surge(site: Site, opening: F64) -> Bool {
+  shows_surge(site.without_seasons(), opening)
+    and every season in site.listed_seasons() { shows_surge(site.in_season(season), opening) }
+}
+
+spec fn always_keeps_up(site: Site, opening: F64) -> Bool {
+  keeps_up(site.without_seasons(), opening)
+    and every season in site.listed_seasons() { keeps_up(site.in_season(season), opening) }
+}
+
 spec fn is_sound(site: Site, inlet: Diameter, clogging: Clogging, day: Int) -> Bool {
-  shows_surge(site, opening_mm(inlet, clogging, day))
-    and keeps_up(site, opening_mm(inlet, clogging, day))
+  always_shows_surge(site, opening_mm(inlet, clogging, day))
+    and always_keeps_up(site, opening_mm(inlet, clogging, day))
 }
 
 // Whether the inlet is sound on this day, and the next one has a fault or is past the limit.
@@ -44,10 +56,10 @@ spec fn is_life(site: Site, inlet: Diameter, clogging: Clogging, days: Int) -> B
 
 // A lag that can't be measured counts as too long.
 fn fault(site: Site, opening: F64) -> Fault? {
-  claim (result is none) == (shows_surge(site, opening) and keeps_up(site, opening))
+  claim (result is none) == (always_shows_surge(site, opening) and always_keeps_up(site, opening))
 
-  if surge.percent_shown(site, opening) < site.limits.min_surge_percent { return :hides_surge }
-  lag = trials.lag_seconds(site, opening) else return :lags
+  if worst.percent_shown(site, opening) < site.limits.min_surge_percent { return :hides_surge }
+  lag = worst.lag_seconds(site, opening) else return :lags
   if lag.abs() > site.limits.max_lag_s { :lags } else { none }
 }
 
@@ -236,6 +248,18 @@ pub fn advise(site: Site) -> Advice {
     site.inlets_mm.has(pick.inlet)
       and site.limits.min_cleaning_days <= pick.cleaning_days
       and is_life(site, pick.inlet, site.fastest_clogging(), pick.cleaning_days)
+  }
+
+  // It never hides the surge in any season's swell, on any day until its cleaning is due.
+  claim if result.pick is some(pick) {
+    every season in site.listed_seasons() {
+      every day in 0..=pick.cleaning_days {
+        surge.percent_shown(
+          site.in_season(season),
+          opening_mm(pick.inlet, site.fastest_clogging(), day),
+        ) >= site.limits.min_surge_percent
+      }
+    }
   }
 
   // An inlet that would have done is only passed over for one that's at least as smooth.

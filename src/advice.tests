@@ -1,4 +1,4 @@
-import ./helpers { lagoon, with_inlet_at, with_swell }
+import ./helpers { lagoon, season_from, with_inlet_at, with_swell }
 import ./logger { Logger }
 import ./sea
 
@@ -175,4 +175,16 @@ test "an inlet that's passed over isn't acceptable if it has a fault too soon" {
   site = Site { ..tide_race(2.5), inlets_mm: [14, 22], limits }
   expect plain_life(site, 22, site.clogging[0]) == :lasts(9)
   expect advise(site).candidates.map(candidate => candidate.life) == [:lasts(14), :lasts(9)]
+}
+
+test "an inlet that hides the surge in one day's swell isn't recommended" {
+  slow = Clogging { name: "cool season", mm_per_month: 0.1 }
+  var site = Site { ..lagoon(), inlets_mm: [10], clogging: [slow] }
+  site.limits.max_cleaning_days = 30
+  expect advise(site).pick?.inlet == 10
+
+  storm: List<sea.Swell> = [sea.Swell { height_m: 1.2, period_s: 60.0 }]
+  site.seasons = [season_from("07-01", swell: storm), season_from("07-02")]
+  found = advise(site)
+  expect found.pick is none and found.candidates[0].life == :unfit(:hides_surge)
 }

@@ -489,3 +489,17 @@ test "a season's swell counts toward the dry share" with scenarios {
     expect run_command("compare site.json") == too_dry(16, 5)
   })
 }
+
+test "an inlet as wide as the well is tried in each season too" with scenarios {
+  with_tool(() => {
+    // This swell's troughs uncover the inlet even at high water, so no value is valid.
+    storm = `"seasons": [{ "name": "storms", "starts": "01-01", "clogging": "slow", `
+      + `"swell": [{ "height_m": 1.9, "period_s": 30 }] }], "limits": { "max_dry_percent": 100`
+    site = reef.replace("3600", "60").replace(`_value": 2`, `_value": 60`)
+    write_file("site.json", site.replace(`"limits": { "max_dry_percent": 40`, storm))
+    result = run_command("compare site.json")
+    expect result.exit_code == 1
+    expect result.stdout.lines()[2] == "Surge and lag are the worst in any season."
+    expect result.stdout.contains("as wide as the well would log only 0% of the surge")
+  })
+}

@@ -6,10 +6,10 @@ import ./fit
 import ./record { fixed }
 import ./sea
 import ./site { Clogging, Days, Diameter, Site, millimetres }
-import ./surge
 import ./trials
+import ./worst
 
-// The results of all the trials of one opening.
+// The results of all the trials of one opening. Only the lag and the surge take in the seasons.
 type Figures {
   ripple: trials.Millimetres?,
   lag_seconds: Int?,
@@ -20,8 +20,8 @@ type Figures {
 fn Figures.new(site: Site, opening_mm: F64) -> Figures {
   Figures {
     ripple: trials.ripple(site, opening_mm),
-    lag_seconds: trials.lag_seconds(site, opening_mm),
-    surge_percent: surge.percent_shown(site, opening_mm),
+    lag_seconds: worst.lag_seconds(site, opening_mm),
+    surge_percent: worst.percent_shown(site, opening_mm),
     errors: trials.log_errors(site, opening_mm),
   }
 }
@@ -108,7 +108,7 @@ fn recommendation(site: Site, pick: Pick) -> Text {
 
 // A wider inlet won't help if a pipe with no bottom would hide the surge too.
 fn refusal(site: Site) -> Text {
-  best = surge.percent_shown(site, millimetres(site.well.diameter_mm))
+  best = worst.percent_shown(site, millimetres(site.well.diameter_mm))
   if best >= site.limits.min_surge_percent { return "No inlet is recommended.\n" }
   "No inlet is recommended. Even one as wide as the well would log only {best}% of the surge,\n"
     + "so look at the logger's timing and the inlet's height.\n"
@@ -138,7 +138,9 @@ pub fn comparison(site: Site, found: Advice) -> Text {
   limits = site.limits
   "An inlet must show {limits.min_surge_percent}% of the surge and lag at most {limits.max_lag_s} s, "
     + "for {days(limits.min_cleaning_days)} of the fastest clogging.\n"
-    + "These figures are for clean inlets.\n\n"
+    + "These figures are for clean inlets.\n"
+    + (if site.seasons is none { "" } else { "Surge and lag are the worst in any season.\n" })
+    + "\n"
     + unicode.format_table(rows, [:right; 7])
     + "\n"
     + invalid_footnote(figures)
@@ -154,18 +156,19 @@ type Stage { name: Text, site: Site, opening_mm: F64 }
 
 // Shows what spoils one inlet's record, by adding the causes one at a time.
 pub fn distortions(site: Site, inlet: Diameter, clogging: Clogging, ages: [Days]) -> Text {
-  no_swell = Site { ..site, sea: sea.Conditions { ..site.sea, swell: [] } }
-  tide_alone = Site { ..site, sea: sea.Conditions { ..no_swell.sea, current: sea.Current {} } }
+  no_swell = site.with_only_swell([])
+  own_swell = site.without_seasons()
+  tide_alone = Site { ..no_swell, sea: sea.Conditions { ..no_swell.sea, current: sea.Current {} } }
   clean = millimetres(inlet)
   var stages: List<Stage> = [
     Stage { name: "tide alone", site: tide_alone, opening_mm: clean },
     Stage { name: "+ current", site: no_swell, opening_mm: clean },
-    Stage { name: "+ swell", site, opening_mm: clean },
+    Stage { name: "+ swell", site: own_swell, opening_mm: clean },
   ]
 
   for age in ages {
     opening_mm = advice.opening_mm(inlet, clogging, age)
-    stages.push(Stage { name: "+ growth, day {age}", site, opening_mm })
+    stages.push(Stage { name: "+ growth, day {age}", site: own_swell, opening_mm })
   }
 
   figures = parallel.map(stages, stage => Figures(stage.site, stage.opening_mm))

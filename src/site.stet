@@ -119,6 +119,8 @@ pub fn Site.with_only_swell(self, swell: [sea.Swell]) -> Site {
   Site { ..self, sea: sea.Conditions { ..@sea, swell }, seasons: none }
 }
 
+pub fn Site.without_seasons(self) -> Site { @with_only_swell(@sea.swell) }
+
 // Returns the site as it would be with this season's swell all year round.
 pub fn Site.in_season(self, season: Season) -> Site {
   @with_only_swell(season.swell else @sea.swell)

@@ -1,0 +1,31 @@
+import ./helpers { lagoon, season_from, with_inlet_at, with_swell }
+
+fn swell_of(height_m: F64) -> List<Swell> { [Swell { height_m, period_s: 60.0 }] }
+
+test "the roughest swell sets the surge and the lag, whether it's a season's or the site's own" {
+  (own, first, last) = each((1.0, 0.2, 0.5), (0.2, 1.0, 0.5), (0.5, 0.2, 1.0), (0.2, 1.0, 1.0))
+  var site = with_swell(lagoon(), own, 60.0)
+  site.seasons = [
+    season_from("03-01", swell: swell_of(first)),
+    season_from("06-01"),
+    season_from("09-01", swell: swell_of(last)),
+  ]
+
+  (rough, milder) = (with_swell(lagoon(), 1.0, 60.0), with_swell(lagoon(), 0.5, 60.0))
+  expect percent_shown(site, 12.0) == surge.percent_shown(rough, 12.0)
+  expect percent_shown(site, 12.0) < surge.percent_shown(milder, 12.0)
+  expect lag_seconds(site, 12.0) == trials.lag_seconds(rough, 12.0)
+  expect lag_seconds(site, 12.0) != trials.lag_seconds(milder, 12.0)
+}
+
+test "a lag that can't be measured in one swell is the worst of all" {
+  // The swell's troughs uncover this inlet in every six minutes.
+  calm = with_inlet_at(lagoon(), 2.9)
+  expect lag_seconds(calm, 30.0) is not none
+  expect lag_seconds(Site { ..calm, seasons: [season_from("01-01", swell: swell_of(2.0))] }, 30.0)
+    is none
+
+  var rough = with_swell(calm, 2.0, 60.0)
+  rough.seasons = [season_from("01-01", swell: List<Swell>())]
+  expect lag_seconds(rough, 30.0) is none
+}
