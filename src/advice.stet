@@ -27,11 +27,13 @@ spec fn keeps_up(site: Site, opening: F64) -> Bool {
 }
 
 spec fn always_shows_surge(site: Site, opening: F64) -> Bool {
+  opaque
   shows_surge(site.without_seasons(), opening)
     and every season in site.listed_seasons() { shows_surge(site.in_season(season), opening) }
 }
 
 spec fn always_keeps_up(site: Site, opening: F64) -> Bool {
+  opaque
   keeps_up(site.without_seasons(), opening)
     and every season in site.listed_seasons() { keeps_up(site.in_season(season), opening) }
 }

@@ -1,17 +1,22 @@
 // An opening's surge and lag at their worst, in the site's own swell and in each season's.
-import ./sea { Swell }
 import ./site { Site }
 import ./surge
 import ./trials
 
-// Returns the site's own swell and the seasons'. Each is there once, since trials are slow.
-fn swells(site: Site) -> List<List<Swell>> {
-  var found: List<List<Swell>> = [site.sea.swell]
-  for season in site.listed_seasons() {
-    if season.swell is some(swell) { found.push_unique(swell) }
+// Returns the site in its own swell, and in that of each season that gives one.
+fn in_each_swell(site: Site) -> List<Site> {
+  claim any tried in result { identical(tried, site.without_seasons()) }
+  claim every season in site.listed_seasons() {
+    any tried in result { identical(tried, site.in_season(season)) }
   }
 
-  found
+  claim every tried in result {
+    identical(tried, site.without_seasons())
+      or any season in site.listed_seasons() { identical(tried, site.in_season(season)) }
+  }
+
+  others = site.listed_seasons().filter(season => season.swell is not none)
+  [site.without_seasons()] + others.map(season => site.in_season(season))
 }
 
 pub fn percent_shown(site: Site, opening_mm: F64) -> Int {
@@ -25,7 +30,7 @@ pub fn percent_shown(site: Site, opening_mm: F64) -> Int {
     result == surge.percent_shown(site.in_season(season), opening_mm)
   }
 
-  percents = swells(site).map(swell => surge.percent_shown(site.with_only_swell(swell), opening_mm))
+  percents = in_each_swell(site).map(tried => surge.percent_shown(tried, opening_mm))
   percents.min() else panic("a site has its own swell")
 }
 
@@ -47,8 +52,12 @@ pub fn lag_seconds(site: Site, opening_mm: F64) -> Int? {
   }
 
   var lags = List<Int>()
-  for swell in swells(site) {
-    lags.push(try trials.lag_seconds(site.with_only_swell(swell), opening_mm))
+  sites = in_each_swell(site)
+  for at, tried in sites {
+    invariant lags.size == at
+    invariant every done in 0..at { trials.lag_seconds(sites[done], opening_mm) == lags[done] }
+
+    lags.push(try trials.lag_seconds(tried, opening_mm))
   }
 
   lags.max_by(lag => lag.abs())

@@ -1,4 +1,5 @@
 import ./helpers { lagoon, season_from, with_inlet_at, with_swell }
+import ./sea { Swell }
 
 fn swell_of(height_m: F64) -> List<Swell> { [Swell { height_m, period_s: 60.0 }] }
 
