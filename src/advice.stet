@@ -57,7 +57,7 @@ spec fn is_life(site: Site, inlet: Diameter, clogging: Clogging, days: Int) -> B
 }
 
 // A lag that can't be measured counts as too long.
-fn fault(site: Site, opening: F64) -> Fault? {
+pub fn fault(site: Site, opening: F64) -> Fault? {
   claim (result is none) == (always_shows_surge(site, opening) and always_keeps_up(site, opening))
 
   if worst.percent_shown(site, opening) < site.limits.min_surge_percent { return :hides_surge }

@@ -1,0 +1,161 @@
+import ./helpers { lagoon, season_from, with_inlet_at }
+import ./logger { Logger }
+import ./sea { Swell }
+import ./site { Clogging, Limits }
+import ./surge
+import ./trials
+
+fn on(text: Str) -> time.Date { time.Date.parse(text) else panic("that's a date") }
+
+fn request(inlet: Diameter, cleaned: Str, spare_days: SpareDays = 0) -> Request {
+  Request { inlet, cleaned: on(cleaned), spare_days }
+}
+
+// A calm site that's quick to simulate. Its rates take 0, 0.1 and 0.2 mm a day off the opening.
+fn quiet() -> Site {
+  Site {
+    ..lagoon(),
+    clogging: [
+      Clogging { name: "none", mm_per_month: 0.0 },
+      Clogging { name: "fast", mm_per_month: 3.0 },
+      Clogging { name: "slow", mm_per_month: 1.5 },
+    ],
+    logger: Logger { sample_every_s: 1, samples_per_value: 2, log_every_s: 60 },
+  }
+}
+
+const storm: List<Swell> = [Swell { height_m: 1.0, period_s: 60.0 }]
+
+fn cleanings_of(plan: Plan) -> List<Cleaning> {
+  :complete(cleanings) = plan else panic("there should be a plan")
+  cleanings
+}
+
+test "an opening loses each earlier day's growth, at that day's rate" {
+  site = Site { ..quiet(), seasons: [season_from("03-01", "fast"), season_from("11-01", "slow")] }
+  expect daily_openings(site, 20, on("2027-02-27").day_number(), 5) == [20, 19.9, 19.8, 19.6, 19.4]
+  expect daily_openings(site, 20, on("2028-02-27").day_number(), 5) == [20, 19.9, 19.8, 19.7, 19.5]
+  expect daily_openings(site, 20, on("2100-02-27").day_number(), 5) == [20, 19.9, 19.8, 19.6, 19.4]
+  expect daily_openings(site, 0.3, on("2027-06-01").day_number(), 4) == [0.3, 0.1, 0, 0]
+}
+
+test "without seasons, each interval is the one that compare proposes" {
+  set_time_limit(120s)
+  site = Site { ..quiet(), inlets_mm: [20] }
+  expect advice.advise(site).pick?.cleaning_days == 65
+  cleanings = cleanings_of(make(site, request(20, "2027-06-01")))
+  expect cleanings.map(cleaning => cleaning.interval) == List.filled(6, 65)
+  expect cleanings.all(cleaning => cleaning.opening == 7)
+}
+
+test "the spare days come off the interval, down to the shortest and no further" {
+  cleaned = on("2027-06-01").day_number()
+  unsound = Unsound { day: cleaned + 66, fault: :hides_surge }
+  expect next_cleaning(quiet(), request(20, "2027-06-01", 35), cleaned)
+    == :due(Cleaning { day: cleaned + 30, interval: 30, opening: 14, if_missed: unsound })
+  expect next_cleaning(quiet(), request(20, "2027-06-01", 36), cleaned) == :too_soon(unsound)
+}
+
+test "the longest interval has no fault beside it, even if the very next day would have one" {
+  var site = quiet()
+  (longest, interval) = each((59, 59), (60, 60), (61, 60))
+  site.limits.max_cleaning_days = longest
+  :due(cleaning) = next_cleaning(site, request(20, "2027-06-01", 5), 0) else panic("it's sound")
+  expect cleaning.interval == interval and (cleaning.if_missed is none) == (interval == longest)
+}
+
+test "a plan ends with its first cleaning that's 365 days on or more" {
+  set_time_limit(120s)
+  (longest, count) = each((365, 1), (364, 2))
+  site = Site {
+    ..quiet(),
+    seasons: [season_from("01-01", "none")],
+    limits: Limits { max_cleaning_days: longest },
+  }
+
+  expect cleanings_of(make(site, request(20, "2199-12-31"))).size == count
+}
+
+test "one stormy day isn't stepped over, and an earlier cleaning isn't moved for it" {
+  set_time_limit(120s)
+  seasons: List<Season> = [season_from("08-15", "fast", storm), season_from("08-16", "fast")]
+  site = Site { ..quiet(), seasons, limits: Limits { max_lag_s: 3600 } }
+
+  // Even when it's clean, this inlet hides the surge in the storm.
+  unsound = Unsound { day: on("2027-08-15").day_number(), fault: :hides_surge }
+  expect make(site, request(9, "2027-08-15")) == :stuck([], unsound)
+
+  var short = copy site
+  short.limits.min_cleaning_days = 5
+  :stuck(cleanings, found) = make(short, request(9, "2027-07-30")) else panic("there's no plan")
+  expect cleanings.map(cleaning => "{date(cleaning.day)}") == ["2027-08-09", "2027-08-14"]
+  expect found == unsound
+}
+
+test "an inlet that's too dry gets no plan" {
+  expect make(with_inlet_at(quiet(), 2.75), request(1, "2027-06-01")) == :too_dry(33)
+}
+
+// Walks the calendar a date at a time, and returns each cleaning's date, with the first unsound
+// date after it. The seasons are written out here: storms from 15 December, and calm from 1 March.
+fn plain_plan(site: Site, asked: Request) -> List<Text> {
+  var rows = List<Text>(), cleaned = asked.cleaned
+  while time.days_between(asked.cleaned, cleaned) < 365 {
+    var today = cleaned, tenths = asked.inlet.units / 10, sound = List<time.Date>(), why = "longest"
+    while sound.size <= site.limits.max_cleaning_days + asked.spare_days {
+      is_stormy = today.month < 3 or today.month == 12 and today.day >= 15
+      var sea = Site { ..site, seasons: none }
+      sea.sea.swell = if is_stormy { storm } else { [] }
+      opening = F64(tenths) / 10.0
+      if surge.percent_shown(sea, opening) < site.limits.min_surge_percent {
+        why = "hides_surge {today}"
+        break
+      }
+
+      if not (trials.lag_seconds(sea, opening) is some(lag)
+          and lag.abs() <= site.limits.max_lag_s) {
+        why = "lags {today}"
+        break
+      }
+
+      sound.push(today)
+      tenths -= if is_stormy { 1 } else { 2 }
+      today = today.plus_days(1) else panic("that's a date")
+    }
+
+    interval = sound.size - 1 - asked.spare_days
+    if interval < site.limits.min_cleaning_days { return rows + ["no plan {why}"] }
+    cleaned = sound[interval]
+    rows.push("{cleaned} {why}")
+  }
+
+  rows
+}
+
+fn reason(unsound: Unsound?) -> Text {
+  unsound.map(found => "{found.fault.name} {date(found.day)}") else "longest"
+}
+
+fn row(cleaning: Cleaning) -> Text { "{date(cleaning.day)} {reason(cleaning.if_missed)}" }
+
+test "a plan is the same as a walk through the calendar" {
+  set_time_limit(120s)
+  (asked, limits) = each(
+    (request(30, "2027-06-01"), Limits {}),
+    (
+      request(25, "2027-12-31", 10),
+      Limits { max_lag_s: 3600, min_cleaning_days: 5, max_cleaning_days: 85 },
+    ),
+    (request(20, "2099-09-01", 3), Limits {}),
+  )
+
+  seasons: List<Season> = [season_from("12-15", "slow", storm), season_from("03-01", "fast")]
+  site = Site { ..quiet(), seasons, limits }
+  rows = match make(site, asked) {
+    :complete(cleanings) => cleanings.map(row)
+    :stuck(cleanings, unsound) => cleanings.map(row) + ["no plan {reason(unsound)}"]
+    :too_dry(_) => panic("the inlet is always wet")
+  }
+
+  expect rows == plain_plan(site, asked)
+}
