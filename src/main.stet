@@ -2,7 +2,9 @@
 import cli
 import io
 import system
+import time
 import ./advice
+import ./plan
 import ./record
 import ./report
 import ./site { Site }
@@ -14,6 +16,7 @@ type Command =
   | compare(site: cli.File)  // compare the inlets, and propose one and a cleaning interval
   | explain(site: cli.File, ExplainOptions)  // show how current, swell and growth distort one inlet
   | record(site: cli.File, RecordOptions)  // print the logger's record for one inlet, as CSV
+  | plan(site: cli.File, PlanOptions)  // list a year's cleanings of one inlet
 
 data ExplainOptions {
   inlet: site.Diameter,  // the inlet's diameter when clean
@@ -30,7 +33,14 @@ data RecordOptions {
   clogging: Text?,       // which rate of clogging to use, if not the season's or the fastest
 }
 
+data PlanOptions {
+  inlet: site.Diameter,       // the inlet's diameter when clean
+  cleaned: CleaningDate,      // when it was last cleaned, such as 2027-06-01
+  spare: plan.SpareDays = 0,  // days to allow for a late boat
+}
+
 type RecordDays = Int where 1 <= it <= 3650
+type CleaningDate = time.Date where 2000 <= it.year <= 2199, "must be from 2000 to 2199"
 
 Options is cli.Cli { command as "COMMAND" }
 
@@ -48,7 +58,11 @@ RecordOptions is cli.Cli {
   clogging as "--clogging NAME"
 }
 
-const no_inlet: u8 = 1
+PlanOptions is cli.Cli {
+  inlet as "--inlet MM", cleaned as "--cleaned DATE", spare as "--spare DAYS"
+}
+
+const no_advice: u8 = 1
 const bad_input: u8 = 2
 const output_lost: u8 = 3
 
@@ -60,7 +74,7 @@ fn load(file: cli.File) -> Site {
 fn print_comparison(site: Site) -> u8 {
   found = advice.advise(site)
   io.write_stdout(report.comparison(site, found))
-  if found.pick is none { no_inlet } else { 0 }
+  if found.pick is none { no_advice } else { 0 }
 }
 
 // Returns the site and the rate of clogging that `--season` and `--clogging` ask for.
@@ -83,6 +97,19 @@ fn print_record(site: Site, options: RecordOptions) {
   io.with_stdout(add => record.write(chosen, request, add))
 }
 
+fn print_plan(site: Site, options: PlanOptions) -> u8 {
+  site.well.check_inlet(options.inlet)
+  request = plan.Request {
+    inlet: options.inlet,
+    cleaned: options.cleaned,
+    spare_days: options.spare,
+  }
+
+  found = plan.make(site, request)
+  io.write_stdout(report.calendar(site, request, found))
+  if found is :complete(_) { 0 } else { no_advice }
+}
+
 fn run(command: Command) -> u8 {
   // A site with a mistake is never simulated.
   claim before advice.advise(given) { given.fits_together() }
@@ -94,10 +121,15 @@ fn run(command: Command) -> u8 {
     given.fits_together() and request.inlet <= given.well.diameter_mm
   }
 
+  claim before plan.make(given, request) {
+    given.fits_together() and request.inlet <= given.well.diameter_mm
+  }
+
   match command {
     :compare(file) => return print_comparison(load(file))
     :explain(file, options) => print_distortions(load(file), options)
     :record(file, options) => print_record(load(file), options)
+    :plan(file, options) => return print_plan(load(file), options)
   }
 
   0

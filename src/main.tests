@@ -168,8 +168,12 @@ test "compare counts the invalid values, and gives each rate its own life" with 
 test "a mistake in the site file is never turned into advice" with scenarios {
   with_tool(() => {
     write_file("site.json", reef.replace(`"top_m": 5`, `"top_m": 3.9`))
-    command =
-      each("compare site.json", "explain site.json --inlet 30", "record site.json --inlet 30")
+    command = each(
+      "compare site.json",
+      "explain site.json --inlet 30",
+      "record site.json --inlet 30",
+      "plan site.json --inlet 30 --cleaned 2027-06-01",
+    )
     expect run_command(command)
       == refusal("site.json: tide, swell and surge can reach 4.000 m, which is over well.top_m")
   })
@@ -295,7 +299,12 @@ test "explain and record take no notice of the limit on dry time" with scenarios
 }
 
 fn any_command() -> Str {
-  each("record site.json --inlet 25", "explain site.json --inlet 25", "compare site.json")
+  each(
+    "record site.json --inlet 25",
+    "explain site.json --inlet 25",
+    "compare site.json",
+    "plan site.json --inlet 25 --cleaned 2027-06-01",
+  )
 }
 
 test "a tide that can fall below the seabed is refused" with scenarios {
@@ -501,5 +510,69 @@ test "an inlet as wide as the well is tried in each season too" with scenarios {
     expect result.exit_code == 1
     expect result.stdout.lines()[2] == "Surge and lag are the worst in any season."
     expect result.stdout.contains("as wide as the well would log only 0% of the surge")
+  })
+}
+
+// Runs `plan` on the reef with a value every minute, and with these fields before its limits.
+fn plan_reef(fields: Str, options: Str) -> CommandResult {
+  write_file("site.json", reef.replace("3600", "60").replace(`"limits"`, "{fields} \"limits\""))
+  run_command("plan site.json {options}")
+}
+
+test "plan prints a row for each cleaning" with scenarios {
+  set_time_limit(120s)
+  with_tool(() => {
+    // As in `compare`, this inlet is good for 65 days of the fast growth.
+    seasons = `"seasons": [{ "name": "warm", "starts": "12-01", "clogging": "fast" }, `
+      + `{ "name": "cold", "starts": "03-01", "clogging": "slow" }],`
+    expected = """
+      Cleanings of the 20 mm inlet, last cleaned on 2199-12-31:
+
+      clean by       after  opening  if it's missed
+      2200-12-04  338 days   7.4 mm  hides the surge on 2200-12-07 (warm)
+      2201-02-05   63 days   7.4 mm  hides the surge on 2201-02-08 (warm)
+      """
+    expect plan_reef(seasons, "--inlet 20 --cleaned 2199-12-31 --spare 2")
+      == CommandResult { stdout: "{expected}\n" }
+  })
+}
+
+test "with no plan, there's one line, about the cleaning that can't be followed" with scenarios {
+  set_time_limit(120s)
+  with_tool(() => {
+    expect plan_reef("", "--inlet 3 --cleaned 2000-02-29 --spare 365") == CommandResult {
+      exit_code: 1,
+      stdout: "No plan: the 3 mm inlet hides the surge on 2000-02-29 (all year), "
+        + "too soon after a cleaning on 2000-02-29.\n",
+    }
+
+    // It lasts five days of the fast growth, so the first cleaning is on 6 March.
+    seasons = `"seasons": [{ "name": "warm\nand wet", "starts": "03-01", "clogging": "fast" }, `
+      + `{ "name": "cold", "starts": "01-01", "clogging": "slow" }],`
+    expect plan_reef(seasons, "--inlet 8 --cleaned 2027-01-01") == CommandResult {
+      exit_code: 1,
+      stdout: "No plan: the 8 mm inlet hides the surge on 2027-03-12 (warm\u{FFFD}and wet), "
+        + "too soon after a cleaning on 2027-03-06.\n",
+    }
+  })
+}
+
+test "plan refuses a wrong date, number of spare days or inlet" with scenarios {
+  with_tool(() => {
+    (options, named) = each(
+      ("--inlet 20", "--cleaned"),
+      ("--inlet 20 --cleaned 1999-12-31", "--cleaned"),
+      ("--inlet 20 --cleaned 2200-01-01", "--cleaned"),
+      ("--inlet 20 --cleaned 2100-02-29", "--cleaned"),
+      ("--inlet 20 --cleaned 2027-6-1", "--cleaned"),
+      ("--inlet 20 --cleaned 2027-06-01 --spare -1", "--spare"),
+      ("--inlet 20 --cleaned 2027-06-01 --spare 366", "--spare"),
+      ("--inlet 301 --cleaned 2027-06-01", "wider than the well"),
+    )
+
+    result = plan_reef("", options)
+    expect result.exit_code == 2
+      and result.stdout == ""
+      and result.stderr.lines()[0].contains(named)
   })
 }

@@ -1,8 +1,10 @@
 // The tables and sentences that the keepers read.
 import parallel
+import printf
 import unicode
 import ./advice { Advice, Candidate, Life, Pick }
 import ./fit
+import ./plan { Plan }
 import ./record { fixed }
 import ./sea
 import ./site { Clogging, Days, Diameter, Site, millimetres }
@@ -67,14 +69,18 @@ fn life_cell(site: Site, life: Life) -> Text {
   }
 }
 
+table fault_words(fault: advice.Fault) -> Str {
+  :hides_surge => "hides the surge"
+  :lags        => "fails the lag limit"
+}
+
 fn verdict(site: Site, candidate: Candidate, pick: Pick?) -> Str {
   claim if result == "RECOMMENDED" { pick?.inlet == candidate.inlet }
   claim (result == "RECOMMENDED" or result == "acceptable")
     == (candidate.life is :lasts(count) and count >= site.limits.min_cleaning_days)
 
   match candidate.life {
-    :unfit(:hides_surge) => "hides the surge"
-    :unfit(:lags) => "fails the lag limit"
+    :unfit(fault) => fault_words(fault)
     :lasts(count) if count < site.limits.min_cleaning_days => "clogs too soon"
     :lasts(_) => if pick?.inlet == candidate.inlet { "RECOMMENDED" } else { "acceptable" }
   }
@@ -114,16 +120,18 @@ fn refusal(site: Site) -> Text {
     + "so look at the logger's timing and the inlet's height.\n"
 }
 
-fn dry_share(site: Site, found: Advice) -> Text {
-  "Over a year the inlet is dry for {found.dry_percent}% of the time, "
+fn dry_share(site: Site, percent: Int) -> Text {
+  "Over a year the inlet is dry for {percent}% of the time, "
     + "and the limit is {site.limits.max_dry_percent}%.\n"
 }
 
+fn too_dry(site: Site, percent: Int) -> Text {
+  dry_share(site, percent)
+    + "No inlet is recommended. Set it lower, or raise limits.max_dry_percent.\n"
+}
+
 pub fn comparison(site: Site, found: Advice) -> Text {
-  if not site.limits.allows_dry(found.dry_percent) {
-    return dry_share(site, found)
-      + "No inlet is recommended. Set it lower, or raise limits.max_dry_percent.\n"
-  }
+  if not site.limits.allows_dry(found.dry_percent) { return too_dry(site, found.dry_percent) }
 
   figures = parallel.map(found.candidates, candidate => Figures(site, millimetres(candidate.inlet)))
   var rows: List<List<Text>> = [["inlet"] + figure_titles + ["good for", "verdict"]]
@@ -144,7 +152,7 @@ pub fn comparison(site: Site, found: Advice) -> Text {
     + unicode.format_table(rows, [:right; 7])
     + "\n"
     + invalid_footnote(figures)
-    + dry_share(site, found)
+    + dry_share(site, found.dry_percent)
     + dash_footnote(figures)
     + estimate_footnote(site, found)
     + "\n"
@@ -182,4 +190,35 @@ pub fn distortions(site: Site, inlet: Diameter, clogging: Clogging, ages: [Days]
     + "\n"
     + invalid_footnote(figures)
     + dash_footnote(figures)
+}
+
+fn unsound_words(site: Site, unsound: plan.Unsound) -> Text {
+  season = printf.replace_control_chars(plan.season_on(site, unsound.day).name)
+  "{fault_words(unsound.fault)} on {plan.date(unsound.day)} ({season})"
+}
+
+fn cleaning_table(site: Site, cleanings: [plan.Cleaning]) -> Text {
+  var rows: List<List<Text>> = [["clean by", "after", "opening", "if it's missed"]]
+  for cleaning in cleanings {
+    rows.push([
+      "{plan.date(cleaning.day)}",
+      days(cleaning.interval),
+      "{fixed(plan.millimetres(cleaning.opening), 1)} mm",
+      cleaning.if_missed.map(unsound => unsound_words(site, unsound)) else "longest interval",
+    ])
+  }
+
+  unicode.format_table(rows, [:left, :right, :right])
+}
+
+pub fn calendar(site: Site, request: plan.Request, found: Plan) -> Text {
+  match found {
+    :too_dry(percent) => too_dry(site, percent)
+    :complete(cleanings) =>
+      "Cleanings of the {size(request.inlet)} inlet, last cleaned on {request.cleaned}:\n\n"
+        + cleaning_table(site, cleanings)
+    :stuck(cleanings, unsound) =>
+      "No plan: the {size(request.inlet)} inlet {unsound_words(site, unsound)}, "
+        + "too soon after a cleaning on {plan.date(request.last_cleaned(cleanings))}.\n"
+  }
 }

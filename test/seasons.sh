@@ -59,3 +59,47 @@ At each rate of clogging, it's good for:
   cool  0.8 mm a month  120+ days
   warm  1.6 mm a month    67 days
 END
+
+write_site 1.4 "$seasons"
+expect 0 plan site.json --inlet 25 --cleaned 2027-06-01 <<'END'
+Cleanings of the 25 mm inlet, last cleaned on 2027-06-01:
+
+clean by       after  opening  if it's missed
+2027-10-31  152 days  16.9 mm  fails the lag limit on 2027-11-01 (cyclones)
+2028-01-07   68 days  17.8 mm  fails the lag limit on 2028-01-08 (cyclones)
+2028-03-14   67 days  17.9 mm  fails the lag limit on 2028-03-15 (cyclones)
+2028-09-22  192 days  12.2 mm  fails the lag limit on 2028-09-23 (trades)
+END
+
+write_site 1.4 "$seasons"' "limits": { "max_lag_s": 300, "max_cleaning_days": 150 },'
+expect 0 plan site.json --inlet 25 --cleaned 2027-03-01 --spare 14 <<'END'
+Cleanings of the 25 mm inlet, last cleaned on 2027-03-01:
+
+clean by       after  opening  if it's missed
+2027-07-29  150 days  13.7 mm  longest interval
+2027-11-28  122 days  17.1 mm  hides the surge on 2027-12-13 (cyclones)
+2028-02-10   74 days  17.1 mm  hides the surge on 2028-02-25 (cyclones)
+2028-07-09  150 days  12.7 mm  longest interval
+END
+
+write_site 1.4 ''
+expect 0 plan site.json --inlet 25 --cleaned 2027-03-01 <<'END'
+Cleanings of the 25 mm inlet, last cleaned on 2027-03-01:
+
+clean by       after  opening  if it's missed
+2027-06-29  120 days  12.2 mm  fails the lag limit on 2027-06-30 (all year)
+2027-10-27  120 days  12.2 mm  fails the lag limit on 2027-10-28 (all year)
+2028-02-24  120 days  12.2 mm  fails the lag limit on 2028-02-25 (all year)
+2028-06-23  120 days  12.2 mm  fails the lag limit on 2028-06-24 (all year)
+END
+
+write_site 1.4 "$seasons"' "limits": { "max_lag_s": 300 },'
+expect 1 plan site.json --inlet 15 --cleaned 2027-10-10 <<'END'
+No plan: the 15 mm inlet hides the surge on 2027-11-01 (cyclones), too soon after a cleaning on 2027-10-10.
+END
+
+write_site 1.8 "$seasons"
+expect 1 plan site.json --inlet 25 --cleaned 2027-06-01 <<'END'
+Over a year the inlet is dry for 16% of the time, and the limit is 5%.
+No inlet is recommended. Set it lower, or raise limits.max_dry_percent.
+END
