@@ -10,9 +10,13 @@ import ./well
 // A plan runs until its first cleaning that's at least this many days on.
 const planned_days = 365
 
+// This many days are tried side by side. Any that come after a fault are wasted.
+const days_per_batch = 32
+
 pub type SpareDays = Int where 0 <= it <= 365
 
-// In millimetres. Rounding it takes out the drift of adding up growth a day at a time.
+// In millimetres. Rounding takes out the drift of a long sum, so that equal growth is seen as
+// equal.
 pub type Opening = Decimal(9)
 
 pub data Request { inlet: Diameter, cleaned: time.Date, spare_days: SpareDays }
@@ -79,27 +83,48 @@ fn daily_openings(site: Site, inlet: Diameter, cleaned: Int, count: Size) -> Lis
   openings
 }
 
-// Returns the first day with a fault, given the opening on each day from `cleaned`.
-fn first_unsound(site: Site, cleaned: Int, openings: [Opening]) -> Unsound? {
-  ages = List.filled_by(openings.size, age => age)
-  age = try parallel.find_where(
-    ages,
-    age => fault_on(site, cleaned + age, openings[age]) is not none,
-  )
-  fault = fault_on(site, cleaned + age, openings[age]) else panic("that day has a fault")
-  Unsound { day: cleaned + age, fault }
+// All that a day's fault depends on: its season's position in the site's list, and its opening.
+type Trial { season: Int?, opening: Opening }
+
+fn Trial.new(site: Site, day: Int, opening: Opening) -> Trial {
+  Trial { season: season.find_running(site.listed_seasons(), date(day)), opening }
 }
 
-fn fault_on(site: Site, day: Int, opening: Opening) -> Fault? {
-  advice.fault(site.in_season(season_on(site, day)), millimetres(opening))
+fn Trial.fault(self, site: Site) -> Fault? {
+  advice.fault(site.in_season(site.season_at(@season)), millimetres(@opening))
+}
+
+// The trials that have been run. They're slow, and each cleaning's days repeat many of the last's.
+type Known = Map<Trial, Fault?>
+
+fn run_trials(site: Site, edit known: Known, trials: [Trial]) {
+  untried = Set.of(trials.filter(trial => not known.has(trial))).keys()
+  faults = parallel.map(untried, trial => trial.fault(site))
+  for at, trial in untried { known[trial] = faults[at] }
+}
+
+// Returns the first day with a fault, given the opening on each day from `cleaned`. Every day is
+// tried, since a fault can come and go.
+fn first_unsound(site: Site, edit known: Known, cleaned: Int, openings: [Opening]) -> Unsound? {
+  trials = List.filled_by(openings.size, age => Trial(site, cleaned + age, openings[age]))
+  for age, trial in trials {
+    if not known.has(trial) {
+      run_trials(site, edit known, trials[age..].first_items(days_per_batch))
+    }
+
+    outcome = known.get(trial) else panic("a batch has its first day's trial")
+    if outcome is some(fault) { return Unsound { day: cleaned + age, fault } }
+  }
+
+  none
 }
 
 type Next = due(Cleaning) | too_soon(Unsound)
 
-fn next_cleaning(site: Site, request: Request, cleaned: Int) -> Next {
+fn next_cleaning(site: Site, edit known: Known, request: Request, cleaned: Int) -> Next {
   longest = site.limits.max_cleaning_days
   openings = daily_openings(site, request.inlet, cleaned, longest + request.spare_days + 1)
-  unsound = first_unsound(site, cleaned, openings) else return :due(Cleaning {
+  unsound = first_unsound(site, edit known, cleaned, openings) else return :due(Cleaning {
     day: cleaned + longest,
     interval: longest,
     opening: openings[longest],
@@ -121,9 +146,9 @@ pub fn make(site: Site, request: Request) -> Plan {
   dry_percent = dry.percent(site)
   if not site.limits.allows_dry(dry_percent) { return :too_dry(dry_percent) }
 
-  var cleanings = List<Cleaning>()
+  var cleanings = List<Cleaning>(), known = Known()
   while request.last_cleaned(cleanings) < request.cleaned.day_number() + planned_days {
-    match next_cleaning(site, request, request.last_cleaned(cleanings)) {
+    match next_cleaning(site, edit known, request, request.last_cleaned(cleanings)) {
       :due(cleaning) => cleanings.push(cleaning)
       :too_soon(unsound) => return :stuck(cleanings, unsound)
     }

@@ -50,17 +50,20 @@ test "without seasons, each interval is the one that compare proposes" {
 
 test "the spare days come off the interval, down to the shortest and no further" {
   cleaned = on("2027-06-01").day_number()
+  var known = Known()
   unsound = Unsound { day: cleaned + 66, fault: :hides_surge }
-  expect next_cleaning(quiet(), request(20, "2027-06-01", 35), cleaned)
+  expect next_cleaning(quiet(), edit known, request(20, "2027-06-01", 35), cleaned)
     == :due(Cleaning { day: cleaned + 30, interval: 30, opening: 14, if_missed: unsound })
-  expect next_cleaning(quiet(), request(20, "2027-06-01", 36), cleaned) == :too_soon(unsound)
+  expect next_cleaning(quiet(), edit known, request(20, "2027-06-01", 36), cleaned)
+    == :too_soon(unsound)
 }
 
 test "the longest interval has no fault beside it, even if the very next day would have one" {
-  var site = quiet()
+  var site = quiet(), known = Known()
   (longest, interval) = each((59, 59), (60, 60), (61, 60))
   site.limits.max_cleaning_days = longest
-  :due(cleaning) = next_cleaning(site, request(20, "2027-06-01", 5), 0) else panic("it's sound")
+  :due(cleaning) =
+    next_cleaning(site, edit known, request(20, "2027-06-01", 5), 0) else panic("it's sound")
   expect cleaning.interval == interval and (cleaning.if_missed is none) == (interval == longest)
 }
 
@@ -158,4 +161,18 @@ test "a plan is the same as a walk through the calendar" {
   }
 
   expect rows == plain_plan(site, asked)
+}
+
+test "an opening that's sound in one season is tried again in the next" {
+  seasons: List<Season> = [season_from("01-01", "none"), season_from("07-01", "none", storm)]
+  site = Site { ..quiet(), seasons }
+  var known = Known()
+  found = first_unsound(
+    site,
+    edit known,
+    on("2027-01-01").day_number(),
+    List.filled(365, Opening.units(9_000_000_000)),
+  )
+  expect found == Unsound { day: on("2027-07-01").day_number(), fault: :hides_surge }
+  expect known.size == 2
 }

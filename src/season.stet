@@ -48,11 +48,12 @@ spec fn has_started(start: Start, date: time.Date) -> Bool {
   start.month < date.month or start.month == date.month and start.day <= date.day
 }
 
-// Returns the season that started most recently, which may be last year, or none if there's none.
-pub fn running_on(seasons: [Season], date: time.Date) -> Season? {
+// Returns the position of the season that started most recently, which may be last year.
+pub fn find_running(seasons: [Season], date: time.Date) -> Int? {
   claim (result is none) == seasons.is_empty()
-  claim if result is some(running) {
-    seasons.has(running) and every other in seasons {
+  claim if result is some(at) {
+    0 <= at < seasons.size and every other in seasons {
+      running = seasons[at]
       if has_started(other.starts, date) == has_started(running.starts, date) {
         (other.starts.month, other.starts.day) <= (running.starts.month, running.starts.day)
       } else {
@@ -62,7 +63,7 @@ pub fn running_on(seasons: [Season], date: time.Date) -> Season? {
   }
 
   today = place_in_year(date.month, date.day)
-  seasons.max_by(season => {
+  seasons.find_max_by(season => {
     start = place_in_year(season.starts.month, season.starts.day)
     (start <= today, start)
   })

@@ -2,7 +2,7 @@ import ./helpers { season_from }
 
 fn name_on(starts: [Str], date: Str) -> Text? {
   day = time.Date.parse(date) else panic("that's a date")
-  running_on(starts.map(start => season_from(start)), day)?.name
+  starts[try find_running(starts.map(start => season_from(start)), day)]
 }
 
 test "a season runs from its own start to the day before the next one's" {
@@ -35,5 +35,5 @@ test "the running season is the first whose start is met by walking back" (
   var date = today
   while not starts.has("{date}"[5..]) { date = date.plus_days(-1) else panic("that's a date") }
   seasons = starts.map(start => season_from(start))
-  expect running_on(seasons, today)?.name == "{date}"[5..]
+  expect find_running(seasons, today) is some(at) and starts[at] == "{date}"[5..]
 }

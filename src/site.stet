@@ -105,13 +105,18 @@ pub fn Site.season_named(self, name: Str) -> Season {
   }
 }
 
-// A site that lists no seasons has one, with its own swell and its fastest rate.
-pub fn Site.season_on(self, date: time.Date) -> Season {
-  season.running_on(@listed_seasons(), date) else Season {
+// A site that lists no seasons has one with no position, which has its own swell and fastest rate.
+pub fn Site.season_at(self, position: Int?) -> Season {
+  if position is some(at) { return @listed_seasons()[at] }
+  Season {
     name: "all year",
     starts: season.Start { month: 1, day: 1 },
     clogging: @fastest_clogging().name,
   }
+}
+
+pub fn Site.season_on(self, date: time.Date) -> Season {
+  @season_at(season.find_running(@listed_seasons(), date))
 }
 
 // Returns the site as it would be with this swell all year round.

@@ -103,3 +103,9 @@ expect 1 plan site.json --inlet 25 --cleaned 2027-06-01 <<'END'
 Over a year the inlet is dry for 16% of the time, and the limit is 5%.
 No inlet is recommended. Set it lower, or raise limits.max_dry_percent.
 END
+
+# The most cleanings, each with the most spare days, from the latest date.
+write_site 1.4 "$seasons"' "limits": { "min_cleaning_days": 1, "max_cleaning_days": 1 },'
+"$PROGRAM" plan site.json --inlet 80 --cleaned 2199-12-31 --spare 365 > out
+test "$(grep -c ' 1 day  .* longest interval$' out)" -eq 365
+tail -n 1 out | grep -q '^2200-12-31 '
