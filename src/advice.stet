@@ -1,6 +1,7 @@
 // Which inlet to fit, and how often to clean it.
 import parallel
 import ./dry { is_wet_enough }
+import ./season { Season }
 import ./site { Clogging, Days, Diameter, Site, millimetres }
 import ./surge
 import ./trials { Millimetres }
@@ -18,11 +19,11 @@ pub fn opening_mm(inlet: Diameter, clogging: Clogging, day: Int) -> F64 {
 }
 
 // These two are about the site's own swell alone.
-spec fn shows_surge(site: Site, opening: F64) -> Bool {
+pub spec fn shows_surge(site: Site, opening: F64) -> Bool {
   surge.percent_shown(site, opening) >= site.limits.min_surge_percent
 }
 
-spec fn keeps_up(site: Site, opening: F64) -> Bool {
+pub spec fn keeps_up(site: Site, opening: F64) -> Bool {
   trials.lag_seconds(site, opening) is some(lag) and lag.abs() <= site.limits.max_lag_s
 }
 
@@ -57,12 +58,22 @@ spec fn is_life(site: Site, inlet: Diameter, clogging: Clogging, days: Int) -> B
 }
 
 // A lag that can't be measured counts as too long.
-pub fn fault(site: Site, opening: F64) -> Fault? {
+fn fault(site: Site, opening: F64) -> Fault? {
   claim (result is none) == (always_shows_surge(site, opening) and always_keeps_up(site, opening))
+  claim (result == :hides_surge) == not always_shows_surge(site, opening)
 
   if worst.percent_shown(site, opening) < site.limits.min_surge_percent { return :hides_surge }
   lag = worst.lag_seconds(site, opening) else return :lags
   if lag.abs() > site.limits.max_lag_s { :lags } else { none }
+}
+
+// Returns the fault in one season's swell, which is the surge's if there are both.
+pub fn fault_in(site: Site, season: Season, opening: F64) -> Fault? {
+  spec seasonal = site.in_season(season)
+  claim (result is none) == (shows_surge(seasonal, opening) and keeps_up(seasonal, opening))
+  claim (result == :hides_surge) == not shows_surge(seasonal, opening)
+
+  fault(site.in_season(season), opening)
 }
 
 // Finds a day on which a clogging inlet has no fault, and has one the day after. It searches by

@@ -1,7 +1,7 @@
 // A calendar of cleanings for one inlet, through the seasons. Days are numbered from 1970.
 import parallel
 import time
-import ./advice { Fault }
+import ./advice { Fault, keeps_up, shows_surge }
 import ./dry
 import ./season { Season }
 import ./site { Diameter, Site }
@@ -25,11 +25,13 @@ pub data Request { inlet: Diameter, cleaned: time.Date, spare_days: SpareDays }
 pub data Unsound { day: Int, fault: Fault }
 
 pub data Cleaning {
+  previous: Int,  // the day of the one before
   day: Int,
-  interval: Int,        // in days since the one before
   opening: Opening,     // just before it
   if_missed: Unsound?,  // none if the interval is the longest that's allowed
 }
+
+pub fn Cleaning.interval(self) -> Int { @day - @previous }
 
 pub type Plan =
   | too_dry(percent: Int)
@@ -40,10 +42,9 @@ pub fn date(day: Int) -> time.Date { time.Date.from_day_number(day) }
 pub fn season_on(site: Site, day: Int) -> Season { site.season_on(date(day)) }
 pub fn millimetres(opening: Opening) -> F64 { F64(opening.units) / 1e9 }
 
-fn rate_on(site: Site, day: Int) -> F64 {
+fn rate_on(site: Site, day: Int) -> F64? {
   name = season_on(site, day).clogging
-  rate = site.clogging.first_where(rate => rate.name == name) else panic("a season names a rate")
-  rate.mm_per_month
+  site.clogging.first_where(rate => rate.name == name)?.mm_per_month
 }
 
 // Several days' growth is that of one day at the sum of their rates.
@@ -54,11 +55,7 @@ fn narrowed(inlet: Diameter, sum_of_rates: F64) -> Opening {
 
 // This counts the day of the cleaning, and not the day itself.
 spec fn sum_of_rates(site: Site, cleaned: Int, day: Int) -> F64 {
-  if day <= cleaned {
-    0.0
-  } else {
-    sum_of_rates(site, cleaned, day - 1) + rate_on(site, day - 1)
-  }
+  range_list(cleaned, day).sum(earlier => rate_on(site, earlier) else 0.0)
 }
 
 spec fn opening_on(site: Site, inlet: Diameter, cleaned: Int, day: Int) -> Opening {
@@ -77,7 +74,7 @@ fn daily_openings(site: Site, inlet: Diameter, cleaned: Int, count: Size) -> Lis
     invariant identical(sum, sum_of_rates(site, cleaned, cleaned + age))
 
     openings.push(narrowed(inlet, sum))
-    sum += rate_on(site, cleaned + age)
+    sum += rate_on(site, cleaned + age) else panic("a season names one of the site's rates")
   }
 
   openings
@@ -90,51 +87,138 @@ fn Trial.new(site: Site, day: Int, opening: Opening) -> Trial {
   Trial { season: season.find_running(site.listed_seasons(), date(day)), opening }
 }
 
+// Whether this is the opening's fault in the season's swell. It's the surge's if there are both.
+spec fn Trial.has_outcome(self, site: Site, fault: Fault?) -> Bool {
+  opaque
+  seasonal = site.in_season(site.season_at(@season))
+  opening = millimetres(@opening)
+  (fault is none) == (shows_surge(seasonal, opening) and keeps_up(seasonal, opening))
+    and (fault == :hides_surge) == not shows_surge(seasonal, opening)
+}
+
 fn Trial.fault(self, site: Site) -> Fault? {
-  advice.fault(site.in_season(site.season_at(@season)), millimetres(@opening))
+  claim @has_outcome(site, result)
+
+  advice.fault_in(site, site.season_at(@season), millimetres(@opening))
+}
+
+// This day's season, and its opening if there's no cleaning after the one on `cleaned`.
+spec fn trial_on(site: Site, inlet: Diameter, cleaned: Int, day: Int) -> Trial {
+  Trial(site, day, opening_on(site, inlet, cleaned, day))
+}
+
+spec fn is_sound_on(site: Site, inlet: Diameter, cleaned: Int, day: Int) -> Bool {
+  trial_on(site, inlet, cleaned, day).has_outcome(site, none)
+}
+
+spec fn is_sound_until(site: Site, inlet: Diameter, cleaned: Int, last: Int) -> Bool {
+  opaque
+  every day in cleaned..=last { is_sound_on(site, inlet, cleaned, day) }
+}
+
+spec fn is_first_unsound(site: Site, inlet: Diameter, cleaned: Int, unsound: Unsound) -> Bool {
+  opaque
+  unsound.day >= cleaned and every day in cleaned..=unsound.day {
+    fault: Fault? = if day == unsound.day { unsound.fault } else { none }
+    trial_on(site, inlet, cleaned, day).has_outcome(site, fault)
+  }
 }
 
 // The trials that have been run. They're slow, and each cleaning's days repeat many of the last's.
 type Known = Map<Trial, Fault?>
 
+spec fn is_true_of(known: Known, site: Site) -> Bool {
+  every trial, fault in known { trial.has_outcome(site, fault) }
+}
+
 fn run_trials(site: Site, edit known: Known, trials: [Trial]) {
+  proved require is_true_of(known, site)
+  claim is_true_of(known, site)
+
   untried = Set.of(trials.filter(trial => not known.has(trial))).keys()
   faults = parallel.map(untried, trial => trial.fault(site))
   for at, trial in untried { known[trial] = faults[at] }
 }
 
-// Returns the first day with a fault, given the opening on each day from `cleaned`. Every day is
-// tried, since a fault can come and go.
-fn first_unsound(site: Site, edit known: Known, cleaned: Int, openings: [Opening]) -> Unsound? {
+// Returns the first day with a fault, from that of a cleaning to `last`. Every day is tried, since
+// a fault can come and go.
+fn first_unsound(
+  site: Site,
+  edit known: Known,
+  inlet: Diameter,
+  cleaned: Int,
+  last: Int,
+) -> Unsound? {
+  proved require is_true_of(known, site)
+  claim is_true_of(known, site)
+  claim match result {
+    some(unsound) => unsound.day <= last and is_first_unsound(site, inlet, cleaned, unsound)
+    none => is_sound_until(site, inlet, cleaned, last)
+  }
+
+  openings = daily_openings(site, inlet, cleaned, last - cleaned + 1)
   trials = List.filled_by(openings.size, age => Trial(site, cleaned + age, openings[age]))
   for age, trial in trials {
+    invariant is_true_of(known, site) and is_sound_until(site, inlet, cleaned, cleaned + age - 1)
+
     if not known.has(trial) {
       run_trials(site, edit known, trials[age..].first_items(days_per_batch))
     }
 
     outcome = known.get(trial) else panic("a batch has its first day's trial")
+    prove trial == trial_on(site, inlet, cleaned, cleaned + age)
+    prove trial.has_outcome(site, outcome)
     if outcome is some(fault) { return Unsound { day: cleaned + age, fault } }
   }
 
   none
 }
 
+// Whether the inlet is sound from the cleaning before until the spare days after this one.
+spec fn is_safe(site: Site, request: Request, cleaning: Cleaning) -> Bool {
+  is_sound_until(site, request.inlet, cleaning.previous, cleaning.day + request.spare_days)
+}
+
+// Whether its interval is within the limits, a day more would be too long, and its row is true.
+spec fn is_latest(site: Site, request: Request, cleaning: Cleaning) -> Bool {
+  opaque
+  interval = cleaning.day - cleaning.previous
+  site.limits.min_cleaning_days <= interval <= site.limits.max_cleaning_days
+    and cleaning.opening == opening_on(site, request.inlet, cleaning.previous, cleaning.day)
+    and (cleaning.if_missed is none) == (interval == site.limits.max_cleaning_days)
+    and if cleaning.if_missed is some(unsound) {
+      unsound.day == cleaning.day + request.spare_days + 1
+        and is_first_unsound(site, request.inlet, cleaning.previous, unsound)
+    }
+}
+
+// Whether this day rules out even the shortest interval after a cleaning.
+spec fn is_too_soon(site: Site, request: Request, cleaned: Int, unsound: Unsound) -> Bool {
+  is_first_unsound(site, request.inlet, cleaned, unsound)
+    and unsound.day <= cleaned + site.limits.min_cleaning_days + request.spare_days
+}
+
 type Next = due(Cleaning) | too_soon(Unsound)
 
 fn next_cleaning(site: Site, edit known: Known, request: Request, cleaned: Int) -> Next {
-  longest = site.limits.max_cleaning_days
-  openings = daily_openings(site, request.inlet, cleaned, longest + request.spare_days + 1)
-  unsound = first_unsound(site, edit known, cleaned, openings) else return :due(Cleaning {
-    day: cleaned + longest,
-    interval: longest,
-    opening: openings[longest],
-    if_missed: none,
-  })
+  proved require is_true_of(known, site)
+  claim is_true_of(known, site)
+  claim match result {
+    :due(next) =>
+      next.previous == cleaned and is_safe(site, request, next) and is_latest(site, request, next)
+    :too_soon(unsound) => is_too_soon(site, request, cleaned, unsound)
+  }
 
-  day = unsound.day - 1 - request.spare_days
+  var day = cleaned + site.limits.max_cleaning_days
+  if_missed = first_unsound(site, edit known, request.inlet, cleaned, day + request.spare_days)
+  if if_missed is some(unsound) {
+    day = unsound.day - 1 - request.spare_days
+    if day - cleaned < site.limits.min_cleaning_days { return :too_soon(unsound) }
+  }
+
   interval = day - cleaned
-  if interval < site.limits.min_cleaning_days { return :too_soon(unsound) }
-  :due(Cleaning { day, interval, opening: openings[interval], if_missed: unsound })
+  opening = daily_openings(site, request.inlet, cleaned, interval + 1)[interval]
+  :due(Cleaning { previous: cleaned, day, opening, if_missed })
 }
 
 // Returns the day of the last of these cleanings, or of the one that the plan starts from.
@@ -142,12 +226,48 @@ pub fn Request.last_cleaned(self, cleanings: [Cleaning]) -> Int {
   cleanings.last()?.day else @cleaned.day_number()
 }
 
+// Whether each cleaning is counted from the one before, and that one was within the year.
+spec fn is_chain(start: Int, cleanings: [Cleaning]) -> Bool {
+  every at in 0..cleanings.size {
+    cleanings[at].previous == (if at == 0 { start } else { cleanings[at - 1].day })
+      and cleanings[at].previous < start + 365
+  }
+}
+
 pub fn make(site: Site, request: Request) -> Plan {
+  // From each cleaning until the spare days after the next, the inlet shows the surge and keeps up
+  // with the tide every day, in that day's season.
+  spec start = request.cleaned.day_number()
+  claim if result is :complete(cleanings) {
+    is_chain(start, cleanings) and every cleaning in cleanings { is_safe(site, request, cleaning) }
+  }
+
+  // Each cleaning is as late as it can be.
+  claim if result is :complete(cleanings) | :stuck(cleanings, _) {
+    every cleaning in cleanings { is_latest(site, request, cleaning) }
+  }
+
+  // An inlet that's too dry gets no plan, and no other is called too dry.
+  claim (result is :too_dry(_)) == not dry.is_wet_enough(site)
+
+  // A plan covers the year, and is only given up at a cleaning that no other can follow.
+  claim match result {
+    :too_dry(percent) => percent == dry.percent(site)
+    :complete(cleanings) => request.last_cleaned(cleanings) >= start + 365
+    :stuck(cleanings, unsound) => is_chain(start, cleanings)
+      and request.last_cleaned(cleanings) < start + 365
+      and is_too_soon(site, request, request.last_cleaned(cleanings), unsound)
+  }
+
   dry_percent = dry.percent(site)
   if not site.limits.allows_dry(dry_percent) { return :too_dry(dry_percent) }
 
   var cleanings = List<Cleaning>(), known = Known()
   while request.last_cleaned(cleanings) < request.cleaned.day_number() + planned_days {
+    invariant is_true_of(known, site) and is_chain(start, cleanings)
+    invariant every cleaning in cleanings { is_safe(site, request, cleaning) }
+    invariant every cleaning in cleanings { is_latest(site, request, cleaning) }
+
     match next_cleaning(site, edit known, request, request.last_cleaned(cleanings)) {
       :due(cleaning) => cleanings.push(cleaning)
       :too_soon(unsound) => return :stuck(cleanings, unsound)

@@ -44,7 +44,7 @@ test "without seasons, each interval is the one that compare proposes" {
   site = Site { ..quiet(), inlets_mm: [20] }
   expect advice.advise(site).pick?.cleaning_days == 65
   cleanings = cleanings_of(make(site, request(20, "2027-06-01")))
-  expect cleanings.map(cleaning => cleaning.interval) == List.filled(6, 65)
+  expect cleanings.map(cleaning => cleaning.interval()) == List.filled(6, 65)
   expect cleanings.all(cleaning => cleaning.opening == 7)
 }
 
@@ -53,7 +53,7 @@ test "the spare days come off the interval, down to the shortest and no further"
   var known = Known()
   unsound = Unsound { day: cleaned + 66, fault: :hides_surge }
   expect next_cleaning(quiet(), edit known, request(20, "2027-06-01", 35), cleaned)
-    == :due(Cleaning { day: cleaned + 30, interval: 30, opening: 14, if_missed: unsound })
+    == :due(Cleaning { previous: cleaned, day: cleaned + 30, opening: 14, if_missed: unsound })
   expect next_cleaning(quiet(), edit known, request(20, "2027-06-01", 36), cleaned)
     == :too_soon(unsound)
 }
@@ -64,7 +64,7 @@ test "the longest interval has no fault beside it, even if the very next day wou
   site.limits.max_cleaning_days = longest
   :due(cleaning) =
     next_cleaning(site, edit known, request(20, "2027-06-01", 5), 0) else panic("it's sound")
-  expect cleaning.interval == interval and (cleaning.if_missed is none) == (interval == longest)
+  expect cleaning.interval() == interval and (cleaning.if_missed is none) == (interval == longest)
 }
 
 test "a plan ends with its first cleaning that's 365 days on or more" {
@@ -167,12 +167,8 @@ test "an opening that's sound in one season is tried again in the next" {
   seasons: List<Season> = [season_from("01-01", "none"), season_from("07-01", "none", storm)]
   site = Site { ..quiet(), seasons }
   var known = Known()
-  found = first_unsound(
-    site,
-    edit known,
-    on("2027-01-01").day_number(),
-    List.filled(365, Opening.units(9_000_000_000)),
-  )
+  cleaned = on("2027-01-01").day_number()
+  found = first_unsound(site, edit known, 9, cleaned, cleaned + 364)
   expect found == Unsound { day: on("2027-07-01").day_number(), fault: :hides_surge }
   expect known.size == 2
 }

@@ -202,7 +202,7 @@ fn cleaning_table(site: Site, cleanings: [plan.Cleaning]) -> Text {
   for cleaning in cleanings {
     rows.push([
       "{plan.date(cleaning.day)}",
-      days(cleaning.interval),
+      days(cleaning.interval()),
       "{fixed(plan.millimetres(cleaning.opening), 1)} mm",
       cleaning.if_missed.map(unsound => unsound_words(site, unsound)) else "longest interval",
     ])
