@@ -4,14 +4,17 @@ Simulates the stilling well of a tide gauge: how swell, currents and marine grow
 logged level, which inlet to fit, and how often to clean it.
 
 Build it with `stet build`, which writes `tmp/main`. Then describe your site in a copy of
-[examples/wharf.json](examples/wharf.json).
+[examples/wharf.json](examples/wharf.json), or of [examples/seasons.json](examples/seasons.json) if
+its sea changes through the year.
 
     tmp/main compare examples/wharf.json                     # which inlet, and when to clean it
     tmp/main explain examples/wharf.json --inlet 20          # what each cause does to one inlet
     tmp/main record examples/wharf.json --inlet 20 --days 7  # the logger's record, as CSV
+    tmp/main plan examples/seasons.json --inlet 25 --cleaned 2027-06-01  # the divers' dates
 
-`explain` and `record` also take `--age DAYS` since the last cleaning, and `--clogging NAME` for a
-rate other than the fastest. The exit code is 1 if no inlet is recommended, 2 for bad input, and 3
+`explain` and `record` use the site's own swell and its fastest rate of clogging, or a season's with
+`--season NAME`. They also take `--clogging NAME` for another rate, and `--age DAYS` since the last
+cleaning. The exit code is 1 if no inlet is recommended or there's no plan, 2 for bad input, and 3
 if the output couldn't be written.
 
 ## Reading a comparison
@@ -41,13 +44,48 @@ if the output couldn't be written.
 
 The smoothest inlet that's good for at least `min_cleaning_days` is recommended.
 
+With seasons, every opening is tried in the site's own swell and in each season's, and the surge and
+the lag are the worst of those. A lag that can't be measured is the worst of all. The ripple, the
+errors and the invalid values are still those of the site's own swell. Each season that gives a swell
+adds about as much time again.
+
 `compare` also gives the **dry share**: how much of a year the inlet is out of the water. The true tide
-is taken every six minutes for 365 days from time 0, and a moment is dry when that tide, less half
-the height of every swell, is below the inlet. The percentage is rounded up. If it's over
-`max_dry_percent`, `compare` prints just this, though `explain` and `record` work as usual:
+is taken every six minutes for 365 days from time 0, which is the start of 1 January. A moment is dry
+when that tide, less half the height of every swell in its season, is below the inlet. The percentage
+is rounded up. If it's over `max_dry_percent`, `compare` and `plan` print just this, though `explain`
+and `record` work as usual:
 
     Over a year the inlet is dry for 75% of the time, and the limit is 5%.
     No inlet is recommended. Set it lower, or raise limits.max_dry_percent.
+
+## A calendar of cleanings
+`plan` starts from a clean inlet on the `--cleaned` date, from 2000 to 2199, and lists cleanings until
+one is at least 365 days on. `--spare DAYS`, from 0 (the default) to 365, allows for a late boat.
+
+    tmp/main plan examples/seasons.json --inlet 25 --cleaned 2027-06-01 --spare 14
+
+prints
+
+    Cleanings of the 25 mm inlet, last cleaned on 2027-06-01:
+
+    clean by       after  opening  if it's missed
+    2027-10-17  138 days  17.6 mm  fails the lag limit on 2027-11-01 (cyclones)
+    2027-12-22   66 days  18.8 mm  fails the lag limit on 2028-01-06 (cyclones)
+    2028-02-19   59 days  18.7 mm  fails the lag limit on 2028-03-05 (cyclones)
+    2028-07-11  143 days  13.5 mm  fails the lag limit on 2028-07-26 (trade winds)
+
+- A date's opening has lost the growth of each earlier day since the cleaning, at that day's season's
+  rate. The date is *sound* if that opening meets the limits on surge and lag in its season's swell.
+  A site without seasons has one here, "all year", at its fastest rate.
+- **Clean by** is the latest date, at most `max_cleaning_days` on, such that without that cleaning
+  every day would be sound, from the last cleaning until the spare days after that date.
+- **Opening** is the one just before that cleaning.
+- **If it's missed** gives the first unsound day and its fault, which is the surge's if it has both.
+  It says "longest interval" if the interval is `max_cleaning_days`.
+
+If a cleaning has no such date, or one under `min_cleaning_days` on, the earlier ones aren't moved:
+
+    No plan: the 15 mm inlet hides the surge on 2027-11-01 (cyclones), too soon after a cleaning on 2027-10-10.
 
 ## The site file
 Heights are in metres above the seabed. A value in brackets is the default.
@@ -61,6 +99,7 @@ Heights are in metres above the seabed. A value in brackets is the default.
 | `sea.swell` (none) | For each, `height_m` from trough to crest, `period_s` and `phase_deg` (0) |
 | `sea.current` | `steady_m_s` (0), and `tidal_m_s` (0) on the fastest flood. The ebb runs the other way |
 | `clogging` | For each season or coating, a `name`, and the `mm_per_month` (30 days) that growth adds all round the inlet's rim |
+| `seasons` (none) | In any order, each with a `name`, the day that it `starts` ("11-01", but not "02-29"), the name of its `clogging` rate, and a `swell` (the site's own). Each runs until the next starts, round the new year. No two may share a name or a start |
 | `logger` | Every `log_every_s`, it averages `samples_per_value` samples, `sample_every_s` apart. The value is timed at their middle |
 | `surge` | The sea jumps by `height_m` for `duration_s`, and drops back |
 | `limits` | `min_surge_percent` (80), `max_lag_s` (120), `min_cleaning_days` (30), `max_cleaning_days` (365), and `max_dry_percent` (5), a whole number from 0 to 100 |
@@ -68,7 +107,8 @@ Heights are in metres above the seabed. A value in brackets is the default.
 
 Every command refuses a sea that's too big for its depth: tides whose amplitudes add up to more than
 `mean_depth_m`, which could fall below the seabed, or swells whose heights add up to more than 0.78
-times it, which would break. A sum that's at its limit, to the micrometre, is accepted.
+times it, which would break. A sum that's at its limit, to the micrometre, is accepted. Each season's
+swell has to meet that limit too, and stay under the top of the well.
 
 The level moves at Cd × (inlet ÷ well)² × √(2g × difference). The swell's pressure and speed at the
 inlet follow linear wave theory at the mean depth, and it travels along the current. The model has
@@ -80,11 +120,21 @@ The proofs are about the simulation's figures, and cover every run that ends wit
 
 Proved:
 - **The advice.** The recommended inlet's surge and lag meet your limits on every whole day from a
-  cleaning to the next, at the fastest rate. Its interval is within your limits, and one day more
-  would break one. No other row is marked `RECOMMENDED` unless it's the same size.
+  cleaning to the next, at the fastest rate, in the site's own swell and in each season's. Its
+  interval is within your limits, and one day more would break one. No other row is marked
+  `RECOMMENDED` unless it's the same size.
+- **The plan.** From each cleaning until the spare days after the next, the uncleaned inlet's surge and
+  lag meet your limits on every day, in that day's season. Each interval is within your limits, and is
+  either the longest or one day short of breaking that rule, at the day and with the fault that's
+  given. The list ends with its first cleaning that's 365 days on or more. There's no plan only if the
+  inlet is too dry, or a day is unsound too soon after a cleaning. Each day's opening comes from the
+  sum of the rates since the cleaning. Looking up a season's rate and swell, and turning that sum into
+  millimetres, are only tested.
+- **The seasons.** A date's season is the one that started most recently, round the new year. The
+  surge and the lag in a comparison are the worst of the site's own swell and each season's.
 - **The dry share.** It's the percentage of the year's 87,600 moments that are found to be dry,
-  rounded up. No inlet is recommended if it's over `max_dry_percent`. Whether one moment is dry is
-  only tested.
+  rounded up. No inlet is recommended or given a plan if it's over `max_dry_percent`. Whether one
+  moment is dry, in its season's swell, is only tested.
 - **Nothing better is missed.** If the dry share is within its limit, and an inlet with a measured
   ripple meets the other limits on every day up to `min_cleaning_days`, then an inlet is
   recommended, and it has no more ripple than that one.
@@ -105,7 +155,9 @@ Proved:
   it. The well takes in nothing through a dry inlet, and never drains below the inlet.
 - **Mistakes.** No command simulates a site that has no inlet, tide or rate of clogging, two rates
   with one name, an inlet that's wider than the well or not below its top, a sea that could come
-  over the top, or tides or swells that add up to more than the depth allows.
+  over the top, or tides or swells that add up to more than the depth allows. Nor does one
+  simulate a site whose list of seasons is empty, repeats a name or a start, names an unknown rate, or
+  has a swell that would break or come over the top.
 
 Checked at run time: each number's range, as the site file is read, and that the levels and the
 flow in each step are within the bounds that its proof needs.
@@ -119,6 +171,9 @@ Only tested:
 - Finding the year's strongest tides, against the worst day's lag worked out by hand in calm water.
 - Whether a moment of the year is dry, against shares worked out by hand, troughs at the inlet to the
   micrometre, and a year of the running sea.
+- Whole plans, against a plain walk through the calendar, with leap days and spare days.
+- Which swell and rate `--season` chooses, against sites that have them as their own.
+- That a site without seasons gets the same answers as before, by the tests from before there were any.
 - How growth narrows the inlet, the working out of the logger's times, the levels between two steps,
   the sum of tide, swell and surge that's compared with the top, comparing heights to the micrometre,
   reading the site file, and printing.
@@ -129,6 +184,8 @@ Neither proved nor tried in a run:
   and the life at a slower rate would then be too long.
 - The days past `min_cleaning_days` of an inlet that isn't recommended. Its "good for" can be too
   long if a fault comes and goes, as the lag of an inlet that's often dry can. The table says so.
+- The days after a plan's last cleaning, and the slightly wider openings that follow a cleaning that
+  wasn't on its date. Run `plan` again from the day that the divers really came.
 - Every moment in the swell. The surge's starts are spread over the slowest wave or beat, within a
   day. The very worst moment usually shows at most a point less, but can show a few points less.
 - The lag outside its two trials. In a slight swell it can be a few percent longer at neaps, and that

@@ -1,11 +1,14 @@
 #!/bin/sh
-# Runs the built program, $PROGRAM, on the example site. It starts in an empty folder.
+# Runs the built program, $PROGRAM, on the example sites. It starts in an empty folder.
 set -eu
 here=$(dirname "$0")
 site=$here/../examples/wharf.json
 
 "$PROGRAM" compare "$site" > out
 diff "$here/wharf-compare.txt" out
+
+"$PROGRAM" plan "$here/../examples/seasons.json" --inlet 25 --cleaned 2027-06-01 --spare 14 > out
+diff "$here/seasons-plan.txt" out
 
 # A month's record has a row for every six minutes, and spring tides uncover the inlet.
 "$PROGRAM" record "$site" --inlet 25 --days 30 > month.csv
