@@ -87,6 +87,9 @@ If a cleaning has no such date, or one under `min_cleaning_days` on, the earlier
 
     No plan: the 15 mm inlet hides the surge on 2027-11-01 (cyclones), too soon after a cleaning on 2027-10-10.
 
+Every day is tried, which takes about 4 s for the example. A year of spare days after daily cleanings
+can take several minutes.
+
 ## The site file
 Heights are in metres above the seabed. A value in brackets is the default.
 
