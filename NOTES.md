@@ -1,7 +1,11 @@
 # Notes
 
 ## Open questions about the spec
-None.
+- May `--boat` ever move a cleaning later? It's meant to go to the closest call, but the date that
+  it would otherwise have had is already the last that rule 9 and `max_cleaning_days` allow. So it
+  goes to the last call on or before that date, even when the next is closer, and even when the next
+  is within the spare days. If that leaves less than `min_cleaning_days`, there's no plan. Taking the
+  later call would mean giving up rule 9.
 
 ## Rules that must always hold
 1. An inlet that hides the test surge is never recommended, however smooth its record.
@@ -16,6 +20,8 @@ None.
    keeps up with the tide every day, in that day's season.
 10. An inlet that hides the test surge in any season's swell is never recommended.
 11. A site without seasons gets the same answers as it did before there were seasons.
+12. With `--boat`, every cleaning in a plan is on a day that the boat calls.
+13. Without `--boat`, every answer is as it was before there was that option.
 
 ## Other rules that a user would notice
 - An inlet "hides" the surge when the log shows less than `min_surge_percent` of the surge's height.
@@ -48,7 +54,8 @@ None.
 - A site whose tide, swell and surge could add up to more than the top of the well is refused.
 - Only the first mistake is reported. A tide that's too big for the depth comes after the other
   mistakes in the site's own fields, then a swell that is, and then seasons that don't fit the site or
-  each other. A wrong `--inlet`, `--season` or `--clogging` for the site comes last, in that order, but
-  still before a dry share that's over its limit.
+  each other. A wrong `--inlet`, `--season` or `--clogging` for the site comes next, in that order, and
+  then a `--boat` that can't meet the limits on cleaning. All come before a dry share that's over its
+  limit.
 - A record has whole intervals only. Its time 0 is the tides' time 0, whatever `--age` is.
 - The well runs for an hour before time 0, so a shut inlet holds the tide of that earlier time.
