@@ -14,12 +14,21 @@ const planned_days = 365
 const days_per_batch = 32
 
 pub type SpareDays = Int where 0 <= it <= 365
+pub type BoatDays = Int where 2 <= it <= 365
 
 // In millimetres. Rounding takes out the drift of a long sum, so that equal growth is seen as
 // equal.
 pub type Opening = Decimal(9)
 
-pub data Request { inlet: Diameter, cleaned: time.Date, spare_days: SpareDays }
+pub data Request {
+  inlet: Diameter,
+  cleaned: time.Date,
+  spare_days: SpareDays,
+  boat_days: BoatDays? = none,  // between the boat's calls, one of which was on `cleaned`
+}
+
+// Every interval is a multiple of this. Without a boat, the divers can come on any day.
+fn Request.step_days(self) -> Int { @boat_days else 1 }
 
 // A day on which the inlet would break a limit.
 pub data Unsound { day: Int, fault: Fault }
@@ -28,7 +37,7 @@ pub data Cleaning {
   previous: Int,  // the day of the one before
   day: Int,
   opening: Opening,     // just before it
-  if_missed: Unsound?,  // none if the interval is the longest that's allowed
+  if_missed: Unsound?,  // none if the longest interval that's allowed would be sound
 }
 
 pub fn Cleaning.interval(self) -> Int { @day - @previous }
@@ -209,16 +218,19 @@ fn next_cleaning(site: Site, edit known: Known, request: Request, cleaned: Int) 
     :too_soon(unsound) => is_too_soon(site, request, cleaned, unsound)
   }
 
-  var day = cleaned + site.limits.max_cleaning_days
-  if_missed = first_unsound(site, edit known, request.inlet, cleaned, day + request.spare_days)
+  step = request.step_days()
+  var longest: Int = site.limits.max_cleaning_days
+  last = cleaned + longest + request.spare_days
+  if_missed = first_unsound(site, edit known, request.inlet, cleaned, last)
   if if_missed is some(unsound) {
-    day = unsound.day - 1 - request.spare_days
-    if day - cleaned < site.limits.min_cleaning_days { return :too_soon(unsound) }
+    longest = unsound.day - 1 - request.spare_days - cleaned
+    if longest < site.limits.min_cleaning_days.round_up(step) { return :too_soon(unsound) }
   }
 
-  interval = day - cleaned
+  // The boat's next call may be closer, but even one day more would be unsound or over the limit.
+  interval = longest - longest % step
   opening = daily_openings(site, request.inlet, cleaned, interval + 1)[interval]
-  :due(Cleaning { previous: cleaned, day, opening, if_missed })
+  :due(Cleaning { previous: cleaned, day: cleaned + interval, opening, if_missed })
 }
 
 // Returns the day of the last of these cleanings, or of the one that the plan starts from.

@@ -7,8 +7,13 @@ import ./trials
 
 fn on(text: Str) -> time.Date { time.Date.parse(text) else panic("that's a date") }
 
-fn request(inlet: Diameter, cleaned: Str, spare_days: SpareDays = 0) -> Request {
-  Request { inlet, cleaned: on(cleaned), spare_days }
+fn request(
+  inlet: Diameter,
+  cleaned: Str,
+  spare_days: SpareDays = 0,
+  boat_days: BoatDays? = none,
+) -> Request {
+  Request { inlet, cleaned: on(cleaned), spare_days, boat_days }
 }
 
 // A calm site that's quick to simulate. Its rates take 0, 0.1 and 0.2 mm a day off the opening.
@@ -95,6 +100,60 @@ test "one stormy day isn't stepped over, and an earlier cleaning isn't moved for
   expect found == unsound
 }
 
+test "a cleaning never moves to a later call, however close that is" {
+  // This inlet is sound for 65 days, and loses 0.2 mm on each.
+  var known = Known()
+  unsound = Unsound { day: 66, fault: :hides_surge }
+  rows: List<(BoatDays, SpareDays, Int, Opening)> = [
+    (13, 0, 65, 7),     // It's on a call already.
+    (7, 0, 63, 7.4),    // The earlier call is closer.
+    (10, 0, 60, 8),     // They're equally close.
+    (11, 0, 55, 9),     // The call on day 66 is closer, but the surge is hidden by then.
+    (7, 10, 49, 10.2),  // The call on day 56 is closer, but would leave only nine spare days.
+  ]
+
+  for (boat_days, spare_days, day, opening) in rows {
+    expect next_cleaning(quiet(), edit known, request(20, "1970-01-01", spare_days, boat_days), 0)
+      == :due(Cleaning { previous: 0, day, opening, if_missed: unsound })
+  }
+}
+
+test "a move keeps within the longest interval, and keeps the reason for the unmoved date" {
+  var site = quiet(), known = Known()
+  asked = request(20, "1970-01-01", boat_days: 11)
+  site.limits.max_cleaning_days = 54
+  expect next_cleaning(site, edit known, asked, 0)
+    == :due(Cleaning { previous: 0, day: 44, opening: 11.2, if_missed: none })
+
+  // No call lies between day 55 and this limit, but it's the fault that set the unmoved date.
+  site.limits.max_cleaning_days = 70
+  unsound = Unsound { day: 66, fault: :hides_surge }
+  expect next_cleaning(site, edit known, request(20, "1970-01-01", boat_days: 55), 0)
+    == :due(Cleaning { previous: 0, day: 55, opening: 9, if_missed: unsound })
+}
+
+test "there's no cleaning if one call is too soon and the next too late" {
+  var site = quiet(), known = Known()
+  unsound = Unsound { day: 66, fault: :hides_surge }
+  asked = request(20, "1970-01-01", boat_days: 33)
+  site.limits.min_cleaning_days = 33
+  expect next_cleaning(site, edit known, asked, 0) is :due(Cleaning { day: 33, .. })
+  site.limits.min_cleaning_days = 34
+  expect next_cleaning(site, edit known, asked, 0) == :too_soon(unsound)
+
+  // The boat doesn't call at all while the inlet is sound.
+  expect next_cleaning(quiet(), edit known, request(20, "1970-01-01", boat_days: 66), 0)
+    == :too_soon(unsound)
+}
+
+test "a plan goes on if a cleaning is moved back into the year" {
+  set_time_limit(120s)
+  site = Site { ..quiet(), seasons: [season_from("01-01", "none")] }
+  (boat_days, days) = each((BoatDays(365), "365"), (BoatDays(7), "364 728"))
+  cleanings = cleanings_of(make(site, request(20, "1970-01-01", boat_days: boat_days)))
+  expect cleanings.map(cleaning => "{cleaning.day}").join(" ") == days
+}
+
 test "an inlet that's too dry gets no plan" {
   expect make(with_inlet_at(quiet(), 2.75), request(1, "2027-06-01")) == :too_dry(33)
 }
@@ -128,7 +187,16 @@ fn plain_plan(site: Site, asked: Request) -> List<Text> {
 
     interval = sound.size - 1 - asked.spare_days
     if interval < site.limits.min_cleaning_days { return rows + ["no plan {why}"] }
-    cleaned = sound[interval]
+    due = sound[interval]
+
+    // Of the calls that are within the limits and leave the spare days sound, take the closest.
+    calls = sound[site.limits.min_cleaning_days..=interval].filter(day => {
+      asked.boat_days.map(days => time.days_between(asked.cleaned, day) % days == 0) else true
+    })
+
+    cleaned = calls.min_by(call => (time.days_between(call, due).abs(), call))
+      else return rows + ["no plan {why}"]
+
     rows.push("{cleaned} {why}")
   }
 
@@ -150,6 +218,12 @@ test "a plan is the same as a walk through the calendar" {
       Limits { max_lag_s: 3600, min_cleaning_days: 5, max_cleaning_days: 85 },
     ),
     (request(20, "2099-09-01", 3), Limits {}),
+    (request(30, "2027-06-01", boat_days: 28), Limits {}),
+    (
+      request(25, "2027-12-31", 10, boat_days: 7),
+      Limits { max_lag_s: 3600, min_cleaning_days: 5, max_cleaning_days: 83 },
+    ),
+    (request(25, "2099-09-01", 3, boat_days: 60), Limits {}),
   )
 
   seasons: List<Season> = [season_from("12-15", "slow", storm), season_from("03-01", "fast")]
