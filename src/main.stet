@@ -37,6 +37,7 @@ data PlanOptions {
   inlet: site.Diameter,       // the inlet's diameter when clean
   cleaned: CleaningDate,      // when it was last cleaned, such as 2027-06-01
   spare: plan.SpareDays = 0,  // days to allow for a late boat
+  boat: plan.BoatDays?,       // days between the boat's calls, if cleanings must fall on them
 }
 
 type RecordDays = Int where 1 <= it <= 3650
@@ -59,7 +60,7 @@ RecordOptions is cli.Cli {
 }
 
 PlanOptions is cli.Cli {
-  inlet as "--inlet MM", cleaned as "--cleaned DATE", spare as "--spare DAYS"
+  inlet as "--inlet MM", cleaned as "--cleaned DATE", spare as "--spare DAYS", boat as "--boat DAYS"
 }
 
 const no_advice: u8 = 1
@@ -99,10 +100,12 @@ fn print_record(site: Site, options: RecordOptions) {
 
 fn print_plan(site: Site, options: PlanOptions) -> u8 {
   site.well.check_inlet(options.inlet)
+  if options.boat is some(days) { site.limits.check_boat(days) }
   request = plan.Request {
     inlet: options.inlet,
     cleaned: options.cleaned,
     spare_days: options.spare,
+    boat_days: options.boat,
   }
 
   found = plan.make(site, request)

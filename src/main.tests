@@ -576,3 +576,57 @@ test "plan refuses a wrong date, number of spare days or inlet" with scenarios {
       and result.stderr.lines()[0].contains(named)
   })
 }
+
+test "plan refuses a boat's days that aren't a whole number from 2 to 365" with scenarios {
+  with_tool(() => {
+    days = each("1", "0", "-7", "366", "7.5", "weekly")
+    result = plan_reef("", "--inlet 20 --cleaned 2027-06-01 --boat {days}")
+    expect result.exit_code == 2 and result.stdout == ""
+    expect result.stderr.lines()[0].contains("--boat")
+  })
+}
+
+// Runs `plan` with a boat on the harbour, whose inlet is set too high, and cleaned in 30 to 55
+// days.
+fn plan_dry_harbour(inlet: Int, boat_days: Int) -> CommandResult {
+  limits = `"limits": { "max_cleaning_days": 55 }, "trial_hours"`
+  write_file("site.json", harbour.replace("1.4", "1.8").replace(`"trial_hours"`, limits))
+  run_command("plan site.json --inlet {inlet} --cleaned 2027-06-01 --boat {boat_days}")
+}
+
+test "a boat that can't meet the limits is refused, after the inlet and before the dry share"
+    with scenarios {
+  with_tool(() => {
+    days = each(28, 29, 56, 365)
+    expect plan_dry_harbour(25, days) == refusal(
+      "a boat every {days} days allows no interval from min_cleaning_days (30) to max_cleaning_days (55)"
+    )
+    expect plan_dry_harbour(301, days) == refusal("an inlet of 301 mm is wider than the well")
+  })
+}
+
+test "a mistake in the site is reported before a boat that can't meet its limits" with scenarios {
+  with_tool(() => {
+    write_wharf([("0.56", "5.6"), ("6.0", "12")])
+    result = run_command("plan site.json --inlet 25 --cleaned 2027-06-01 --boat 7")
+    expect result.exit_code == 2 and result.stderr.contains("the tide can fall below the seabed")
+  })
+}
+
+test "a boat that can meet the limits, if only just, gets as far as the dry share" with scenarios {
+  with_tool(() => {
+    expect plan_dry_harbour(25, each(2, 27, 30, 55)) == too_dry(16, 5)
+  })
+}
+
+test "with a boat, there's no plan if the first call within the limits is a day too late"
+    with scenarios {
+  with_tool(() => {
+    // This inlet is good for 37 days.
+    expect plan_reef("", "--inlet 14.4 --cleaned 2027-01-01 --boat 19") == CommandResult {
+      exit_code: 1,
+      stdout: "No plan: the 14.4 mm inlet hides the surge on 2027-02-08 (all year), "
+        + "too soon after a cleaning on 2027-01-01.\n",
+    }
+  })
+}

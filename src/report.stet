@@ -211,12 +211,15 @@ fn cleaning_table(site: Site, cleanings: [plan.Cleaning]) -> Text {
   unicode.format_table(rows, [:left, :right, :right])
 }
 
+fn calendar_heading(request: plan.Request) -> Text {
+  boat = request.boat_days.map(count => ", with a boat every {days(count)}") else ""
+  "Cleanings of the {size(request.inlet)} inlet, last cleaned on {request.cleaned}{boat}:\n\n"
+}
+
 pub fn calendar(site: Site, request: plan.Request, found: Plan) -> Text {
   match found {
     :too_dry(percent) => too_dry(site, percent)
-    :complete(cleanings) =>
-      "Cleanings of the {size(request.inlet)} inlet, last cleaned on {request.cleaned}:\n\n"
-        + cleaning_table(site, cleanings)
+    :complete(cleanings) => calendar_heading(request) + cleaning_table(site, cleanings)
     :stuck(cleanings, unsound) =>
       "No plan: the {size(request.inlet)} inlet {unsound_words(site, unsound)}, "
         + "too soon after a cleaning on {plan.date(request.last_cleaned(cleanings))}.\n"

@@ -66,6 +66,18 @@ pub fn Surge.metres(self) -> F64 { F64(@height_m.units) / 1000.0 }
 
 pub fn Limits.allows_dry(self, percent: Int) -> Bool { percent <= @max_dry_percent }
 
+// Refuses a boat that calls every this many days, if no two calls could be a cleaning interval.
+pub fn Limits.check_boat(self, days: Int) {
+  require days > 0
+
+  if @min_cleaning_days.round_up(days) > @max_cleaning_days {
+    fail Mistake {
+      message: "a boat every {days} days allows no interval from min_cleaning_days "
+        + "({@min_cleaning_days}) to max_cleaning_days ({@max_cleaning_days})",
+    }
+  }
+}
+
 pub fn Well.check_inlet(self, inlet: Diameter) {
   if inlet > @diameter_mm {
     fail Mistake {

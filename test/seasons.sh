@@ -109,3 +109,60 @@ write_site 1.4 "$seasons"' "limits": { "min_cleaning_days": 1, "max_cleaning_day
 "$PROGRAM" plan site.json --inlet 80 --cleaned 2199-12-31 --spare 365 > out
 test "$(grep -c ' 1 day  .* longest interval$' out)" -eq 365
 tail -n 1 out | grep -q '^2200-12-31 '
+
+# Plans with a boat.
+write_site 1.4 ''
+expect 0 plan site.json --inlet 25 --cleaned 2027-03-01 --boat 7 <<'END'
+Cleanings of the 25 mm inlet, last cleaned on 2027-03-01, with a boat every 7 days:
+
+clean by       after  opening  if it's missed
+2027-06-28  119 days  12.3 mm  fails the lag limit on 2027-06-30 (all year)
+2027-10-25  119 days  12.3 mm  fails the lag limit on 2027-10-27 (all year)
+2028-02-21  119 days  12.3 mm  fails the lag limit on 2028-02-23 (all year)
+2028-06-19  119 days  12.3 mm  fails the lag limit on 2028-06-21 (all year)
+END
+
+write_site 1.4 "$seasons"
+expect 0 plan site.json --inlet 25 --cleaned 2027-06-08 --boat 28 <<'END'
+Cleanings of the 25 mm inlet, last cleaned on 2027-06-08, with a boat every 28 days:
+
+clean by       after  opening  if it's missed
+2027-10-26  140 days  17.5 mm  fails the lag limit on 2027-11-01 (cyclones)
+2027-12-21   56 days  19.3 mm  fails the lag limit on 2028-01-05 (cyclones)
+2028-02-15   56 days  19.0 mm  fails the lag limit on 2028-02-27 (cyclones)
+2028-04-11   56 days  19.0 mm  fails the lag limit on 2028-04-23 (cyclones)
+2028-10-24  196 days  13.5 mm  hides the surge on 2028-11-01 (cyclones)
+END
+
+write_site 1.4 "$seasons"' "limits": { "max_lag_s": 300, "max_cleaning_days": 150 },'
+expect 0 plan site.json --inlet 25 --cleaned 2027-03-01 --spare 14 --boat 10 <<'END'
+Cleanings of the 25 mm inlet, last cleaned on 2027-03-01, with a boat every 10 days:
+
+clean by       after  opening  if it's missed
+2027-07-29  150 days  13.7 mm  longest interval
+2027-11-26  120 days  17.3 mm  hides the surge on 2027-12-13 (cyclones)
+2028-02-04   70 days  17.5 mm  hides the surge on 2028-02-23 (cyclones)
+2028-07-03  150 days  12.4 mm  longest interval
+END
+
+write_site 1.4 '"limits": { "max_cleaning_days": 100 },'
+expect 0 plan site.json --inlet 25 --cleaned 2027-03-01 --boat 14 <<'END'
+Cleanings of the 25 mm inlet, last cleaned on 2027-03-01, with a boat every 14 days:
+
+clean by      after  opening  if it's missed
+2027-06-07  98 days  14.5 mm  longest interval
+2027-09-13  98 days  14.5 mm  longest interval
+2027-12-20  98 days  14.5 mm  longest interval
+2028-03-27  98 days  14.5 mm  longest interval
+END
+
+write_site 1.4 "$seasons"' "limits": { "max_lag_s": 300 },'
+expect 1 plan site.json --inlet 15 --cleaned 2027-10-10 --boat 7 <<'END'
+No plan: the 15 mm inlet hides the surge on 2027-11-01 (cyclones), too soon after a cleaning on 2027-10-10.
+END
+
+write_site 1.8 "$seasons"
+expect 1 plan site.json --inlet 25 --cleaned 2027-06-01 --boat 7 <<'END'
+Over a year the inlet is dry for 16% of the time, and the limit is 5%.
+No inlet is recommended. Set it lower, or raise limits.max_dry_percent.
+END
