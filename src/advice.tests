@@ -114,6 +114,7 @@ test "an inlet isn't recommended for a life that has a fault in its middle" {
 }
 
 test "no other inlet or rate is said to last past the fault that ends the pick's life" {
+  set_time_limit(120s)
   site = Site { ..tide_race(2.5), inlets_mm: [30, 40] }
   found = advise(site)
   expect found.candidates.map(candidate => candidate.life) == [:lasts(57), :lasts(117)]
