@@ -4,7 +4,7 @@ import time
 import ./advice { Fault, keeps_up, shows_surge }
 import ./dry
 import ./season { Season }
-import ./site { Diameter, Site }
+import ./site { Diameter, Limits, Site }
 import ./well
 
 // A plan runs until its first cleaning that's at least this many days on.
@@ -188,30 +188,49 @@ spec fn is_safe(site: Site, request: Request, cleaning: Cleaning) -> Bool {
   is_sound_until(site, request.inlet, cleaning.previous, cleaning.day + request.spare_days)
 }
 
-// Whether its interval is within the limits, a day more would be too long, and its row is true.
+// Whether the divers can come this many days after a day on which they came.
+spec fn Request.can_return_after(self, days: Int) -> Bool {
+  @boat_days is none or @boat_days is some(boat_days) and days % boat_days == 0
+}
+
+// Whether the divers can keep to the limits on the interval.
+pub spec fn Request.suits(self, limits: Limits) -> Bool {
+  any days in limits.min_cleaning_days..=limits.max_cleaning_days { @can_return_after(days) }
+}
+
+// Whether its interval is within the limits, the divers' next chance would be too late, and its row
+// is true.
 spec fn is_latest(site: Site, request: Request, cleaning: Cleaning) -> Bool {
   opaque
   interval = cleaning.day - cleaning.previous
+  next_chance = cleaning.day + (request.boat_days else 1)
+  last_allowed = cleaning.previous + site.limits.max_cleaning_days
+  spare = request.spare_days
   site.limits.min_cleaning_days <= interval <= site.limits.max_cleaning_days
     and cleaning.opening == opening_on(site, request.inlet, cleaning.previous, cleaning.day)
-    and (cleaning.if_missed is none) == (interval == site.limits.max_cleaning_days)
     and if cleaning.if_missed is some(unsound) {
-      unsound.day == cleaning.day + request.spare_days + 1
+      cleaning.day + spare < unsound.day <= min(next_chance, last_allowed) + spare
         and is_first_unsound(site, request.inlet, cleaning.previous, unsound)
+    } else {
+      next_chance > last_allowed
+        and is_sound_until(site, request.inlet, cleaning.previous, last_allowed + spare)
     }
 }
 
-// Whether this day rules out even the shortest interval after a cleaning.
+// Whether this day rules out even the shortest interval that the divers can keep after a cleaning.
 spec fn is_too_soon(site: Site, request: Request, cleaned: Int, unsound: Unsound) -> Bool {
   is_first_unsound(site, request.inlet, cleaned, unsound)
-    and unsound.day <= cleaned + site.limits.min_cleaning_days + request.spare_days
+    and every days in site.limits.min_cleaning_days..=site.limits.max_cleaning_days {
+      if request.can_return_after(days) { unsound.day <= cleaned + days + request.spare_days }
+    }
 }
 
 type Next = due(Cleaning) | too_soon(Unsound)
 
 fn next_cleaning(site: Site, edit known: Known, request: Request, cleaned: Int) -> Next {
-  proved require is_true_of(known, site)
+  proved require is_true_of(known, site) and request.suits(site.limits)
   claim is_true_of(known, site)
+  claim if result is :due(next) { request.can_return_after(next.day - cleaned) }
   claim match result {
     :due(next) =>
       next.previous == cleaned and is_safe(site, request, next) and is_latest(site, request, next)
@@ -247,11 +266,19 @@ spec fn is_chain(start: Int, cleanings: [Cleaning]) -> Bool {
 }
 
 pub fn make(site: Site, request: Request) -> Plan {
+  proved require request.suits(site.limits)
+
   // From each cleaning until the spare days after the next, the inlet shows the surge and keeps up
   // with the tide every day, in that day's season.
   spec start = request.cleaned.day_number()
   claim if result is :complete(cleanings) {
     is_chain(start, cleanings) and every cleaning in cleanings { is_safe(site, request, cleaning) }
+  }
+
+  // With a boat, every cleaning is on a day that it calls.
+  claim if request.boat_days is some(days)
+      and result is :complete(cleanings) | :stuck(cleanings, _) {
+    every cleaning in cleanings { (cleaning.day - start) % days == 0 }
   }
 
   // Each cleaning is as late as it can be.
@@ -279,9 +306,15 @@ pub fn make(site: Site, request: Request) -> Plan {
     invariant is_true_of(known, site) and is_chain(start, cleanings)
     invariant every cleaning in cleanings { is_safe(site, request, cleaning) }
     invariant every cleaning in cleanings { is_latest(site, request, cleaning) }
+    invariant every cleaning in cleanings { request.can_return_after(cleaning.day - start) }
 
     match next_cleaning(site, edit known, request, request.last_cleaned(cleanings)) {
-      :due(cleaning) => cleanings.push(cleaning)
+      :due(cleaning) => {
+        prove is_latest(site, request, cleaning)
+        prove request.can_return_after(cleaning.previous - start)
+        prove request.can_return_after(cleaning.day - start)
+        cleanings.push(cleaning)
+      }
       :too_soon(unsound) => return :stuck(cleanings, unsound)
     }
   }

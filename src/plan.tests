@@ -1,7 +1,7 @@
 import ./helpers { lagoon, season_from, with_inlet_at }
 import ./logger { Logger }
 import ./sea { Swell }
-import ./site { Clogging, Limits }
+import ./site { Clogging }
 import ./surge
 import ./trials
 

@@ -66,11 +66,21 @@ pub fn Surge.metres(self) -> F64 { F64(@height_m.units) / 1000.0 }
 
 pub fn Limits.allows_dry(self, percent: Int) -> Bool { percent <= @max_dry_percent }
 
+// Whether this interval is within the limits, and runs from one of a boat's calls to another.
+spec fn Limits.allows_with_boat(self, boat_days: Int, interval: Int) -> Bool {
+  @min_cleaning_days <= interval <= @max_cleaning_days
+    and boat_days > 0
+    and interval % boat_days == 0
+}
+
 // Refuses a boat that calls every this many days, if no two calls could be a cleaning interval.
 pub fn Limits.check_boat(self, days: Int) {
   require days > 0
+  claim succeeds == any interval: Int { @allows_with_boat(days, interval) }
 
-  if @min_cleaning_days.round_up(days) > @max_cleaning_days {
+  shortest = @min_cleaning_days.round_up(days)
+  prove @allows_with_boat(days, shortest) == (shortest <= @max_cleaning_days)
+  if shortest > @max_cleaning_days {
     fail Mistake {
       message: "a boat every {days} days allows no interval from min_cleaning_days "
         + "({@min_cleaning_days}) to max_cleaning_days ({@max_cleaning_days})",
