@@ -166,3 +166,13 @@ expect 1 plan site.json --inlet 25 --cleaned 2027-06-01 --boat 7 <<'END'
 Over a year the inlet is dry for 16% of the time, and the limit is 5%.
 No inlet is recommended. Set it lower, or raise limits.max_dry_percent.
 END
+
+# The most cleanings that a boat allows, and then its rarest calls.
+write_site 1.4 "$seasons"' "limits": { "min_cleaning_days": 1, "max_cleaning_days": 3 },'
+"$PROGRAM" plan site.json --inlet 80 --cleaned 2199-12-31 --spare 365 --boat 2 > out
+test "$(grep -c ' 2 days  .* longest interval$' out)" -eq 183
+tail -n 1 out | grep -q '^2201-01-01 '
+
+write_site 1.4 "$seasons"
+"$PROGRAM" plan site.json --inlet 80 --cleaned 2199-12-31 --boat 365 > out
+tail -n 1 out | grep -q '^2200-12-31  365 days '
