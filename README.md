@@ -90,6 +90,32 @@ If a cleaning has no such date, or one under `min_cleaning_days` on, the earlier
 Every day is tried, which takes about 4 s for the example. A year of spare days after daily cleanings
 can take several minutes.
 
+### Cleaning when the boat calls
+With `--boat DAYS`, from 2 to 365, the boat called on the `--cleaned` date and calls again every DAYS
+days. Each cleaning is moved to a call, and the next is worked out from the moved date.
+
+    tmp/main plan examples/seasons.json --inlet 25 --cleaned 2027-06-01 --spare 14 --boat 7
+
+prints
+
+    Cleanings of the 25 mm inlet, last cleaned on 2027-06-01, with a boat every 7 days:
+
+    clean by       after  opening  if it's missed
+    2027-10-12  133 days  17.9 mm  fails the lag limit on 2027-11-01 (cyclones)
+    2027-12-14   63 days  19.3 mm  fails the lag limit on 2028-01-04 (cyclones)
+    2028-02-08   56 days  19.0 mm  fails the lag limit on 2028-02-26 (cyclones)
+    2028-04-04   56 days  19.0 mm  fails the lag limit on 2028-04-22 (cyclones)
+    2028-10-03  182 days  13.9 mm  fails the lag limit on 2028-10-24 (trade winds)
+
+- **A cleaning only ever moves earlier,** to the last call on or before the date that it would have
+  had. That date is already the latest that's safe and within `max_cleaning_days`, so the next call
+  isn't taken even when it's closer. Above, 17 October moves to the 12th, since the 19th wouldn't
+  leave 14 sound days to spare.
+- "After" and "opening" are those of the moved date, and the list ends with the first moved date
+  that's at least 365 days on. The last column says what it would have said before the move.
+- If that call is under `min_cleaning_days` on, there's no plan.
+- If no multiple of DAYS is from `min_cleaning_days` to `max_cleaning_days`, that's bad input.
+
 ## The site file
 Heights are in metres above the seabed. A value in brackets is the default.
 
@@ -127,12 +153,16 @@ Proved:
   interval is within your limits, and one day more would break one. No other row is marked
   `RECOMMENDED` unless it's the same size.
 - **The plan.** From each cleaning until the spare days after the next, the uncleaned inlet's surge and
-  lag meet your limits on every day, in that day's season. Each interval is within your limits, and is
-  either the longest or one day short of breaking that rule, at the day and with the fault that's
-  given. The list ends with its first cleaning that's 365 days on or more. There's no plan only if the
-  inlet is too dry, or a day is unsound too soon after a cleaning. Each day's opening comes from the
-  sum of the rates since the cleaning. Looking up a season's rate and swell, and turning that sum into
-  millimetres, are only tested.
+  lag meet your limits on every day, in that day's season. Each interval is within your limits. One day
+  more, or with a boat one call more, would either pass the longest interval or break that rule, at
+  the day and with the fault that's given. The list ends with its first cleaning that's 365 days on or
+  more. There's no plan only if the inlet is too dry, or a day is unsound too soon after a cleaning for
+  any interval that the limits and the boat allow. Each day's opening comes from the sum of the rates
+  since the cleaning. Looking up a season's rate and swell, and turning that sum into millimetres, are
+  only tested.
+- **The boat.** Every cleaning is on a day that it calls. The check of its days against your limits
+  refuses it just when no multiple of them is within those. Reading `--boat`, and the order in which
+  mistakes are reported, are only tested.
 - **The seasons.** A date's season is the one that started most recently, round the new year. The
   surge and the lag in a comparison are the worst of the site's own swell and each season's.
 - **The dry share.** It's the percentage of the year's 87,600 moments that are found to be dry,
@@ -174,9 +204,10 @@ Only tested:
 - Finding the year's strongest tides, against the worst day's lag worked out by hand in calm water.
 - Whether a moment of the year is dry, against shares worked out by hand, troughs at the inlet to the
   micrometre, and a year of the running sea.
-- Whole plans, against a plain walk through the calendar, with leap days and spare days.
+- Whole plans, against a plain walk through the calendar, with leap days, spare days and boats.
 - Which swell and rate `--season` chooses, against sites that have them as their own.
-- That a site without seasons gets the same answers as before, by the tests from before there were any.
+- That a site without seasons, or a plan without `--boat`, gets the same answers as before, by the
+  tests from before there were any.
 - How growth narrows the inlet, the working out of the logger's times, the levels between two steps,
   the sum of tide, swell and surge that's compared with the top, comparing heights to the micrometre,
   reading the site file, and printing.
