@@ -145,29 +145,29 @@ no inertia in the water column, no friction in a long intake pipe and no differe
 hasn't been checked against a real well.
 
 ## What's proved, and what's tested
-The proofs are about the simulation's figures, and cover every run that ends without a panic.
+The proofs cover every run that ends without a panic. They show that the advice follows from the
+surge, lag and ripple that the simulation's trials measure. **They don't show that the trials find the
+sea's worst moment,** and in some swells the surge trial misses it by enough to recommend an inlet
+that hides the surge. See the last list below, and [REVIEWS.md](REVIEWS.md).
 
 Proved:
 - **The advice.** The recommended inlet's surge and lag meet your limits on every whole day from a
   cleaning to the next, at the fastest rate, in the site's own swell and in each season's. Its
   interval is within your limits, and one day more would break one. No other row is marked
   `RECOMMENDED` unless it's the same size.
-- **The plan.** From each cleaning until the spare days after the next, the uncleaned inlet's surge and
-  lag meet your limits on every day, in that day's season. Each interval is within your limits. One day
-  more, or with a boat one call more, would either pass the longest interval or break that rule, at
-  the day and with the fault that's given. The list ends with its first cleaning that's 365 days on or
-  more. There's no plan only if the inlet is too dry, or a day is unsound too soon after a cleaning for
-  any interval that the limits and the boat allow. Each day's opening comes from the sum of the rates
-  since the cleaning. Looking up a season's rate and swell, and turning that sum into millimetres, are
-  only tested.
-- **The boat.** Every cleaning is on a day that it calls. The check of its days against your limits
-  refuses it just when no multiple of them is within those. Reading `--boat`, and the order in which
-  mistakes are reported, are only tested.
-- **The seasons.** A date's season is the one that started most recently, round the new year. The
-  surge and the lag in a comparison are the worst of the site's own swell and each season's.
+- **The plan is safe.** From each cleaning until the spare days after the next, the uncleaned inlet's
+  surge and lag meet your limits on every day, in that day's season. Each interval is within your
+  limits. The list ends with its first cleaning that's 365 days on or more.
+- **Each cleaning is as late as it can be.** One day more, or with a boat one call more, would pass the
+  longest interval or be unsafe. The day and the fault in its row are the first that would come.
+- **No plan.** Unless the inlet is too dry, `plan` gives up only at a cleaning that no safe one can
+  follow, within your limits and on the boat's calls. Earlier cleanings might still have made a plan.
+- **The boat.** Every cleaning is on a day that it calls. Your limits rule a boat out just when no
+  multiple of its days is within them.
+- **The seasons.** A date's season is the one that started most recently, round the new year. An
+  inlet's verdict rests on its worst surge and lag, in the site's own swell or any season's.
 - **The dry share.** It's the percentage of the year's 87,600 moments that are found to be dry,
-  rounded up. No inlet is recommended or given a plan if it's over `max_dry_percent`. Whether one
-  moment is dry, in its season's swell, is only tested.
+  rounded up. No inlet is recommended or given a plan if it's over `max_dry_percent`.
 - **Nothing better is missed.** If the dry share is within its limit, and an inlet with a measured
   ripple meets the other limits on every day up to `min_cleaning_days`, then an inlet is
   recommended, and it has no more ripple than that one.
@@ -175,17 +175,17 @@ Proved:
   limits on every whole day up to `min_cleaning_days`, at the fastest rate.
 - **Tidal lag.** Given what the two trials measure, the lag is the one that's further from zero. If
   either can't measure one, the inlet fails the lag limit.
-- **Surge shown.** Given the simulated values with and without the surge, every start of the surge
-  and timing of the logger that's tried has a value that's valid in both and shows that percentage,
-  unless it's 0. One of them doesn't show one percent more. The timings are each sample of an
-  interval, with one offset for each second between two samples.
+- **Surge shown.** It's the least that any of the simulated logs shows, rounded down. A value counts
+  only if it's valid both with the surge and without it.
 - **Averaging.** Each logged value is the mean of exactly the configured number of samples, to the
-  nearest micrometre, and is invalid just when one of them is. In the record, the lag and the errors,
-  those are the samples that the well gave at the logger's times for that interval.
+  nearest micrometre, and is invalid just when one of them is. In the record and the errors, those are
+  the samples that the well gave at the logger's times. The lag trial doesn't use your logger, and
+  always averages 360 samples a second apart.
 - **Dry readings.** A sample is invalid just when the simulated surface is below the inlet. An
   invalid reading adds nothing to the sums behind the ripple, the lag and the errors.
-- **Flow.** Each step moves the level toward the one outside, by the square-root law, and never past
-  it. The well takes in nothing through a dry inlet, and never drains below the inlet.
+- **Flow.** Given the level outside and how freely the inlet flows, a step moves the level toward the
+  one outside, by the square-root law, and never past it. The well takes in nothing through a dry
+  inlet, and never drains below the inlet.
 - **Mistakes.** No command simulates a site that has no inlet, tide or rate of clogging, two rates
   with one name, an inlet that's wider than the well or not below its top, a sea that could come
   over the top, or tides or swells that add up to more than the depth allows. Nor does one
@@ -195,9 +195,9 @@ Proved:
 Checked at run time: each number's range, as the site file is read, and that the levels and the
 flow in each step are within the bounds that its proof needs.
 
-Only tested:
-- The sea's motion, the inlet's conductance, and the measuring of ripple and lag, against answers
-  worked out by hand and a plain model with tiny steps.
+Only tested, though the rules above rest on many of these:
+- The sea's motion, the level outside the inlet, how freely the inlet flows, and the measuring of
+  ripple and lag, against answers worked out by hand and a plain model with tiny steps.
 - The running of the two wells in the surge trial, and the times of their starts and samples, against
   a plain model on wet and dry inlets, and against the real log as the surge moves through an
   interval and through the swell.
@@ -205,12 +205,13 @@ Only tested:
 - Whether a moment of the year is dry, against shares worked out by hand, troughs at the inlet to the
   micrometre, and a year of the running sea.
 - Whole plans, against a plain walk through the calendar, with leap days, spare days and boats.
-- Which swell and rate `--season` chooses, against sites that have them as their own.
+- Looking up a season's swell and rate, in every command.
 - That a site without seasons, or a plan without `--boat`, gets the same answers as before, by the
   tests from before there were any.
 - How growth narrows the inlet, the working out of the logger's times, the levels between two steps,
   the sum of tide, swell and surge that's compared with the top, comparing heights to the micrometre,
-  reading the site file, and printing.
+  reading the site file and the options, the order in which mistakes are reported, and putting the
+  figures and dates into the tables.
 
 Neither proved nor tried in a run:
 - The limits between two whole days, or on every day at a slower rate. The well then passes through
@@ -221,7 +222,11 @@ Neither proved nor tried in a run:
 - The days after a plan's last cleaning, and the slightly wider openings that follow a cleaning that
   wasn't on its date. Run `plan` again from the day that the divers really came.
 - Every moment in the swell. The surge's starts are spread over the slowest wave or beat, within a
-  day. The very worst moment usually shows at most a point less, but can show a few points less.
+  day. The very worst moment usually shows at most a point less. But when one swell's period is about
+  twice another's, it has been seen to show 15 points less, with most surges under the limit.
+- The ripple after its first half hour, or 30 waves if that's longer. When two swells have nearly the
+  same period, the figure can be far from their long-run one.
 - The lag outside its two trials. In a slight swell it can be a few percent longer at neaps, and that
   of an inlet that's often dry can change a lot from day to day.
-- A surge that doesn't come at the highest tide. One that comes while the inlet is dry isn't logged.
+- A surge that doesn't come at the highest tide. In calm water, a small one on a running tide can show
+  15 points less. One that comes while the inlet is dry isn't logged.
