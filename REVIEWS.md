@@ -73,3 +73,86 @@ Two other gaps that README.md names did no harm. On two sites, the lag from each
 was at most 1 s over the figure given. On three often-dry sites, each acceptable inlet's life was the
 same when it was listed alone. I didn't find a fault that comes and goes, so I couldn't try the gaps
 that need one.
+
+## 2027-01-08, second review, at ae9af13
+Three more bugs, numbered on from the first review's. The code hasn't changed, so those two are still open.
+
+I tried what that review didn't: seas of three to twenty swells, other ratios of periods, a six-minute
+seiche, overtides, strong currents with swell, and a cyclone season that often dries the inlet. I
+checked lags and surges against a model of my own. These showed nothing wrong:
+- Each logged value and its validity, against a record of its single samples, for four loggers.
+- A site file that's linked, piped in, cut short, doubled, or replaced during a run, or that has a
+  repeated key or control characters in a name.
+- 37 tides with 20 swells, 12 seasons, 50 inlets, 36,000 samples a value, and a 3,650-day interval. The
+  slowest took 40 s.
+
+Unless it says otherwise, each site below is examples/wharf.json with `inlet_height_m` 1.0.
+
+### Bug 3: an inlet that hides the surge is recommended at other ratios of periods too
+This is like bug 1, but README.md warns only of a period that's about twice another's. Here it's three times:
+
+    "swell": [{ "height_m": 1.0, "period_s": 15.1 }, { "height_m": 0.6, "period_s": 5, "phase_deg": 90 }]
+    "logger": { "sample_every_s": 1, "samples_per_value": 60, "log_every_s": 60 }
+    "surge": { "height_m": 0.3, "duration_s": 180 }
+
+**What it did.** `compare` says that 20 mm shows 88%, and "Fit the 20 mm inlet, and clean it every 33
+days."
+
+**The right answer.** 20 mm "hides the surge" (SPEC.md, and NOTES.md's rules 1 and 5). In my model it
+shows as little as 77% when clean and 66% on day 33, when 1,466 of 2,000 surges at high water are under
+80%. The program gives those same two figures, and that verdict, with `phase_deg` 234, which is the
+very same swell 302 s apart.
+
+With no `phase_deg`, the recommended inlet's last day is said to show 80% in two more seas. It really
+shows 74% with periods of 15.9 s and 4 s, and 77% with 15.1 s and 10 s. Three swells (0.7 m at 15 s,
+0.5 m at 10.1 s and 0.4 m at 6 s) give 20 mm from 72% to 79% on day 35, by the last one's phase.
+
+### Bug 4: with three swells, the tidal lag can be out by minutes, either way
+Keep the example's logger and surge, and give it:
+
+    "swell": [{ "height_m": 0.5, "period_s": 15.3 }, { "height_m": 0.3, "period_s": 12.9 },
+              { "height_m": 0.2, "period_s": 7.0, "phase_deg": 270 }]
+
+**What it did.** `compare` gives 15 mm a lag of -41 s and 20 mm one of -80 s, as if the well ran ahead
+of the tide, and says "Fit the 15 mm inlet, and clean it every 34 days." With `phase_deg` 90, which is
+the very same swell 6.4 hours apart, it gives 210 s and 175 s. Even 60 mm then "fails the lag limit",
+no inlet is recommended, and `plan --inlet 20` has no plan.
+
+**The right answer.** Over a year, my model's lag is 84 s for a clean 15 mm, and 47 s for 20 mm. On day
+34, 15 mm lags by 147 s, against a limit of 120 s, where the program says 22 s. So that advice breaks
+rule 5, and does so too if the worst day's lag is what counts. By the year's lag, the advice should be
+20 mm for about 69 days, as the program says when the third period is 6.9 s or 7.1 s.
+
+My model agrees with the 175 s over the first 25 hours alone. A `trial_hours` of 2000 still gives 174 s.
+README.md warns of a changing lag only in a slight swell or at an often dry inlet, and this is neither.
+
+It's rare: in 380 random seas of two to six swells, moving the swell in time changed the lag by at most
+15 s. Periods of 13.4, 11.2 and 6.1 s show it too. With 0.5 m at 16.1 s, 0.4 m at 14.4 s and 0.4 m at
+7.6 s, a clean 20 mm gets from -260 s to 363 s.
+
+### Bug 5 (minor): with an overtide, the flood doesn't reach `tidal_m_s`
+Take no swell, a current with `steady_m_s` 0 and `tidal_m_s` 1.5, and:
+
+    "tides": [{ "amplitude_m": 0.56, "period_h": 12.4206 },
+              { "amplitude_m": 0.1, "period_h": 6.2103, "phase_deg": 90 }]
+
+**What it did.** In `record --inlet 60 --days 30`, the worst error on a rising tide is -15.6 mm, which
+is the suction of 0.78 m/s. It's the ebb that reaches 1.5 m/s. `explain` gives a mean error of -17.5 mm.
+
+**The right answer.** README.md says that `tidal_m_s` is the speed "on the fastest flood". That's a
+suction of 57.4 mm, and a mean error of about -64 mm. The example's own four tides do reach it.
+
+### For the owner to decide
+6. **Should `compare` refuse, or warn, when only the seasons have a swell?** If every season gives its
+   own, it's natural to leave `sea.swell` out. Take examples/seasons.json, and move its `sea.swell` into
+   "trade winds", so that every day's sea is unchanged. The advice goes from 25 mm for 73 days to 60 mm
+   for 365, since every ripple is now "0.0 mm" and the widest wins the tie. That inlet has the most
+   ripple of all: 80.5 mm in the trade winds and 169 mm in cyclones, against 15.5 mm for 25 mm in the
+   trade winds. This follows the seasons ticket to the letter, but nothing in the output warns of it.
+7. **Should every acceptable inlet be tried on every day?** Bug 4's sea has the fault that comes and goes
+   that the first review couldn't find. Give it one rate of 4 mm a month, `max_lag_s` 125,
+   `min_cleaning_days` 14 and inlets of 20 and 70 mm. The 70 mm is "acceptable" for 219 days, but for 51
+   when it's listed alone, or in `plan`. The table does say that it's an estimate.
+
+On question 1: in the example's swell, a running tide with a current of up to 2.5 m/s took only about a
+point off the surge.
