@@ -60,6 +60,31 @@ At each rate of clogging, it's good for:
   warm  1.6 mm a month    67 days
 END
 
+# The same seas, but only the seasons give a swell.
+write_site 1.4 "$seasons"' "limits": { "max_cleaning_days": 60 },'
+trades='"swell": [{ "height_m": 0.4, "period_s": 13 }]'
+sed -e 's/^    "swell": .*"period_s": 13 }]$/    "swell": []/' \
+  -e "s/\"clogging\": \"cool\"/&, $trades/" -e 's/\[20, 25]/[25, 40]/' site.json > moved.json
+expect 0 compare moved.json <<'END'
+An inlet must show 80% of the surge and lag at most 120 s, for 30 days of the fastest clogging.
+These figures are for clean inlets.
+Ripple, surge and lag are the worst in any season.
+
+inlet   ripple  tidal lag  surge shown  mean error  rms error  good for  verdict
+25 mm  32.5 mm       61 s          93%      0.0 mm     0.0 mm  60+ days  RECOMMENDED
+40 mm  82.7 mm       24 s          99%      0.0 mm     0.0 mm  60+ days  acceptable
+
+The inlet was above water for 0 of 130 logged values.
+Over a year the inlet is dry for 2% of the time, and the limit is 5%.
+Past 30 days, an acceptable inlet's life is an estimate, which can be too long.
+To have it tried on every day, list that inlet alone.
+
+Fit the 25 mm inlet, and clean it every 60 days.
+At each rate of clogging, it's good for:
+  cool  0.8 mm a month  60+ days
+  warm  1.6 mm a month  60+ days
+END
+
 write_site 1.4 "$seasons"
 expect 0 plan site.json --inlet 25 --cleaned 2027-06-01 <<'END'
 Cleanings of the 25 mm inlet, last cleaned on 2027-06-01:
