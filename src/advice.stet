@@ -247,6 +247,17 @@ spec fn lasts_long_enough(site: Site, inlet: Diameter) -> Bool {
   }
 }
 
+// Whether the clean inlet's ripple is measured, and is at most this, in the site's own swell alone.
+spec fn is_as_smooth_as(site: Site, inlet: Diameter, most: Millimetres) -> Bool {
+  trials.ripple(site, millimetres(inlet)) is some(ripple) and ripple <= most
+}
+
+spec fn is_always_as_smooth_as(site: Site, inlet: Diameter, most: Millimetres) -> Bool {
+  is_as_smooth_as(site.without_seasons(), inlet, most) and every season in site.listed_seasons() {
+    is_as_smooth_as(site.in_season(season), inlet, most)
+  }
+}
+
 pub fn advise(site: Site) -> Advice {
   // No inlet is recommended if it would be dry for more of the year than the keepers allow.
   claim if result.pick is not none { is_wet_enough(site) }
@@ -285,6 +296,17 @@ pub fn advise(site: Site) -> Advice {
   }
 
   claim if result.pick is some(pick) { trials.ripple(site, millimetres(pick.inlet)) == pick.ripple }
+
+  // In no season is it rougher than an inlet that would have done is in its roughest.
+  claim every inlet in site.inlets_mm {
+    every most: Millimetres {
+      if is_wet_enough(site)
+          and lasts_long_enough(site, inlet)
+          and is_always_as_smooth_as(site, inlet, most) {
+        result.pick is some(pick) and is_always_as_smooth_as(site, pick.inlet, most)
+      }
+    }
+  }
 
   // An inlet is said to last long enough just when it does, whether it's recommended or not.
   claim every other in result.candidates { has_true_verdict(site, other) }
