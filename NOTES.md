@@ -22,6 +22,7 @@
 11. A site without seasons gets the same answers as it did before there were seasons.
 12. With `--boat`, every cleaning in a plan is on a day that the boat calls.
 13. Without `--boat`, every answer is as it was before there was that option.
+14. The recommended inlet is the smoothest that lasts long enough, judged in its roughest season.
 
 ## Other rules that a user would notice
 - An inlet "hides" the surge when the log shows less than `min_surge_percent` of the surge's height.

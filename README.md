@@ -44,10 +44,10 @@ if the output couldn't be written.
 
 The smoothest inlet that's good for at least `min_cleaning_days` is recommended.
 
-With seasons, every opening is tried in the site's own swell and in each season's, and the surge and
-the lag are the worst of those. A lag that can't be measured is the worst of all. The ripple, the
-errors and the invalid values are still those of the site's own swell. Each season that gives a swell
-adds about as much time again.
+With seasons, every opening is tried in the site's own swell and in each season's, and the ripple,
+the surge and the lag are the worst of those. One that can't be measured is the worst of all. The
+errors and the invalid values are those of the site's own swell. Each season that gives a swell adds
+about as much time again.
 
 `compare` also gives the **dry share**: how much of a year the inlet is out of the water. The true tide
 is taken every six minutes for 365 days from time 0, which is the start of 1 January. A moment is dry
@@ -165,12 +165,12 @@ Proved:
 - **The boat.** Every cleaning is on a day that it calls. Your limits rule a boat out just when no
   multiple of its days is within them.
 - **The seasons.** A date's season is the one that started most recently, round the new year. An
-  inlet's verdict rests on its worst surge and lag, in the site's own swell or any season's.
+  inlet's verdict rests on its worst ripple, surge and lag, in the site's own swell or any season's.
 - **The dry share.** It's the percentage of the year's 87,600 moments that are found to be dry,
   rounded up. No inlet is recommended or given a plan if it's over `max_dry_percent`.
 - **Nothing better is missed.** If the dry share is within its limit, and an inlet with a measured
-  ripple meets the other limits on every day up to `min_cleaning_days`, then an inlet is
-  recommended, and it has no more ripple than that one.
+  ripple in every swell meets the other limits on every day up to `min_cleaning_days`, then an inlet
+  is recommended. In no swell does it have more ripple than that one has in its roughest.
 - **The other verdicts.** An inlet is marked `RECOMMENDED` or `acceptable` just when it meets the
   limits on every whole day up to `min_cleaning_days`, at the fastest rate.
 - **Tidal lag.** Given what the two trials measure, the lag is the one that's further from zero. If

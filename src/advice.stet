@@ -143,7 +143,7 @@ fn life(site: Site, inlet: Diameter, clogging: Clogging) -> Life {
 // What decides whether an inlet is recommended.
 pub data Candidate {
   inlet: Diameter,
-  ripple: Millimetres?,  // when clean
+  ripple: Millimetres?,  // when clean, in its roughest season
   life: Life,            // at the fastest rate of clogging
 }
 
@@ -166,12 +166,12 @@ spec fn has_true_verdict(site: Site, candidate: Candidate) -> Bool {
 
 // Its verdict rests on the days up to `min_cleaning_days`, so each of those is tried.
 fn candidate(site: Site, inlet: Diameter) -> Candidate {
-  claim result.inlet == inlet and result.ripple == trials.ripple(site, millimetres(inlet))
+  claim result.inlet == inlet and result.ripple == worst.ripple(site, millimetres(inlet))
   claim has_true_verdict(site, result)
 
   Candidate {
     inlet,
-    ripple: trials.ripple(site, millimetres(inlet)),
+    ripple: worst.ripple(site, millimetres(inlet)),
     life: life_tried_until(site, inlet, site.fastest_clogging(), site.limits.min_cleaning_days),
   }
 }
@@ -290,12 +290,12 @@ pub fn advise(site: Site) -> Advice {
   claim every inlet in site.inlets_mm {
     if is_wet_enough(site)
         and lasts_long_enough(site, inlet)
-        and trials.ripple(site, millimetres(inlet)) is some(ripple) {
+        and worst.ripple(site, millimetres(inlet)) is some(ripple) {
       result.pick is some(pick) and pick.ripple <= ripple
     }
   }
 
-  claim if result.pick is some(pick) { trials.ripple(site, millimetres(pick.inlet)) == pick.ripple }
+  claim if result.pick is some(pick) { worst.ripple(site, millimetres(pick.inlet)) == pick.ripple }
 
   // In no season is it rougher than an inlet that would have done is in its roughest.
   claim every inlet in site.inlets_mm {

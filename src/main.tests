@@ -508,7 +508,7 @@ test "an inlet as wide as the well is tried in each season too" with scenarios {
     write_file("site.json", site.replace(`"limits": { "max_dry_percent": 40`, storm))
     result = run_command("compare site.json")
     expect result.exit_code == 1
-    expect result.stdout.lines()[2] == "Surge and lag are the worst in any season."
+    expect result.stdout.lines()[2] == "Ripple, surge and lag are the worst in any season."
     expect result.stdout.contains("as wide as the well would log only 0% of the surge")
   })
 }

@@ -11,7 +11,7 @@ import ./site { Clogging, Days, Diameter, Site, millimetres }
 import ./trials
 import ./worst
 
-// The results of all the trials of one opening. Only the lag and the surge take in the seasons.
+// The results of all the trials of one opening. Only the errors leave out the seasons.
 type Figures {
   ripple: trials.Millimetres?,
   lag_seconds: Int?,
@@ -21,7 +21,7 @@ type Figures {
 
 fn Figures.new(site: Site, opening_mm: F64) -> Figures {
   Figures {
-    ripple: trials.ripple(site, opening_mm),
+    ripple: worst.ripple(site, opening_mm),
     lag_seconds: worst.lag_seconds(site, opening_mm),
     surge_percent: worst.percent_shown(site, opening_mm),
     errors: trials.log_errors(site, opening_mm),
@@ -147,7 +147,11 @@ pub fn comparison(site: Site, found: Advice) -> Text {
   "An inlet must show {limits.min_surge_percent}% of the surge and lag at most {limits.max_lag_s} s, "
     + "for {days(limits.min_cleaning_days)} of the fastest clogging.\n"
     + "These figures are for clean inlets.\n"
-    + (if site.seasons is none { "" } else { "Surge and lag are the worst in any season.\n" })
+    + (if site.seasons is none {
+      ""
+    } else {
+      "Ripple, surge and lag are the worst in any season.\n"
+    })
     + "\n"
     + unicode.format_table(rows, [:right; 7])
     + "\n"

@@ -1,7 +1,7 @@
-// An opening's surge and lag at their worst, in the site's own swell and in each season's.
+// An opening's ripple, surge and lag at their worst, in the site's own swell and in each season's.
 import ./site { Site }
 import ./surge
-import ./trials
+import ./trials { Millimetres }
 
 // Returns the site in its own swell, and in that of each season that gives one.
 fn in_each_swell(site: Site) -> List<Site> {
@@ -17,6 +17,35 @@ fn in_each_swell(site: Site) -> List<Site> {
 
   others = site.listed_seasons().filter(season => season.swell is not none)
   [site.without_seasons()] + others.map(season => site.in_season(season))
+}
+
+// Whether one ripple is at least as bad as another. One that can't be measured is the worst of all.
+spec fn is_no_smoother(ripple: Millimetres?, other: Millimetres?) -> Bool {
+  if ripple is some(size) { other is some(others) and others <= size }
+}
+
+// Returns the largest ripple, or none if any can't be measured.
+pub fn ripple(site: Site, opening_mm: F64) -> Millimetres? {
+  spec own = trials.ripple(site.without_seasons(), opening_mm)
+  claim is_no_smoother(result, own)
+  claim every season in site.listed_seasons() {
+    is_no_smoother(result, trials.ripple(site.in_season(season), opening_mm))
+  }
+
+  claim result == own or any season in site.listed_seasons() {
+    result == trials.ripple(site.in_season(season), opening_mm)
+  }
+
+  var ripples = List<Millimetres>()
+  sites = in_each_swell(site)
+  for at, tried in sites {
+    invariant ripples.size == at
+    invariant every done in 0..at { trials.ripple(sites[done], opening_mm) == ripples[done] }
+
+    ripples.push(try trials.ripple(tried, opening_mm))
+  }
+
+  ripples.max()
 }
 
 pub fn percent_shown(site: Site, opening_mm: F64) -> Int {

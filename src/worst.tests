@@ -3,7 +3,7 @@ import ./sea { Swell }
 
 fn swell_of(height_m: F64) -> List<Swell> { [Swell { height_m, period_s: 60.0 }] }
 
-test "the roughest swell sets the surge and the lag, whether it's a season's or the site's own" {
+test "the roughest swell sets every figure, whether it's a season's or the site's own" {
   (own, first, last) = each((1.0, 0.2, 0.5), (0.2, 1.0, 0.5), (0.5, 0.2, 1.0), (0.2, 1.0, 1.0))
   var site = with_swell(lagoon(), own, 60.0)
   site.seasons = [
@@ -13,6 +13,8 @@ test "the roughest swell sets the surge and the lag, whether it's a season's or 
   ]
 
   (rough, milder) = (with_swell(lagoon(), 1.0, 60.0), with_swell(lagoon(), 0.5, 60.0))
+  expect ripple(site, 12.0) == trials.ripple(rough, 12.0)
+  expect ripple(site, 12.0) != trials.ripple(milder, 12.0)
   expect percent_shown(site, 12.0) == surge.percent_shown(rough, 12.0)
   expect percent_shown(site, 12.0) < surge.percent_shown(milder, 12.0)
   expect lag_seconds(site, 12.0) == trials.lag_seconds(rough, 12.0)
@@ -29,4 +31,15 @@ test "a lag that can't be measured in one swell is the worst of all" {
   var rough = with_swell(calm, 2.0, 60.0)
   rough.seasons = [season_from("01-01", swell: List<Swell>())]
   expect lag_seconds(rough, 30.0) is none
+}
+
+test "a ripple that can't be measured in one swell is the worst of all" {
+  // Only the swell's crests reach this inlet.
+  calm = with_inlet_at(lagoon(), 3.6)
+  rough = with_swell(calm, 1.0, 60.0)
+  expect ripple(rough, 30.0) is not none
+  expect ripple(Site { ..rough, seasons: [season_from("01-01", swell: List<Swell>())] }, 30.0)
+    is none
+  expect ripple(Site { ..calm, seasons: [season_from("01-01", swell: swell_of(1.0))] }, 30.0)
+    is none
 }

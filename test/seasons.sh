@@ -45,11 +45,11 @@ write_site 1.4 "$seasons"' "limits": { "max_cleaning_days": 120 },'
 expect 0 compare site.json <<'END'
 An inlet must show 80% of the surge and lag at most 120 s, for 30 days of the fastest clogging.
 These figures are for clean inlets.
-Surge and lag are the worst in any season.
+Ripple, surge and lag are the worst in any season.
 
 inlet   ripple  tidal lag  surge shown  mean error  rms error  good for  verdict
-20 mm   8.5 mm       95 s          88%     -1.1 mm     3.5 mm   20 days  clogs too soon
-25 mm  13.2 mm       61 s          93%     -1.1 mm     2.4 mm   67 days  RECOMMENDED
+20 mm  20.8 mm       95 s          88%     -1.1 mm     3.5 mm   20 days  clogs too soon
+25 mm  32.5 mm       61 s          93%     -1.1 mm     2.4 mm   67 days  RECOMMENDED
 
 The inlet was above water for 0 of 130 logged values.
 Over a year the inlet is dry for 2% of the time, and the limit is 5%.
