@@ -630,3 +630,32 @@ test "with a boat, there's no plan if the first call within the limits is a day 
     }
   })
 }
+
+test "with an overtide, the flood reaches its given speed, and the ebb may pass it" with scenarios {
+  with_tool(() => {
+    (phase_deg, errors) = each((90, "-64.3 mm    86.5 mm"), (270, "-17.5 mm    23.5 mm"))
+    (before, _) = wharf_text().replace("1.9", "1.0").cut_text(`"tides"`)
+    (_, some(after)) = wharf_text().cut_text(`"clogging"`) else panic("the wharf clogs")
+    sea = """
+      "tides": [
+        \{ "amplitude_m": 0.56, "period_h": 12.4206 },
+        \{ "amplitude_m": 0.1, "period_h": 6.2103, "phase_deg": {phase_deg} }
+      ],
+      "current": \{ "steady_m_s": 0, "tidal_m_s": 1.5 }
+      """
+    expected = """
+      What distorts the record of the 60 mm inlet, with growth of 1.6 mm a month:
+
+                        opening  ripple  tidal lag  surge shown  mean error  rms error
+      tide alone        60.0 mm  0.0 mm        0 s         100%      0.0 mm     0.0 mm
+      + current         60.0 mm  0.0 mm        0 s         100%    {errors}
+      + swell           60.0 mm  0.0 mm        0 s         100%    {errors}
+      + growth, day 30  56.8 mm  0.0 mm        0 s         100%    {errors}
+
+      The inlet was above water for 0 of 250 logged values.
+      """
+    write_file("site.json", "{before}{sea} }, \"clogging\"{after}")
+    expect run_command("explain site.json --inlet 60 --age 30")
+      == CommandResult { stdout: "{expected}\n" }
+  })
+}
