@@ -1,3 +1,5 @@
+import random
+
 const twelve_hours = Tide { amplitude_m: 0.5, period_h: 12.0, phase_deg: 90.0 }
 const no_suction = Mouth { height_m: 1.0, drawdown_coefficient: 0.0 }
 
@@ -66,4 +68,41 @@ test "a swell peaks after its phase" {
   swell: List<Swell> = [Swell { height_m: 1.0, period_s: 12.0, phase_deg: 90.0 }]
   conditions = Conditions { mean_depth_m: 3.0, tides: [], swell }
   expect water_at(conditions, no_suction, 3.0).surface.is_near(3.5, 1e-9)
+}
+
+// Returns the tide's rise and the tidal current at this many moments, six minutes apart. The
+// current is read from its suction, on top of a steady one that it never turns back.
+fn rises_and_currents(take conditions: Conditions, count: Int) -> List<(F64, F64)> {
+  conditions.current.steady_m_s = 10.0
+  mouth = Mouth { height_m: 1.0, drawdown_coefficient: 1.0 }
+  var sea = Sea(conditions, mouth, :running, 0.0, 360.0), found = List<(F64, F64)>()
+  for moment in 0..count {
+    (time, water) = (360.0 * F64(moment), sea.water())
+    rise = conditions.tide_at(time + 0.5) - conditions.tide_at(time - 0.5)
+    found.push((rise, (2.0 * gravity * (water.surface - water.head)).sqrt() - 10.0))
+    sea.advance()
+  }
+
+  found
+}
+
+test "the current follows the rise, and has its given speed at the year's fastest" (seed: Int) {
+  // These have overtides, tides that take years to come into step, and one of a few years.
+  var rng = random.new(seed)
+  periods = rng.sample([12.0, 24.0, 6.0, 4.0, 12.002, 12.4206, 6.2103, 30_000.0], rng.between(2, 4))
+  tides = periods.map(period_h => Tide {
+    amplitude_m: 0.05 + 0.5 * rng.float(),
+    period_h,
+    phase_deg: 360.0 * rng.float(),
+  })
+
+  tidal_m_s = 2.0 * rng.float() - 1.0
+  conditions = Conditions { mean_depth_m: 3.0, tides, current: Current { tidal_m_s } }
+  year = rises_and_currents(conditions, 87_600)
+  fastest = year.map(((rise, _)) => rise).max() else panic("a year has moments")
+
+  // The trial at springs is in the same sea, so it has the same current for the same rise.
+  for (rise, current) in year + rises_and_currents(conditions.at_springs(25), 250) {
+    expect current.is_near(tidal_m_s * rise / fastest, 1e-5)
+  }
 }
