@@ -23,6 +23,8 @@
 12. With `--boat`, every cleaning in a plan is on a day that the boat calls.
 13. Without `--boat`, every answer is as it was before there was that option.
 14. The recommended inlet is the smoothest that lasts long enough, judged in its roughest season.
+15. The tidal current is proportional to the tide's rise, and is `tidal_m_s` at the year's fastest,
+    unless the tide hardly rises.
 
 ## Other rules that a user would notice
 - An inlet "hides" the surge when the log shows less than `min_surge_percent` of the surge's height.

@@ -139,6 +139,11 @@ Every command refuses a sea that's too big for its depth: tides whose amplitudes
 times it, which would break. A sum that's at its limit, to the micrometre, is accepted. Each season's
 swell has to meet that limit too, and stay under the top of the well.
 
+The tidal current is proportional to the tide's rate of rise. It's `tidal_m_s` at the fastest rise
+among the dry share's moments, and the ebb may be faster. A tide may hardly rise all year, at under
+a tenth of the rate that its parts would reach if they all rose together. Then `tidal_m_s` is the
+speed at that whole rate, and neither the flood nor the ebb passes it.
+
 The level moves at Cd × (inlet ÷ well)² × √(2g × difference). The swell's pressure and speed at the
 inlet follow linear wave theory at the mean depth, and it travels along the current. The model has
 no inertia in the water column, no friction in a long intake pipe and no difference in density, and
@@ -201,6 +206,7 @@ Only tested, though the rules above rest on many of these:
 - The running of the two wells in the surge trial, and the times of their starts and samples, against
   a plain model on wet and dry inlets, and against the real log as the surge moves through an
   interval and through the swell.
+- The tidal current, against the tide's rise at every moment of a year, for drawn tides.
 - Finding the year's strongest tides, against the worst day's lag worked out by hand in calm water.
 - Whether a moment of the year is dry, against shares worked out by hand, troughs at the inlet to the
   micrometre, and a year of the running sea.

@@ -1,14 +1,7 @@
 // The dry share: how much of a year the inlet is out of the water.
-import ./sea
+import ./sea { days_per_year, moments_per_day, moments_per_year, seconds_per_moment }
 import ./season
 import ./site { Site }
-
-const days_per_year = 365
-
-// The share is taken from the tide at moments that are this far apart.
-const seconds_per_moment = 360
-const moments_per_day = 86_400 / seconds_per_moment
-const moments_per_year = days_per_year * moments_per_day
 
 // Returns the sea, with its season's swell, this many days after 1 January.
 fn sea_on(site: Site, day: Int) -> sea.Conditions {

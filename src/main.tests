@@ -350,29 +350,29 @@ test "a tide and a swell that are exactly at their limits are recorded" with sce
     expected = """
       time_s,opening_mm,tide_m,logged_m,error_mm,status
       90,25.00,6.5998,6.5629,-36.9,valid
-      3690,25.00,6.2513,6.2268,-24.5,valid
-      7290,24.99,5.3240,5.3070,-17.0,valid
-      10890,24.99,4.0439,4.0318,-12.1,valid
-      14490,24.98,2.7189,2.7044,-14.5,valid
+      3690,25.00,6.2513,6.2268,-24.6,valid
+      7290,24.99,5.3240,5.3066,-17.4,valid
+      10890,24.99,4.0439,4.0312,-12.7,valid
+      14490,24.98,2.7189,2.7040,-15.0,valid
       18090,24.98,1.6582,,,invalid
       21690,24.97,1.0930,,,invalid
       25290,24.97,1.1177,,,invalid
       28890,24.96,1.6688,,,invalid
-      32490,24.96,2.5459,2.4827,-63.3,valid
-      36090,24.96,3.4686,3.4077,-60.9,valid
-      39690,24.95,4.1551,4.1033,-51.9,valid
+      32490,24.96,2.5459,2.4819,-64.0,valid
+      36090,24.96,3.4686,3.4072,-61.5,valid
+      39690,24.95,4.1551,4.1030,-52.1,valid
       43290,24.95,4.3998,4.3624,-37.5,valid
       46890,24.94,4.1301,4.1036,-26.5,valid
-      50490,24.94,3.4260,3.4044,-21.6,valid
-      54090,24.93,2.4985,2.4801,-18.4,valid
+      50490,24.94,3.4260,3.4042,-21.7,valid
+      54090,24.93,2.4985,2.4799,-18.6,valid
       57690,24.93,1.6314,,,invalid
       61290,24.92,1.1028,,,invalid
       64890,24.92,1.1074,,,invalid
       68490,24.92,1.7010,,,invalid
-      72090,24.91,2.7813,2.7064,-74.9,valid
-      75690,24.91,4.1117,4.0341,-77.6,valid
-      79290,24.90,5.3811,5.3114,-69.7,valid
-      82890,24.90,6.2839,6.2278,-56.1,valid
+      72090,24.91,2.7813,2.7053,-76.0,valid
+      75690,24.91,4.1117,4.0328,-78.9,valid
+      79290,24.90,5.3811,5.3104,-70.7,valid
+      82890,24.90,6.2839,6.2274,-56.5,valid
       """
     write_file("site.json", site)
     expect run_command("record site.json --inlet 25") == CommandResult { stdout: "{expected}\n" }

@@ -1,9 +1,18 @@
 // The sea outside the well: tide, swell and current, and how they press on the inlet. Heights are
 // in metres above the seabed.
+import json { Json }
 import math { tau }
 import ./well { gravity }
 
-const days_per_year = 365
+pub const days_per_year = 365
+
+// The year's tide is taken at moments that are this far apart.
+pub const seconds_per_moment = 360
+pub const moments_per_day = 86_400 / seconds_per_moment
+pub const moments_per_year = days_per_year * moments_per_day
+
+// A tide hardly rises if it stays under this share of the rate that its parts could reach together.
+const least_rise_share = 0.1
 
 pub type Height = F64 where 0.0 <= it <= 200.0, "must be from 0 to 200"
 type Depth = F64 where 0.1 <= it <= 100.0, "must be from 0.1 to 100"
@@ -32,7 +41,10 @@ pub data Conditions {
   tides: List<Tide>,
   swell: List<Swell> = [],
   current: Current = Current {},
+  days_on: Int = 0,  // how far time 0 is into the site's year
 }
+
+Conditions is Json { skip days_on }
 
 // Where the inlet is, and the share of a passing stream's velocity head that it loses to suction.
 pub data Mouth { height_m: F64, drawdown_coefficient: F64 }
@@ -82,9 +94,33 @@ pub fn Conditions.slowest_pattern_seconds(self) -> F64 {
   slowest
 }
 
-// Returns the tidal current, in m/s, for each m/s that the tide rises.
+// Returns the fastest rise at any moment of the site's year, in m/s.
+fn Conditions.fastest_rise(self) -> F64 {
+  start = -86_400.0 * F64(@days_on)
+  var waves = @tides.map(tide => tide_wave(tide, 1.0, start, F64(seconds_per_moment)))
+  var fastest = 0.0
+  for _ in 0..moments_per_year {
+    var rise = 0.0
+    for edit wave in waves {
+      rise -= wave.flood_speed * wave.phasor.sin
+      wave.phasor.turn()
+    }
+
+    if rise > fastest { fastest = rise }
+  }
+
+  fastest
+}
+
+// Returns the tidal current, in m/s, for each m/s that the tide rises. It looks through a whole
+// year, so it's slow.
 fn Conditions.current_per_rise(self) -> F64 {
-  @current.tidal_m_s / @tides.sum(tide => tide.amplitude_m * tide.frequency())
+  if @current.tidal_m_s == 0.0 { return 0.0 }
+  fastest = @fastest_rise()
+  together = @tides.sum(tide => tide.amplitude_m * tide.frequency())
+
+  // Going by a tide that hardly rises would make the ebb endlessly fast.
+  @current.tidal_m_s / if fastest < least_rise_share * together { together } else { fastest }
 }
 
 fn Mouth.drawdown(self, speed: F64) -> F64 {
@@ -103,12 +139,21 @@ pub fn Conditions.at_springs(self, hours: Int) -> Conditions {
     List.filled_by(24 * days_per_year + hours, hour => @rise_at(3600.0 * F64(hour)).powi(2))
   strengths = List.filled_by(days_per_year, day => squared_rises[24 * day..24 * day + hours].sum())
   day = strengths.find_max_by(strength => strength) else panic("a year has a day")
-  Conditions { ..self, tides: @tides.map(tide => tide.hours_later(F64(24 * day))) }
+  tides = @tides.map(tide => tide.hours_later(F64(24 * day)))
+  Conditions { ..self, tides, days_on: @days_on + day }
 }
 
-// Returns the head at the inlet without the swell: the tide, less the current's suction.
-pub fn Conditions.calm_head_at(self, mouth: Mouth, time: F64) -> F64 {
-  @tide_at(time) - mouth.drawdown(@current.steady_m_s + @rise_at(time) * @current_per_rise())
+// The sea at the inlet without its swell.
+pub type Calm { conditions: Conditions, mouth: Mouth, current_per_rise: F64 }
+
+pub fn Calm.new(conditions: Conditions, mouth: Mouth) -> Calm {
+  Calm { conditions, mouth, current_per_rise: conditions.current_per_rise() }
+}
+
+// Returns the tide, less the current's suction.
+pub fn Calm.head_at(self, time: F64) -> F64 {
+  speed = @conditions.current.steady_m_s + @conditions.rise_at(time) * @current_per_rise
+  @conditions.tide_at(time) - @mouth.drawdown(speed)
 }
 
 // Solves ω² = g k tanh(k d) for the wave number k, by Newton's method from Eckart's estimate.

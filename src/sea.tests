@@ -46,7 +46,7 @@ test "a current lowers the head by its share of the velocity head" {
   (hour, speed) = each((0.0, 1.0), (3.0, 0.4), (6.0, -0.2))
   mouth = Mouth { height_m: 1.0, drawdown_coefficient: 0.5 }
   water = water_at(conditions, mouth, hour * 3600.0)
-  expect conditions.calm_head_at(mouth, hour * 3600.0).is_near(water.head, 1e-9)
+  expect Calm(conditions, mouth).head_at(hour * 3600.0).is_near(water.head, 1e-9)
   expect (water.surface - water.head).is_near(0.5 * speed * speed / (2.0 * gravity), 1e-9)
 }
 
@@ -104,5 +104,21 @@ test "the current follows the rise, and has its given speed at the year's fastes
   // The trial at springs is in the same sea, so it has the same current for the same rise.
   for (rise, current) in year + rises_and_currents(conditions.at_springs(25), 250) {
     expect current.is_near(tidal_m_s * rise / fastest, 1e-5)
+  }
+}
+
+test "a tide that hardly rises all year has a current that's never over the given speed" {
+  // These fall all year, rise a little first, and cancel out.
+  slow = Tide { amplitude_m: 0.5, period_h: 200_000.0 }
+  tides: List<Tide> = each(
+    [slow],
+    [Tide { ..slow, phase_deg: 5.0 }],
+    [twelve_hours, Tide { ..twelve_hours, phase_deg: 270.0 }],
+  )
+
+  conditions = Conditions { mean_depth_m: 3.0, tides, current: Current { tidal_m_s: 1.5 } }
+  together = tides.sum(tide => 0.5 * tau / (3600.0 * tide.period_h))
+  for (rise, current) in rises_and_currents(conditions, 87_600) {
+    expect current.is_near(1.5 * rise / together, 1e-5) and current.abs() <= 1.5
   }
 }

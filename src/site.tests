@@ -14,6 +14,8 @@ test "the example is read" {
 
 test "a wrong field is named" {
   expect mistake("top_m", "top") == `"well": line 4: top isn't allowed here. Did you mean top_m?`
+  expect mistake(`"tides"`, `"days_on": 1, "tides"`)
+    == `"sea": line 12: the name at column 5 isn't allowed here`
   expect mistake("13.3", "-13.3") == `"sea.swell[0].period_s": must be from 2 to 600`
   expect mistake("0.56", "1e999") == `"sea.tides[0].amplitude_m": is out of range`
   expect mistake("181", "0") == `"logger.samples_per_value": must be 1 to 36000`

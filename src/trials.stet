@@ -2,6 +2,7 @@
 import ./fit { Errors, Fit }
 import ./gauge { Gauge }
 import ./logger { Logger }
+import ./sea
 import ./site { Site }
 
 pub type Millimetres = Decimal(1)
@@ -65,12 +66,12 @@ pub fn lag_seconds(site: Site, opening_mm: F64) -> Int? {
 // those two. It takes the current's suction as part of the tide. Otherwise a flood that's stronger
 // than the ebb would pass for a lag, and a stronger ebb would hide one.
 fn trial_lag_seconds(site: Site, opening_mm: F64) -> Int? {
-  mouth = gauge.mouth(site)
+  calm = sea.Calm(site.sea, gauge.mouth(site))
   var gauge = Gauge(site, opening_mm, :running), fit = Fit()
   for index in 0..lag_logger.values_in(site.trial_hours * 3600) {
     time = lag_logger.value_time(index)
-    head = site.sea.calm_head_at(mouth, time)
-    rise = site.sea.calm_head_at(mouth, time + 0.5) - site.sea.calm_head_at(mouth, time - 0.5)
+    head = calm.head_at(time)
+    rise = calm.head_at(time + 0.5) - calm.head_at(time - 0.5)
     fit.add(gauge.log_value(lag_logger, index), head, rise)
   }
 
