@@ -28,6 +28,14 @@ pub fn with_swell(take site: Site, height_m: F64, period_s: F64) -> Site {
   site
 }
 
+// The wharf with its inlet at 1 m, and these swells, each as a height, a period and a phase.
+pub fn wharf_in(swells: [(F64, F64, F64)]) -> Site {
+  var site = with_inlet_at(wharf(), 1.0)
+  site.sea.swell =
+    swells.map(((height_m, period_s, phase_deg)) => sea.Swell { height_m, period_s, phase_deg })
+  site
+}
+
 // Returns a season that's named after its start.
 pub fn season_from(
   start: Str,

@@ -1,5 +1,5 @@
 import math { tau }
-import ./helpers { lagoon, wharf, with_inlet_at, with_swell }
+import ./helpers { lagoon, wharf, wharf_in, with_inlet_at, with_swell }
 import ./sea
 
 // The expected figures here come from solving the square-root law by hand, for small inlets.
@@ -155,4 +155,14 @@ test "there's no lag if just one of the two trials can't measure it" {
   expect trial_lag_seconds(neaps, 25.0) is none
   expect trial_lag_seconds(spring_trial(neaps), 25.0) is not none
   expect lag_seconds(neaps, 25.0) is none
+}
+
+fn ripple_of(site: Site, opening_mm: F64) -> F64 {
+  F64((ripple(site, opening_mm) else panic("the inlet is wet")).units) / 10.0
+}
+
+test "the ripple of two swells that beat slowly is their long-run one" {
+  (long, short, long_run) = each((18.1, 18.0, 15.0), (12.01, 12.0, 10.0))
+  site = wharf_in([(0.5, short, 0.0), (0.5, long, each(0.0, 90.0, 180.0, 270.0))])
+  expect is_within(ripple_of(site, 20.0), long_run, 0.01)
 }
