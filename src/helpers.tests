@@ -1,4 +1,5 @@
 // The sites that the tests share.
+import random
 import ./logger
 import ./sea
 import ./season { Season }
@@ -34,6 +35,43 @@ pub fn wharf_in(swells: [(F64, F64, F64)]) -> Site {
   site.sea.swell =
     swells.map(((height_m, period_s, phase_deg)) => sea.Swell { height_m, period_s, phase_deg })
   site
+}
+
+// Returns the lagoon in two or three swells, of which the last nearly keeps time with the others.
+// It slips by a whole wave in anything from ten minutes to a year, so in the long run it has every
+// phase. Each run of eight seeds has every kind of sea.
+pub fn slipping_sea(seed: Size) -> Site {
+  // Each kind has the other periods, and the frequency that would keep time with them.
+  kinds: List<(List<F64>, F64)> = [
+    ([15.9], 1.0 / 15.9),
+    ([15.9], 2.0 / 15.9),
+    ([17.0], 3.0 / 17.0),
+    ([15.1], 1.5 / 15.1),
+    ([15.1], 1.25 / 15.1),
+    ([15.3, 12.9], 1.0 / 15.3 + 1.0 / 12.9),
+    ([16.1, 9.4], 1.0 / 9.4 - 1.0 / 16.1),
+    ([13.4, 17.3], 2.0 / 13.4 - 1.0 / 17.3),
+  ]
+
+  (others, in_time) = kinds[seed % kinds.size]
+  var rng = random.new(seed), site = with_inlet_at(lagoon(), 1.0)
+  slip_seconds = 600.0 * 50_000.0.pow(rng.float().powi(2))
+  site.sea.swell = (others + [1.0 / (in_time + 1.0 / slip_seconds)]).map(period_s => sea.Swell {
+    height_m: 0.3 + 0.45 * rng.float(),
+    period_s,
+    phase_deg: 360.0 * rng.float(),
+  })
+
+  site
+}
+
+// Returns the site with its last swell at each of many phases, evenly spaced.
+pub fn at_every_phase(site: Site) -> List<Site> {
+  List.filled_by(23, at => {
+    var turned = copy site
+    turned.sea.swell[site.sea.swell.size - 1].phase_deg = 360.0 * F64(at) / 23.0
+    turned
+  })
 }
 
 // Returns a season that's named after its start.

@@ -1,5 +1,7 @@
 import math { tau }
-import ./helpers { lagoon, wharf, wharf_in, with_inlet_at, with_swell }
+import ./helpers {
+  at_every_phase, lagoon, metres_of, slipping_sea, wharf, wharf_in, with_inlet_at, with_swell,
+}
 import ./sea
 
 // The expected figures here come from solving the square-root law by hand, for small inlets.
@@ -165,4 +167,21 @@ test "the ripple of two swells that beat slowly is their long-run one" {
   (long, short, long_run) = each((18.1, 18.0, 15.0), (12.01, 12.0, 10.0))
   site = wharf_in([(0.5, short, 0.0), (0.5, long, each(0.0, 90.0, 180.0, 270.0))])
   expect is_within(ripple_of(site, 20.0), long_run, 0.01)
+}
+
+// Returns the standard deviation of the level at high water, in millimetres, over every phase.
+fn long_run_ripple(site: Site, opening_mm: F64) -> F64 {
+  levels = at_every_phase(site).flat_map(turned => {
+    var gauge = Gauge(turned, opening_mm, :held_high)
+    List.filled_by(3000, at => 1000.0 * metres_of(gauge.sample(0.618 * F64(at))))
+  })
+
+  mean = levels.sum() / F64(levels.size)
+  (levels.sum(level => (level - mean).powi(2)) / F64(levels.size)).sqrt()
+}
+
+test "however slowly the swells slip past each other, the ripple is the long-run one" {
+  site = slipping_sea(each(0..16))
+  opening_mm = each(12.0, 30.0)
+  expect is_within(ripple_of(site, opening_mm), long_run_ripple(site, opening_mm), 0.05)
 }
