@@ -25,12 +25,13 @@ if the output couldn't be written.
     20 mm  10.0 mm       49 s          95%     -7.0 mm    11.1 mm    67 days  RECOMMENDED
     25 mm  15.6 mm       31 s          98%     -7.0 mm    10.1 mm   114 days  acceptable
     30 mm  22.3 mm       22 s          99%     -7.0 mm     9.6 mm   161 days  acceptable
-    40 mm  38.9 mm       12 s          99%     -7.1 mm     9.2 mm   255 days  acceptable
+    40 mm  39.0 mm       12 s          99%     -7.1 mm     9.2 mm   255 days  acceptable
     60 mm  80.9 mm        5 s         100%     -7.4 mm     9.3 mm  365+ days  acceptable
 
     Fit the 20 mm inlet, and clean it every 67 days.
 
 - **Ripple** is the root mean square of the swell left in the well at high water, before averaging.
+  It's the long-run figure, so it includes the slow rise and fall that several swells cause together.
 - **Tidal lag** is how far the well runs behind the tide. Swell chokes an inlet, and adds a lot to it.
   It's the worse of two trials: one from time 0, and one of 25 hours at the year's strongest tides.
 - **Surge shown** is how much of the test surge's height reaches the log. The surge comes at high
@@ -230,8 +231,6 @@ Neither proved nor tried in a run:
 - Every moment in the swell. The surge's starts are spread over the slowest wave or beat, within a
   day. The very worst moment usually shows at most a point less. But when one swell's period is about
   twice another's, it has been seen to show 15 points less, with most surges under the limit.
-- The ripple after its first half hour, or 30 waves if that's longer. When two swells have nearly the
-  same period, the figure can be far from their long-run one.
 - The lag outside its two trials. In a slight swell it can be a few percent longer at neaps, and that
   of an inlet that's often dry can change a lot from day to day.
 - A surge that doesn't come at the highest tide. In calm water, a small one on a running tide can show

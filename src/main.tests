@@ -122,7 +122,7 @@ test "explain adds the causes one at a time" with scenarios {
     expect rows[0] == "tide alone 20.0 mm 0.0 mm 1 s 98% 0.0 mm 0.1 mm"
     expect rows[1] == "+ current 20.0 mm 0.0 mm 1 s 98% -4.9 mm 7.0 mm"
     expect rows[2] == "+ swell 20.0 mm 10.0 mm 49 s 95% -7.0 mm 11.1 mm"
-    expect rows[3] == "+ growth, day 67 12.9 mm 4.2 mm 119 s 84% -6.9 mm 15.6 mm"
+    expect rows[3] == "+ growth, day 67 12.9 mm 4.1 mm 119 s 84% -6.9 mm 15.6 mm"
     expect rows[4].starts_with("+ growth, day 200 0.0 mm 0.0 mm - 0% ")
     expect run_command("explain wharf.json --inlet 301")
       == refusal("an inlet of 301 mm is wider than the well")

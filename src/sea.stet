@@ -62,6 +62,11 @@ fn Tide.hours_later(self, hours: F64) -> Tide {
   Tide { ..self, phase_deg: (@phase_deg - 360.0 * hours / @period_h) % 360.0 }
 }
 
+// Returns the swell with its time 0 moved on by this many seconds.
+pub fn Swell.seconds_later(self, seconds: F64) -> Swell {
+  Swell { ..self, phase_deg: (@phase_deg - 360.0 * seconds / @period_s) % 360.0 }
+}
+
 // Returns the true tide, which a perfect gauge would record. Times are in seconds.
 pub fn Conditions.tide_at(self, time: F64) -> F64 {
   @mean_depth_m + @tides.sum(tide => tide.amplitude_m * tide.angle(time).cos())

@@ -148,6 +148,11 @@ pub fn Site.with_only_swell(self, swell: [sea.Swell]) -> Site {
 
 pub fn Site.without_seasons(self) -> Site { @with_only_swell(@sea.swell) }
 
+// Returns the site with the same tide, and its own swell as it is this many seconds later.
+pub fn Site.with_swell_later(self, seconds: F64) -> Site {
+  @with_only_swell(@sea.swell.map(swell => swell.seconds_later(seconds)))
+}
+
 // Returns the site as it would be with this season's swell all year round.
 pub fn Site.in_season(self, season: Season) -> Site {
   @with_only_swell(season.swell else @sea.swell)

@@ -4,6 +4,7 @@ import ./gauge { Gauge }
 import ./logger { Logger }
 import ./sea
 import ./site { Site }
+import ./timing { Patterns }
 
 pub type Millimetres = Decimal(1)
 
@@ -12,24 +13,32 @@ pub type Millimetres = Decimal(1)
 const ripple_samples_per_second = 10
 const lag_logger = Logger { sample_every_s: 1, samples_per_value: 360, log_every_s: 360 }
 
+// In several swells, the ripple is taken over this many runs, at different times in the swell.
+const ripple_runs = 64
+
 // This is a lunar day, which has a whole cycle of both the daily and the twice-daily tides.
 const spring_hours = 25
 
 // A well that passes less of the tide than this has no lag worth the name.
 const least_tide_gain = 0.5
 
-// Returns the root mean square of the swell that's left in the well at high water, or none if the
-// inlet is dry even then.
+// Returns the root mean square of the swell that's left in the well at high water, in the long run,
+// or none if the inlet is dry even then.
 pub fn ripple(site: Site, opening_mm: F64) -> Millimetres? {
   var seconds = 1800.0
   for swell in site.sea.swell { seconds = max(seconds, 30.0 * swell.period_s) }
   count = (seconds.to_int() else panic("a swell's period is finite")) * ripple_samples_per_second
 
-  // A parabola takes out any slow settling of a narrow inlet.
-  var gauge = Gauge(site, opening_mm, :held_high), fit = Fit()
-  for at in 0..count {
-    progress = F64(at) / F64(count)
-    fit.add(gauge.sample(progress * seconds), progress, progress * progress)
+  runs = if site.sea.swell.size > 1 { ripple_runs } else { 1 }
+
+  // A parabola takes out any slow settling of a narrow inlet, which is the same in every run.
+  var fit = Fit()
+  for later in Patterns(site.sea.swell, seconds).even_times(runs) {
+    var gauge = Gauge(site.with_swell_later(later), opening_mm, :held_high)
+    for at in 0..count {
+      progress = F64(at) / F64(count)
+      fit.add(gauge.sample(progress * seconds), progress, progress * progress)
+    }
   }
 
   residual_m = (try fit.solve()).residual_m

@@ -7,7 +7,7 @@ inlet   ripple  tidal lag  surge shown  mean error  rms error   good for  verdic
 20 mm  10.0 mm       49 s          95%     -7.0 mm    11.1 mm    67 days  RECOMMENDED
 25 mm  15.6 mm       31 s          98%     -7.0 mm    10.1 mm   114 days  acceptable
 30 mm  22.3 mm       22 s          99%     -7.0 mm     9.6 mm   161 days  acceptable
-40 mm  38.9 mm       12 s          99%     -7.1 mm     9.2 mm   255 days  acceptable
+40 mm  39.0 mm       12 s          99%     -7.1 mm     9.2 mm   255 days  acceptable
 60 mm  80.9 mm        5 s         100%     -7.4 mm     9.3 mm  365+ days  acceptable
 
 The inlet was above water for 21 of 250 logged values, which are invalid and left out.
