@@ -659,3 +659,41 @@ test "with an overtide, the flood reaches its given speed, and the ebb may pass 
       == CommandResult { stdout: "{expected}\n" }
   })
 }
+
+// Runs `plan` on the example with its inlet at 1 m, this swell, and these edits.
+fn plan_wharf(inlet: Int, swell: Str, edits: [(Str, Str)]) -> CommandResult {
+  var site =
+    wharf_text().replace("1.9", "1.0").replace(`{ "height_m": 0.5, "period_s": 13.3 },`, "")
+  for (from, to) in edits { site = site.replace(from, to) }
+  write_file("site.json", site.replace(`{ "height_m": 0.2, "period_s": 7.7 }`, swell))
+  run_command("plan site.json --inlet {inlet} --cleaned 2027-06-01")
+}
+
+const no_growth: List<(Str, Str)> = [(`month": 0.8`, `month": 0`), (`month": 1.6`, `month": 0`)]
+
+fn unfit_when_clean(inlet: Int, fault: Str) -> CommandResult {
+  CommandResult {
+    exit_code: 1,
+    stdout: "No plan: the {inlet} mm inlet {fault} on 2027-06-01 (all year), "
+      + "too soon after a cleaning on 2027-06-01.\n",
+  }
+}
+
+fn cleaned_yearly(inlet: Int) -> CommandResult {
+  CommandResult {
+    stdout: "Cleanings of the {inlet} mm inlet, last cleaned on 2027-06-01:\n\n"
+      + "clean by       after  opening  if it's missed\n"
+      + "2028-05-31  365 days  {inlet}.0 mm  longest interval\n",
+  }
+}
+
+test "a plan in three swells doesn't hang on their timing" with scenarios {
+  set_time_limit(120s)
+  with_tool(() => {
+    swell = `{ "height_m": 0.5, "period_s": 15.3 }, { "height_m": 0.3, "period_s": 12.9 }, `
+      + "\{ \"height_m\": 0.2, \"period_s\": 7.0, \"phase_deg\": {each(270, 90)} }"
+    expect plan_wharf(15, swell, no_growth + [("120", "70")])
+      == unfit_when_clean(15, "fails the lag limit")
+    expect plan_wharf(20, swell, no_growth + [("120", "60")]) == cleaned_yearly(20)
+  })
+}

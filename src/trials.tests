@@ -185,3 +185,11 @@ test "however slowly the swells slip past each other, the ripple is the long-run
   opening_mm = each(12.0, 30.0)
   expect is_within(ripple_of(site, opening_mm), long_run_ripple(site, opening_mm), 0.05)
 }
+
+test "the lag in three swells has their timing averaged out" {
+  site = wharf_in([(0.5, 15.3, 0.0), (0.3, 12.9, 0.0), (0.2, 7.0, each(90.0, 270.0))])
+
+  // These are a 15 mm inlet when it's clean, and on day 30.
+  (opening_mm, averaged) = each((15.0, 85.0), (11.8, 137.0))
+  expect lag_of(site, opening_mm).is_near(averaged, 1.0)
+}
