@@ -193,3 +193,26 @@ test "the lag in three swells has their timing averaged out" {
   (opening_mm, averaged) = each((15.0, 85.0), (11.8, 137.0))
   expect lag_of(site, opening_mm).is_near(averaged, 1.0)
 }
+
+// Averages the log of the lagoon's tide over every phase, and returns how late that peaks.
+fn long_run_lag(site: Site, opening_mm: F64) -> F64 {
+  logger = Logger { sample_every_s: 2, samples_per_value: 180, log_every_s: 360 }
+  var in_step = 0.0, behind = 0.0
+  for turned in at_every_phase(site) {
+    var gauge = Gauge(turned, opening_mm, :running)
+    for index in 0..120 {
+      level = metres_of(gauge.log_value(logger, index))
+      angle = tau * logger.value_time(index) / 43_200.0
+      in_step += level * angle.cos()
+      behind += level * angle.sin()
+    }
+  }
+
+  behind.atan2(in_step) * 43_200.0 / tau
+}
+
+test "however slowly the swells slip past each other, the lag is the long-run one" {
+  set_time_limit(120s)
+  site = slipping_sea(each(0..16))
+  expect lag_of(site, 14.0).is_near(long_run_lag(site, 14.0), 10.0)
+}
