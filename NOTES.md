@@ -42,8 +42,8 @@
 - For the dry share, the trough and the inlet's height are each rounded to a micrometre, and a trough
   that's exactly at the inlet isn't dry.
 - An inlet whose lag can't be measured fails the lag limit. That's when either of its trials has
-  fewer than ten six-minute spans with the inlet under water, or the well passes less than half of
-  the tide.
+  fewer than ten six-minute spans with the inlet under water, on average over its runs, or the well
+  passes less than half of the tide.
 - An inlet's life ends at its first fault, even if more growth would cure it. That can happen to the
   lag of an inlet that's often dry.
 - Of two inlets with the same ripple, to 0.1 mm, the wider is recommended.

@@ -34,6 +34,7 @@ if the output couldn't be written.
   It's the long-run figure, so it includes the slow rise and fall that several swells cause together.
 - **Tidal lag** is how far the well runs behind the tide. Swell chokes an inlet, and adds a lot to it.
   It's the worse of two trials: one from time 0, and one of 25 hours at the year's strongest tides.
+  Each has the swell's timing averaged out.
 - **Surge shown** is how much of the test surge's height reaches the log. The surge comes at high
   water, at the worst of many moments in the swell, and at the worst in the logger's interval.
 - **The errors** are the valid logged values less the true tide. Suction makes the mean negative.

@@ -47,10 +47,11 @@ pub fn Fit.add(edit self, reading: Reading, a: F64, b: F64) {
   @level_level += from_level * (level - @mean_level)
 }
 
-// Returns none if the readings are too few, or can't tell a from b.
-pub fn Fit.solve(self) -> Solution? {
+// Returns none if the readings can't tell a from b, or are too few for this many runs over the same
+// a and b.
+pub fn Fit.solve(self, runs: Int = 1) -> Solution? {
   determinant = @aa * @bb - @ab * @ab
-  if @count < fewest_readings or determinant <= 1e-9 * @aa * @bb { return none }
+  if @count < fewest_readings * runs or determinant <= 1e-9 * @aa * @bb { return none }
 
   per_a = (@a_level * @bb - @b_level * @ab) / determinant
   per_b = (@b_level * @aa - @a_level * @ab) / determinant

@@ -28,6 +28,7 @@ test "a fit needs enough readings, and terms that differ" {
   }
 
   expect fit.solve() is not none
+  expect plane(29, 0).solve(runs: 3) is none and plane(30, 0).solve(runs: 3) is not none
 }
 
 test "errors are those of the valid values" {

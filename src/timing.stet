@@ -18,6 +18,9 @@ const century_seconds = 100.0 * 365.0 * 86_400.0
 const least_strength = 0.001
 const most_patterns = 128
 
+// This much of the patterns, left uncancelled, puts a lag out by a few seconds at most.
+const negligible_strength = 0.003
+
 // This many gaps between runs are drawn, and the best is kept.
 const gaps_drawn = 512
 
@@ -107,4 +110,14 @@ fn Patterns.best_gap(self, runs: Int) -> F64 {
 pub fn Patterns.even_times(self, runs: Size) -> List<F64> {
   gap = @best_gap(runs)
   List.filled_by(runs, run => F64(run) * gap)
+}
+
+// Returns about as few such times as will cancel the patterns, or the most that are allowed.
+pub fn Patterns.fewest_even_times(self, most: Size) -> List<F64> {
+  var runs = 1
+  while runs < most and @left_by(runs, @best_gap(runs)) > negligible_strength {
+    runs += runs.ceil_div(4)
+  }
+
+  @even_times(min(runs, most))
 }

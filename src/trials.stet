@@ -19,6 +19,12 @@ const ripple_runs = 64
 // This is a lunar day, which has a whole cycle of both the daily and the twice-daily tides.
 const spring_hours = 25
 
+// A pattern in the swell can pass for a lag unless it's much quicker than the tide, which turns by
+// about a quarter in this time. Each run takes as long as a whole trial, so there's a limit on
+// them.
+const lag_pattern_seconds = 3.0 * 3600.0
+const most_lag_runs = 30
+
 // A well that passes less of the tide than this has no lag worth the name.
 const least_tide_gain = 0.5
 
@@ -74,17 +80,23 @@ pub fn lag_seconds(site: Site, opening_mm: F64) -> Int? {
 // A late copy of the tide is a mix of the tide and its rate of rise, so this fits the record to
 // those two. It takes the current's suction as part of the tide. Otherwise a flood that's stronger
 // than the ebb would pass for a lag, and a stronger ebb would hide one.
+//
+// Several swells can raise and lower the well's mean level over hours, so the same tide is run at
+// enough times in the swell to cancel that.
 fn trial_lag_seconds(site: Site, opening_mm: F64) -> Int? {
   calm = sea.Calm(site.sea, gauge.mouth(site))
-  var gauge = Gauge(site, opening_mm, :running), fit = Fit()
-  for index in 0..lag_logger.values_in(site.trial_hours * 3600) {
-    time = lag_logger.value_time(index)
-    head = calm.head_at(time)
-    rise = calm.head_at(time + 0.5) - calm.head_at(time - 0.5)
-    fit.add(gauge.log_value(lag_logger, index), head, rise)
+  swell_times = Patterns(site.sea.swell, lag_pattern_seconds).fewest_even_times(most_lag_runs)
+  var fit = Fit()
+  for later in swell_times {
+    var gauge = Gauge(site.with_swell_later(later), opening_mm, :running)
+    for index in 0..lag_logger.values_in(site.trial_hours * 3600) {
+      time = lag_logger.value_time(index)
+      rise = calm.head_at(time + 0.5) - calm.head_at(time - 0.5)
+      fit.add(gauge.log_value(lag_logger, index), calm.head_at(time), rise)
+    }
   }
 
-  solution = try fit.solve()
+  solution = try fit.solve(runs: swell_times.size)
   frequency = solution.spread_ratio
   (in_step, behind) = (solution.per_a, -solution.per_b * frequency)
   if in_step.hypot(behind) < least_tide_gain { return none }
