@@ -697,3 +697,20 @@ test "a plan in three swells doesn't hang on their timing" with scenarios {
     expect plan_wharf(20, swell, no_growth + [("120", "60")]) == cleaned_yearly(20)
   })
 }
+
+test "an inlet that hides the surge at two swells' worst moment has no plan" with scenarios {
+  set_time_limit(120s)
+  with_tool(() => {
+    twice = `{ "height_m": 1.0, "period_s": 15.9 }, { "height_m": 0.6, "period_s": 8 }`
+    thrice = `{ "height_m": 1.0, "period_s": 15.1 }, `
+      + `{ "height_m": 0.6, "period_s": 5, "phase_deg": 90 }`
+    brief: List<(Str, Str)> = [
+      ("181", "60"),
+      ("360", "60"),
+      (`0.5, "duration_s": 600`, `0.3, "duration_s": 180`),
+    ]
+    expect plan_wharf(20, twice, brief) == unfit_when_clean(20, "hides the surge")
+    expect plan_wharf(20, thrice, brief) == unfit_when_clean(20, "hides the surge")
+    expect plan_wharf(25, twice, brief + no_growth + [("80", "85")]) == cleaned_yearly(25)
+  })
+}

@@ -1,4 +1,4 @@
-import ./helpers { lagoon, metres_of, wharf, with_inlet_at, with_swell }
+import ./helpers { lagoon, metres_of, wharf, wharf_in, with_inlet_at, with_swell }
 import ./logger { Seconds }
 import ./sea
 
@@ -244,4 +244,17 @@ test "swells with the same period, or all but the same, can be tried" {
   var site = with_swell(calm(every_second, 10), 0.6, 12.0)
   site.sea.swell.push(sea.Swell { height_m: 0.6, period_s: each(12.0, 12.000_000_001) })
   expect percent_shown(site, 300.0) == 100
+}
+
+const every_minute = Logger { sample_every_s: 1, samples_per_value: 60, log_every_s: 60 }
+
+test "the surge comes at the worst moment of two swells that nearly keep time" {
+  (long, short, phase_deg) = each((15.9, 8.0, 0.0), (15.9, 8.0, 225.0), (15.1, 5.0, 90.0))
+  site = Site {
+    ..wharf_in([(1.0, long, 0.0), (0.6, short, phase_deg)]),
+    logger: every_minute,
+    surge: site.Surge { height_m: 0.3, duration_s: 180 },
+  }
+
+  expect percent_shown(site, 20.0) == 77
 }
