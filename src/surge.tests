@@ -1,4 +1,6 @@
-import ./helpers { lagoon, metres_of, wharf, wharf_in, with_inlet_at, with_swell }
+import ./helpers {
+  at_every_phase, lagoon, metres_of, slipping_sea, wharf, wharf_in, with_inlet_at, with_swell,
+}
 import ./logger { Seconds }
 import ./sea
 
@@ -257,4 +259,37 @@ test "the surge comes at the worst moment of two swells that nearly keep time" {
   }
 
   expect percent_shown(site, 20.0) == 77
+}
+
+test "however slowly the swells slip past each other, the surge is tried at their worst" {
+  set_time_limit(120s)
+  surge = site.Surge { height_m: 0.5, duration_s: 180 }
+  site = Site { ..slipping_sea(each(0..16)), logger: every_minute, surge }
+  ticks = Ticks { seconds: 1.0, per_sample: 1, per_interval: 60 }
+  percents = at_every_phase(site).flat_map(turned => {
+    [0.0, 23.0, 47.0].map(start => plain_percent_from(start, turned, 19.0, ticks, 1))
+  })
+
+  least = percents.min() else panic("there are phases")
+  expect (percent_shown(site, 19.0) - least).abs() <= 2
+}
+
+test "the same swell at another time shows the same surge, even with several slow patterns" {
+  set_time_limit(120s)
+  periods: List<F64> =
+    each([15.0, 7.5001, 5.0003], [16.0, 16.001, 8.00001], [15.3, 12.9, 7.0, 6.4501], [14.0, 7.0])
+  (samples_per_value, log_every_s, duration_s, opening_mm): (Int, Seconds, Int, F64) =
+    each((15, 15, 60, 30.0), (60, 60, 180, 19.0))
+  site = calm(Logger { sample_every_s: 1, samples_per_value, log_every_s }, duration_s)
+  percents = [0.0, 5e4, 3e6, 1e8].map(time => {
+    swell = periods.map(period_s => sea.Swell {
+      height_m: 0.5,
+      period_s,
+      phase_deg: -360.0 * time / period_s % 360.0,
+    })
+
+    percent_shown(site.with_only_swell(swell), opening_mm)
+  })
+
+  expect percents.all(percent => percents.all(other => percent - other <= 2))
 }
