@@ -13,7 +13,7 @@ const steps_per_swell = 64.618_033_988_7
 const longest_swell_seconds = 60.0
 
 // The well runs for this long before time 0, so that it forgets its starting level.
-const settling_seconds = 3600.0
+pub const settling_seconds = 3600.0
 
 // The levels inside and outside the well at one time.
 type Levels { inside: F64, surface: F64 }
@@ -70,6 +70,11 @@ pub fn Gauge.new(site: Site, opening_mm: F64, mode: sea.TideMode) -> Gauge {
 pub fn Gauge.set_opening(edit self, opening_mm: F64) {
   well_mm = site.millimetres(@well.diameter_mm)
   @reach = well.conductance(opening_mm, well_mm, @well.discharge_coefficient) * @step_seconds
+}
+
+// Puts the well, at the level that it has, in the same sea at another time.
+pub fn Gauge.set_sea(edit self, site: Site, mode: sea.TideMode) {
+  @sea = Sea(site.sea, mouth(site), mode, @time(), @step_seconds)
 }
 
 pub fn Gauge.set_pulse(edit self, pulse: Pulse) { @pulse = pulse }

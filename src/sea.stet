@@ -84,21 +84,6 @@ pub fn Conditions.is_dry_at(self, inlet_height_m: F64, time: F64) -> Bool {
   trough.round_to(6) < inlet_height_m.round_to(6)
 }
 
-// Returns how long the swell takes to go through its slowest pattern, which is either one wave or
-// the beat in which two swells add up and then cancel. Two with the same period never beat.
-pub fn Conditions.slowest_pattern_seconds(self) -> F64 {
-  var slowest = 0.0
-  for long in @swell {
-    slowest = max(slowest, long.period_s)
-    for short in @swell {
-      if short.period_s >= long.period_s { continue }
-      slowest = max(slowest, long.period_s * short.period_s / (long.period_s - short.period_s))
-    }
-  }
-
-  slowest
-}
-
 // Returns the fastest rise at any moment of the site's year, in m/s.
 fn Conditions.fastest_rise(self) -> F64 {
   start = -86_400.0 * F64(@days_on)

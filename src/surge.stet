@@ -5,27 +5,40 @@
 import ./gauge { Gauge }
 import ./logger { Logger, Reading }
 import ./site { Site }
+import ./timing { Patterns }
 
 // A shift of under a sixteenth of the surge's duration leaves it in nearly the same waves.
 const starts_per_duration = 16.0
 
-// However slowly two swells beat, the starts fall within a day, and take about a day to run.
+// However long each start takes to run, together they take about a day at most.
 const most_seconds = 86_400.0
+
+// Patterns in the swell that are weaker than this change the surge by a point at most.
+const negligible_strength = 0.01
+
+// A search through patterns of full strength runs for this long, within limits on its tries.
+const search_seconds = 4.0 * 86_400.0
+const fewest_tries = 32
+const most_tries = 1024
 
 // Each start is put off by a multiple of this share of the gap between two, so that they can't keep
 // time with a quicker wave.
 const golden_fraction = 0.618_033_988_7
 
+// Returns about how long the wells run from one start.
+fn run_seconds(site: Site) -> F64 {
+  F64(site.surge.duration_s) + site.logger.sample_time(1, 2 * site.logger.samples_per_value)
+}
+
 // Returns the times at which the trial starts, in order. Swell chokes an inlet more at some moments
-// than at others, so they're spread over its slowest pattern. The more swells there are, the more
-// seldom they all line up, and the more repeats of that pattern are covered.
+// than at others, so they're spread over its longest wave.
 fn start_times(site: Site) -> List<F64> {
   claim not result.is_empty()
 
-  span = min(site.sea.slowest_pattern_seconds() * F64(site.sea.swell.size), most_seconds)
+  var span = 0.0
+  for swell in site.sea.swell { span = max(span, swell.period_s) }
   duration = F64(site.surge.duration_s)
-  run_seconds = duration + site.logger.sample_time(1, 2 * site.logger.samples_per_value)
-  wanted = min(starts_per_duration * span / duration, most_seconds / run_seconds)
+  wanted = min(starts_per_duration * span / duration, most_seconds / run_seconds(site))
   count = max(wanted.ceil().to_int() else panic("a surge has a duration"), 1)
   List.filled_by(count, at => span * (F64(at) + F64(at) * golden_fraction % 1.0) / F64(count))
 }
@@ -33,11 +46,32 @@ fn start_times(site: Site) -> List<F64> {
 // A settled gauge, and the time that it has reached.
 type Start { gauge: Gauge, time: F64 }
 
+// Returns how many seconds on the swell hides the most of the surge, as far as a search can tell.
+fn worst_swell_time(site: Site, opening_mm: F64) -> F64 {
+  duration = F64(site.surge.duration_s)
+  patterns = Patterns(site.sea.swell, duration)
+  if patterns.strength() < negligible_strength { return 0.0 }
+  wanted = patterns.strength() * search_seconds / run_seconds(site)
+
+  // A well that shows most of a surge settles again within a few of its durations. A slower one may
+  // lead the search a little astray, but its figure is a real one, since the trial starts afresh.
+  var settled = Gauge(site, opening_mm, :held_high)
+  _ = settled.sample(0.0)
+  lead = min(4.0 * duration, gauge.settling_seconds)
+  patterns.worst_time(wanted.to_int_clamped(fewest_tries, most_tries), later => {
+    var gauge = copy settled
+    gauge.set_sea(site.with_swell_later(later - lead), :held_high)
+    _ = gauge.sample(lead)
+    run_twins(site, Start { gauge, time: lead }).least_rise(site)
+  })
+}
+
 // One gauge runs through all the starts, so that it only has to settle once.
 fn starts(site: Site, opening_mm: F64) -> List<Start> {
   claim result.size == start_times(site).size
 
-  var gauge = Gauge(site, opening_mm, :held_high), found = List<Start>()
+  at_worst = site.with_swell_later(worst_swell_time(site, opening_mm))
+  var gauge = Gauge(at_worst, opening_mm, :held_high), found = List<Start>()
   for time in start_times(site) {
     _ = gauge.sample(time)
     found.push(Start { gauge, time })
@@ -147,14 +181,21 @@ spec fn every_log_shows(site: Site, twins: Twins, percent: Int) -> Bool {
   }
 }
 
+// Returns the rise in the log that shows the least, at any phase.
+fn Twins.least_rise(self, site: Site) -> Int {
+  require @plain.size == @surged.size
+
+  stride = site.logger.samples_per_interval()
+  rises = List.filled_by(@plain.size, phase => least_rise(@plain[phase], @surged[phase], stride))
+  rises.min() else panic("a logger has a phase")
+}
+
 fn Twins.percent_shown(self, site: Site) -> Int {
   require @plain.size == @surged.size
   claim every_log_shows(site, self, result)
   claim not every_log_shows(site, self, result + 1)
 
-  stride = site.logger.samples_per_interval()
-  rises = List.filled_by(@plain.size, phase => least_rise(@plain[phase], @surged[phase], stride))
-  100 * (rises.min() else panic("a logger has a phase")) / (site.surge.height_m.units * 1000)
+  100 * @least_rise(site) / (site.surge.height_m.units * 1000)
 }
 
 // Returns the percentage of the surge's height that the log shows, rounded down. A surge waits for

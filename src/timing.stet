@@ -7,7 +7,7 @@
 //
 // Only the time is ever moved, and never one swell's phase by itself. So periods in an exact ratio
 // stay in step just as they're given.
-import math { pi }
+import math { pi, tau }
 import random
 import ./sea { Swell }
 
@@ -23,6 +23,9 @@ const negligible_strength = 0.003
 
 // This many gaps between runs are drawn, and the best is kept.
 const gaps_drawn = 512
+
+// A search draws this many jumps in time for each that it makes.
+const drawn_per_jump = 32
 
 // The strength is a rough share of the whole swell's effect. It only guides the choice of times.
 type Pattern { hertz: F64, strength: F64 }
@@ -85,6 +88,8 @@ pub fn Patterns.new(swell: [Swell], seconds: F64) -> Patterns {
   Patterns { list }
 }
 
+pub fn Patterns.strength(self) -> F64 { @list.sum(pattern => pattern.strength.powi(2)).sqrt() }
+
 // Returns the strength that's left in the mean of this many runs, each a gap later than the last.
 fn Pattern.left_by(self, runs: Int, gap_seconds: F64) -> F64 {
   half_turn = pi * (@hertz * gap_seconds % 1.0)
@@ -120,4 +125,37 @@ pub fn Patterns.fewest_even_times(self, most: Size) -> List<F64> {
   }
 
   @even_times(min(runs, most))
+}
+
+// Returns how much the patterns change with a jump of this many seconds.
+fn Patterns.change_by(self, seconds: F64) -> F64 {
+  @list.sum(pattern => pattern.strength.powi(2) * (1.0 - (tau * pattern.hertz * seconds).cos()))
+}
+
+// Returns jumps in time that bring every pattern nearly back to where it was, each nearer than the
+// last. A short jump wouldn't do, since it leaves the slowest patterns where they are.
+fn Patterns.small_jumps(self, count: Size) -> List<F64> {
+  drawn = drawn_times(count * drawn_per_jump).map(seconds => (@change_by(seconds), seconds))
+  drawn.sorted_by(((change, _)) => change)[..count].reversed().map(((_, seconds)) => seconds)
+}
+
+// Looks for the time at which `measure` is least, in about this many tries. Half of them are spread
+// over the patterns, and the rest close in from the best of those.
+pub fn Patterns.worst_time(self, tries: Size, measure: fn(F64) -> Int) -> F64 {
+  require tries >= 2
+
+  var worst = 0.0, least = Int.max_value()
+  for time in @even_times(tries / 2) {
+    found = measure(time)
+    if found < least { (worst, least) = (time, found) }
+  }
+
+  for jump in @small_jumps(tries / 4) {
+    for time in [worst + jump, worst - jump] {
+      found = measure(time)
+      if found < least { (worst, least) = (time, found) }
+    }
+  }
+
+  worst
 }

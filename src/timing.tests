@@ -37,3 +37,14 @@ test "quick patterns need one run, and no swell gets more than are allowed" {
   expect Patterns(swells([15.0, 15.0001, 7.50001, 5.00002]), 10_800.0).fewest_even_times(6).size
     == 6
 }
+
+test "a search finds the one time at which two slow patterns are both at their worst" {
+  (slow, slower) = each((1e-4, 3.1e-5), (2.3e-5, 1e-7), (1e-8, 4.3e-10))
+  periods = [15.0, 1.0 / (1.0 / 15.0 + slow), 1.0 / (2.0 / 15.0 + slower)]
+  time = Patterns(swells(periods), 180.0).worst_time(200, at => {
+    depth = (tau * slow * at - 1.0).cos() + (tau * slower * at + 2.0).cos()
+    (-1e6 * depth).round().to_int() else panic("a cosine is finite")
+  })
+
+  expect (tau * slow * time - 1.0).cos() + (tau * slower * time + 2.0).cos() > 1.95
+}
