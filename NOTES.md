@@ -1,14 +1,10 @@
 # Notes
 
 ## Open questions about the spec
-- May `--boat` ever move a cleaning later? It's meant to go to the closest call, but the date that
-  it would otherwise have had is already the last that rule 9 and `max_cleaning_days` allow. So it
-  goes to the last call on or before that date, even when the next is closer, and even when the next
-  is within the spare days. If that leaves less than `min_cleaning_days`, there's no plan. Taking the
-  later call would mean giving up rule 9.
+None.
 
 ## Rules that must always hold
-1. An inlet that hides the test surge is never recommended, however smooth its record.
+1. An inlet that hides the test surge is never recommended or given a plan, however smooth its record.
 2. Each logged value averages exactly the configured number of samples.
 3. A reading taken while the inlet is above water is marked invalid, and no comparison uses it.
 4. Water flows toward the level outside, by the square root of the difference, and never past it.
@@ -19,12 +15,14 @@
 9. From each cleaning in a plan until the spare days after the next, the inlet shows the surge and
    keeps up with the tide every day, in that day's season.
 10. An inlet that hides the test surge in any season's swell is never recommended.
-11. A site without seasons gets the same answers as it did before there were seasons.
+11. Nothing about seasons changes the answers for a site that has none.
 12. With `--boat`, every cleaning in a plan is on a day that the boat calls.
-13. Without `--boat`, every answer is as it was before there was that option.
+13. Nothing about boats changes an answer without `--boat`.
 14. The recommended inlet is the smoothest that lasts long enough, judged in its roughest season.
 15. The tidal current is proportional to the tide's rise, and is `tidal_m_s` at the year's fastest,
     unless the tide hardly rises.
+16. The same swell at another time gives the same surge, lag and ripple, within 2 points, 10 s and 5%,
+    and the limits that README.md gives.
 
 ## Other rules that a user would notice
 - An inlet "hides" the surge when the log shows less than `min_surge_percent` of the surge's height.
@@ -53,7 +51,8 @@
   included, is below that point at that instant. The well then drains no lower than the inlet.
 - A logged value counts toward the surge only if it would be valid without the surge too, and starts
   within about one logging interval of the surge's end.
-- The errors and the count of invalid values are from time 0 alone, even if that's at neaps.
+- The errors and the count of invalid values are from time 0 alone, even if that's at neaps, and with
+  the swell's timing as it's given.
 - A site whose tide, swell and surge could add up to more than the top of the well is refused.
 - Only the first mistake is reported. A tide that's too big for the depth comes after the other
   mistakes in the site's own fields, then a swell that is, and then seasons that don't fit the site or

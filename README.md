@@ -36,7 +36,7 @@ if the output couldn't be written.
   It's the worse of two trials: one from time 0, and one of 25 hours at the year's strongest tides.
   Each has the swell's timing averaged out.
 - **Surge shown** is how much of the test surge's height reaches the log. The surge comes at high
-  water, at the worst of many moments in the swell, and at the worst in the logger's interval.
+  water, at the worst moment that's found in the swell, and at the worst in the logger's interval.
 - **The errors** are the valid logged values less the true tide. Suction makes the mean negative.
 - **Good for** is the last day before the inlet breaks a limit on surge or lag, at the fastest rate
   of clogging. That's also the proposed cleaning interval, with no margin added. Every day is tried
@@ -59,6 +59,34 @@ and `record` work as usual:
 
     Over a year the inlet is dry for 75% of the time, and the limit is 5%.
     No inlet is recommended. Set it lower, or raise limits.max_dry_percent.
+
+The limit is on the whole year. **One season can be much drier than that,** even the one that brings
+surges, so look at its invalid values with `explain --season NAME`.
+
+### Several swells
+Swells drift in and out of step, and the well feels more than their beats. If one period is about a
+multiple of another, or one frequency is about the sum of two others, the inlet's choking and the
+well's mean level change over minutes, hours or years. So the trials meet the swell at other times
+too, chosen to cover the strongest of those patterns that repeat within a century:
+
+| Figure | What it's taken from |
+|-|-|
+| Ripple | 64 runs together |
+| Tidal lag | As many runs of each trial as it takes to cancel the patterns, up to 30 |
+| Surge shown | The worst time that a search finds in 32 to 1,024 tries. Patterns that are too weak to change it by about a point aren't searched |
+
+The same swell at another time should then give the same figures, within 2 points of surge, 10 s of
+lag and 5% of ripple. That's the aim of those counts, and not a guarantee. It's likeliest to be missed
+when many strong patterns are slow at once, the tide is small beside the swell, or the inlet is often
+dry. A pattern that takes over a century isn't covered.
+
+A sea with slow patterns takes longer. A `compare` like the example's takes 7 to 15 s with one such
+pattern, and can take two or three minutes with several strong ones or with twenty swells.
+
+**Warning: periods in an exact simple ratio keep their given phases.** Swells of 14 s and 7 s never
+drift, so the figures and the advice hang on their `phase_deg`, and can be far better than in a real
+sea. The same goes for equal periods, and for a frequency that's exactly the sum of two others. Unless
+you know that they're locked together, write 7.01 for 7.
 
 ## A calendar of cleanings
 `plan` starts from a clean inlet on the `--cleaned` date, from 2000 to 2199, and lists cleanings until
@@ -134,7 +162,7 @@ Heights are in metres above the seabed. A value in brackets is the default.
 | `logger` | Every `log_every_s`, it averages `samples_per_value` samples, `sample_every_s` apart. The value is timed at their middle |
 | `surge` | The sea jumps by `height_m` for `duration_s`, and drops back |
 | `limits` | `min_surge_percent` (80), `max_lag_s` (120), `min_cleaning_days` (30), `max_cleaning_days` (365), and `max_dry_percent` (5), a whole number from 0 to 100 |
-| `trial_hours` (25) | How much tide, from time 0, the lag and the errors are measured over. The example takes about 3 s, and with 720 hours about a minute. A longer cleaning interval takes longer to try |
+| `trial_hours` (25) | How much tide, from time 0, the lag and the errors are measured over. The example takes about 4 s, and with 720 hours about a minute. A longer cleaning interval takes longer to try |
 
 Every command refuses a sea that's too big for its depth: tides whose amplitudes add up to more than
 `mean_depth_m`, which could fall below the seabed, or swells whose heights add up to more than 0.78
@@ -154,8 +182,7 @@ hasn't been checked against a real well.
 ## What's proved, and what's tested
 The proofs cover every run that ends without a panic. They show that the advice follows from the
 surge, lag and ripple that the simulation's trials measure. **They don't show that the trials find the
-sea's worst moment,** and in some swells the surge trial misses it by enough to recommend an inlet
-that hides the surge. See the last list below, and [REVIEWS.md](REVIEWS.md).
+sea's worst moment or its long-run figures.** That's only tested, as the lists below say.
 
 Proved:
 - **The advice.** The recommended inlet's surge and lag meet your limits on every whole day from a
@@ -182,8 +209,8 @@ Proved:
   limits on every whole day up to `min_cleaning_days`, at the fastest rate.
 - **Tidal lag.** Given what the two trials measure, the lag is the one that's further from zero. If
   either can't measure one, the inlet fails the lag limit.
-- **Surge shown.** It's the least that any of the simulated logs shows, rounded down. A value counts
-  only if it's valid both with the surge and without it.
+- **Surge shown.** It's the least that any of the trial's logs shows, at the time in the swell that
+  the search chose, rounded down. A value counts only if it's valid both with the surge and without it.
 - **Averaging.** Each logged value is the mean of exactly the configured number of samples, to the
   nearest micrometre, and is invalid just when one of them is. In the record and the errors, those are
   the samples that the well gave at the logger's times. The lag trial doesn't use your logger, and
@@ -208,14 +235,16 @@ Only tested, though the rules above rest on many of these:
 - The running of the two wells in the surge trial, and the times of their starts and samples, against
   a plain model on wet and dry inlets, and against the real log as the surge moves through an
   interval and through the swell.
+- The choice of times in several swells. The ripple, the lag and the surge are checked against every
+  phase of drawn seas of two or three swells, which slip past each other in ten minutes to a year.
 - The tidal current, against the tide's rise at every moment of a year, for drawn tides.
 - Finding the year's strongest tides, against the worst day's lag worked out by hand in calm water.
 - Whether a moment of the year is dry, against shares worked out by hand, troughs at the inlet to the
   micrometre, and a year of the running sea.
 - Whole plans, against a plain walk through the calendar, with leap days, spare days and boats.
 - Looking up a season's swell and rate, in every command.
-- That a site without seasons, or a plan without `--boat`, gets the same answers as before, by the
-  tests from before there were any.
+- That seasons and boats change nothing for a site or a plan that has none, by the tests from before
+  there were any.
 - How growth narrows the inlet, the working out of the logger's times, the levels between two steps,
   the sum of tide, swell and surge that's compared with the top, comparing heights to the micrometre,
   reading the site file and the options, the order in which mistakes are reported, and putting the
@@ -229,9 +258,9 @@ Neither proved nor tried in a run:
   long if a fault comes and goes, as the lag of an inlet that's often dry can. The table says so.
 - The days after a plan's last cleaning, and the slightly wider openings that follow a cleaning that
   wasn't on its date. Run `plan` again from the day that the divers really came.
-- Every moment in the swell. The surge's starts are spread over the slowest wave or beat, within a
-  day. The very worst moment usually shows at most a point less. But when one swell's period is about
-  twice another's, it has been seen to show 15 points less, with most surges under the limit.
+- Every moment in the swell. The very worst usually shows at most a point less than the trial's, and
+  has been seen to show two less. So an inlet that's within two points of `min_surge_percent` may
+  miss it at that moment.
 - The lag outside its two trials. In a slight swell it can be a few percent longer at neaps, and that
   of an inlet that's often dry can change a lot from day to day.
 - A surge that doesn't come at the highest tide. In calm water, a small one on a running tide can show

@@ -1,4 +1,5 @@
 # Reviews
+These are kept as they were written. Bugs 1 to 5 have since been fixed, and the questions settled.
 
 ## 2027-01-08, at 452c671
 Two bugs, of which the first breaks the spec's main rule.

@@ -26,7 +26,7 @@ for phase in 90 270; do
   grep -q '^Fit the 20 mm inlet, and clean it every 69 days' out
 done
 
-# Twenty swells have a great many patterns. These are as high together as one of 0.45 m.
+# Twenty swells have a great many patterns.
 swells=$(swell 0.1 19.7 0)
 for seconds in $(seq 19); do swells="$swells, $(swell 0.1 "$((5 + seconds * 2 / 3)).$((seconds * 37))" 0)"; done
 wharf 20 "$swells" > site.json
