@@ -1,35 +1,21 @@
 #!/bin/sh
-# Whole comparisons and plans for a site with two seasons, which are slow without optimizing.
+# Whole comparisons and plans for the harbour and its two seasons, which are slow without optimizing.
 set -eu
 
-# Writes site.json, with the inlet at the height $1, and with the further fields in $2.
-write_site() {
-  cat > site.json <<END
-{
-  "well": { "diameter_mm": 300, "top_m": 6.0, "inlet_height_m": $1 },
-  "inlets_mm": [20, 25],
-  "sea": {
-    "mean_depth_m": 3.0,
-    "tides": [
-      { "name": "M2", "amplitude_m": 0.56, "period_h": 12.4206 },
-      { "name": "S2", "amplitude_m": 0.22, "period_h": 12.0, "phase_deg": 20 }
-    ],
-    "swell": [{ "height_m": 0.4, "period_s": 13 }]
-  },
-  "clogging": [{ "name": "cool", "mm_per_month": 0.8 }, { "name": "warm", "mm_per_month": 1.6 }],
-  "logger": { "sample_every_s": 1, "samples_per_value": 181, "log_every_s": 360 },
-  "surge": { "height_m": 0.5, "duration_s": 600 },
-  $2
-  "trial_hours": 13
-}
-END
+# Starts site.json afresh, as a copy of the harbour.
+new_harbour() { cat "$(dirname "$0")/harbour.json" > site.json; }
+
+# Applies the sed command $2 to the line of site.json that matches $1. There has to be just one.
+edit_site() {
+  test "$(grep -c "$1" site.json)" -eq 1
+  sed "/$1/$2" site.json > edited.json
+  mv edited.json site.json
 }
 
-seasons='"seasons": [
-  { "name": "cyclones", "starts": "11-01", "clogging": "warm",
-    "swell": [{ "height_m": 1.8, "period_s": 15 }] },
-  { "name": "trades", "starts": "05-01", "clogging": "cool" }
-],'
+set_inlet_height() { edit_site '"inlet_height_m"' "s/\"inlet_height_m\": [0-9.]*/\"inlet_height_m\": $1/"; }
+set_inlets() { edit_site '"inlets_mm"' "s/\[.*]/[$1]/"; }
+set_limits() { edit_site '"trial_hours"' "s/^/\"limits\": { $1 },/"; }
+remove_seasons() { edit_site '"seasons"' ',/^  ],$/d'; }
 
 # Runs the program, and expects the exit code $1 and the output that's on standard input.
 expect() {
@@ -41,7 +27,8 @@ expect() {
   test "$code" -eq "$wanted"
 }
 
-write_site 1.4 "$seasons"' "limits": { "max_cleaning_days": 120 },'
+new_harbour
+set_limits '"max_cleaning_days": 120'
 expect 0 compare site.json <<'END'
 An inlet must show 80% of the surge and lag at most 120 s, for 30 days of the fastest clogging.
 These figures are for clean inlets.
@@ -61,11 +48,12 @@ At each rate of clogging, it's good for:
 END
 
 # The same seas, but only the seasons give a swell.
-write_site 1.4 "$seasons"' "limits": { "max_cleaning_days": 60 },'
-trades='"swell": [{ "height_m": 0.4, "period_s": 13 }]'
-sed -e 's/^    "swell": .*"period_s": 13 }]$/    "swell": []/' \
-  -e "s/\"clogging\": \"cool\"/&, $trades/" -e 's/\[20, 25]/[25, 40]/' site.json > moved.json
-expect 0 compare moved.json <<'END'
+new_harbour
+set_inlets '25, 40'
+set_limits '"max_cleaning_days": 60'
+edit_site '^    "swell"' 's/\[.*]/[]/'
+edit_site '"name": "trades"' 's/ }$/, "swell": [{ "height_m": 0.4, "period_s": 13 }] }/'
+expect 0 compare site.json <<'END'
 An inlet must show 80% of the surge and lag at most 120 s, for 30 days of the fastest clogging.
 These figures are for clean inlets.
 Ripple, surge and lag are the worst in any season.
@@ -85,7 +73,7 @@ At each rate of clogging, it's good for:
   warm  1.6 mm a month  60+ days
 END
 
-write_site 1.4 "$seasons"
+new_harbour
 expect 0 plan site.json --inlet 25 --cleaned 2027-06-01 <<'END'
 Cleanings of the 25 mm inlet, last cleaned on 2027-06-01:
 
@@ -96,7 +84,8 @@ clean by       after  opening  if it's missed
 2028-09-22  192 days  12.2 mm  fails the lag limit on 2028-09-23 (trades)
 END
 
-write_site 1.4 "$seasons"' "limits": { "max_lag_s": 300, "max_cleaning_days": 150 },'
+new_harbour
+set_limits '"max_lag_s": 300, "max_cleaning_days": 150'
 expect 0 plan site.json --inlet 25 --cleaned 2027-03-01 --spare 14 <<'END'
 Cleanings of the 25 mm inlet, last cleaned on 2027-03-01:
 
@@ -107,7 +96,8 @@ clean by       after  opening  if it's missed
 2028-07-09  150 days  12.7 mm  longest interval
 END
 
-write_site 1.4 ''
+new_harbour
+remove_seasons
 expect 0 plan site.json --inlet 25 --cleaned 2027-03-01 <<'END'
 Cleanings of the 25 mm inlet, last cleaned on 2027-03-01:
 
@@ -118,25 +108,29 @@ clean by       after  opening  if it's missed
 2028-06-23  120 days  12.2 mm  fails the lag limit on 2028-06-24 (all year)
 END
 
-write_site 1.4 "$seasons"' "limits": { "max_lag_s": 300 },'
+new_harbour
+set_limits '"max_lag_s": 300'
 expect 1 plan site.json --inlet 15 --cleaned 2027-10-10 <<'END'
 No plan: the 15 mm inlet hides the surge on 2027-11-01 (cyclones), too soon after a cleaning on 2027-10-10.
 END
 
-write_site 1.8 "$seasons"
+new_harbour
+set_inlet_height 1.8
 expect 1 plan site.json --inlet 25 --cleaned 2027-06-01 <<'END'
 Over a year the inlet is dry for 16% of the time, and the limit is 5%.
 No inlet is recommended. Set it lower, or raise limits.max_dry_percent.
 END
 
 # The most cleanings, each with the most spare days, from the latest date.
-write_site 1.4 "$seasons"' "limits": { "min_cleaning_days": 1, "max_cleaning_days": 1 },'
+new_harbour
+set_limits '"min_cleaning_days": 1, "max_cleaning_days": 1'
 "$PROGRAM" plan site.json --inlet 80 --cleaned 2199-12-31 --spare 365 > out
 test "$(grep -c ' 1 day  .* longest interval$' out)" -eq 365
 tail -n 1 out | grep -q '^2200-12-31 '
 
 # Plans with a boat.
-write_site 1.4 ''
+new_harbour
+remove_seasons
 expect 0 plan site.json --inlet 25 --cleaned 2027-03-01 --boat 7 <<'END'
 Cleanings of the 25 mm inlet, last cleaned on 2027-03-01, with a boat every 7 days:
 
@@ -147,7 +141,7 @@ clean by       after  opening  if it's missed
 2028-06-19  119 days  12.3 mm  fails the lag limit on 2028-06-21 (all year)
 END
 
-write_site 1.4 "$seasons"
+new_harbour
 expect 0 plan site.json --inlet 25 --cleaned 2027-06-08 --boat 28 <<'END'
 Cleanings of the 25 mm inlet, last cleaned on 2027-06-08, with a boat every 28 days:
 
@@ -159,7 +153,8 @@ clean by       after  opening  if it's missed
 2028-10-24  196 days  13.5 mm  hides the surge on 2028-11-01 (cyclones)
 END
 
-write_site 1.4 "$seasons"' "limits": { "max_lag_s": 300, "max_cleaning_days": 150 },'
+new_harbour
+set_limits '"max_lag_s": 300, "max_cleaning_days": 150'
 expect 0 plan site.json --inlet 25 --cleaned 2027-03-01 --spare 14 --boat 10 <<'END'
 Cleanings of the 25 mm inlet, last cleaned on 2027-03-01, with a boat every 10 days:
 
@@ -170,7 +165,9 @@ clean by       after  opening  if it's missed
 2028-07-03  150 days  12.4 mm  longest interval
 END
 
-write_site 1.4 '"limits": { "max_cleaning_days": 100 },'
+new_harbour
+remove_seasons
+set_limits '"max_cleaning_days": 100'
 expect 0 plan site.json --inlet 25 --cleaned 2027-03-01 --boat 14 <<'END'
 Cleanings of the 25 mm inlet, last cleaned on 2027-03-01, with a boat every 14 days:
 
@@ -181,23 +178,26 @@ clean by      after  opening  if it's missed
 2028-03-27  98 days  14.5 mm  longest interval
 END
 
-write_site 1.4 "$seasons"' "limits": { "max_lag_s": 300 },'
+new_harbour
+set_limits '"max_lag_s": 300'
 expect 1 plan site.json --inlet 15 --cleaned 2027-10-10 --boat 7 <<'END'
 No plan: the 15 mm inlet hides the surge on 2027-11-01 (cyclones), too soon after a cleaning on 2027-10-10.
 END
 
-write_site 1.8 "$seasons"
+new_harbour
+set_inlet_height 1.8
 expect 1 plan site.json --inlet 25 --cleaned 2027-06-01 --boat 7 <<'END'
 Over a year the inlet is dry for 16% of the time, and the limit is 5%.
 No inlet is recommended. Set it lower, or raise limits.max_dry_percent.
 END
 
 # The most cleanings that a boat allows, and then its rarest calls.
-write_site 1.4 "$seasons"' "limits": { "min_cleaning_days": 1, "max_cleaning_days": 3 },'
+new_harbour
+set_limits '"min_cleaning_days": 1, "max_cleaning_days": 3'
 "$PROGRAM" plan site.json --inlet 80 --cleaned 2199-12-31 --spare 365 --boat 2 > out
 test "$(grep -c ' 2 days  .* longest interval$' out)" -eq 183
 tail -n 1 out | grep -q '^2201-01-01 '
 
-write_site 1.4 "$seasons"
+new_harbour
 "$PROGRAM" plan site.json --inlet 80 --cleaned 2199-12-31 --boat 365 > out
 tail -n 1 out | grep -q '^2200-12-31  365 days '
