@@ -1,50 +1,27 @@
-// These tests run the real main on a simulated machine.
-import server/scenarios { CommandResult, run_command, start_command, write_file }
+// These tests run the real main on a simulated machine. They're about what several commands have in
+// common, and commands/ has each command's own.
+import json
+import server/scenarios { CommandResult, run_command, write_file }
+import ./commands/sites { site_files }
 import ./helpers { wharf_text }
 
-// A tide of 0.5 m, which is below the inlet from hour 4 to hour 8, and a value every hour.
-// That's dry for a third of the time, so the site allows it.
-const reef = """
-  \{
-    "well": \{ "diameter_mm": 300, "top_m": 5, "inlet_height_m": 2.75 },
-    "inlets_mm": [30],
-    "sea": \{ "mean_depth_m": 3, "tides": [\{ "amplitude_m": 0.5, "period_h": 12 }] },
-    "clogging": [\{ "name": "slow", "mm_per_month": 0 }, \{ "name": "fast", "mm_per_month": 3 }],
-    "logger": \{ "sample_every_s": 1, "samples_per_value": 2, "log_every_s": 3600 },
-    "surge": \{ "height_m": 0.5, "duration_s": 600 },
-    "limits": \{ "max_dry_percent": 40 }
-  }
-  """
+const reef_bytes: [u8] = embed "../test/reef.json"
+const reef: Text = reef_bytes.utf8_lossy()
 
-fn with_tool(scene: fn()) {
-  wharf = wharf_text()
-  files = [("reef.json", reef.bytes), ("wharf.json", wharf.bytes), ("empty.json", "\{}".bytes)]
+pub fn with_tool(scene: fn()) {
+  texts = site_files()
+  files = texts.map(((name, text)) => (name[..], text.bytes))
   scenarios.run(main, autostart: false, files: files, scene)
 }
 
-fn refusal(message: Str) -> CommandResult {
+// Writes the site to site.json, and runs a command that names that file.
+pub fn run_on(site: Site, command: Str) -> CommandResult {
+  write_file("site.json", json.encode(site))
+  run_command(command)
+}
+
+pub fn refusal(message: Str) -> CommandResult {
   CommandResult { exit_code: 2, stderr: "tidewell: {message}\n" }
-}
-
-test "a record has a row for each interval, and no level while the inlet is dry" with scenarios {
-  with_tool(() => {
-    result = run_command("record reef.json --inlet 30")
-    rows = result.stdout.lines()
-    expect result.exit_code == 0 and rows.size == 25
-    expect rows[0] == "time_s,opening_mm,tide_m,logged_m,error_mm,status"
-    expect rows[1] == "0.5,30.00,3.5000,3.5000,0.0,valid"
-    expect rows[7] == "21600.5,29.95,2.5000,,,invalid"
-    expect rows[11] == "36000.5,29.92,3.2500,3.2500,0.0,valid"
-  })
-}
-
-test "a shut inlet records a flat line, unless the chosen rate leaves it open" with scenarios {
-  with_tool(() => {
-    shut = run_command("record reef.json --inlet 30 --age 150")
-    expect shut.stdout.lines()[4] == "10800.5,0.00,3.0000,3.4330,433.0,valid"
-    open = run_command("record reef.json --inlet 30 --age 150 --clogging slow --days 2")
-    expect open.stdout.lines()[28] == "97200.5,30.00,3.0000,3.0000,0.0,valid"
-  })
 }
 
 test "bad input exits with 2, and prints no result" with scenarios {
@@ -57,14 +34,6 @@ test "bad input exits with 2, and prints no result" with scenarios {
       == refusal(`no rate of clogging is named "x", only "slow", "fast"`)
     expect run_command("record reef.json --inlet 30 --days 0").exit_code == 2
     expect run_command("record reef.json").exit_code == 2
-  })
-}
-
-test "a reader that goes away ends the tool with 141" with scenarios {
-  with_tool(() => {
-    process = start_command("record reef.json --inlet 30")
-    process.close_output()
-    expect process.wait_for_exit(1m) == 141
   })
 }
 
@@ -111,21 +80,6 @@ test "a logger that would miss the surge gets the blame" with scenarios {
     result = compare_reef("3600", "[30]")
     expect result.exit_code == 1 and not result.stdout.contains("RECOMMENDED")
     expect result.stdout.contains("as wide as the well would log only 0% of the surge")
-  })
-}
-
-test "explain adds the causes one at a time" with scenarios {
-  with_tool(() => {
-    result = run_command("explain wharf.json --inlet 20 --age 67 --age 200")
-    rows = result.stdout.lines()[3..8].map(line => line.words().list().join(" "))
-    expect result.exit_code == 0
-    expect rows[0] == "tide alone 20.0 mm 0.0 mm 1 s 98% 0.0 mm 0.1 mm"
-    expect rows[1] == "+ current 20.0 mm 0.0 mm 1 s 98% -4.9 mm 7.0 mm"
-    expect rows[2] == "+ swell 20.0 mm 10.0 mm 49 s 95% -7.0 mm 11.1 mm"
-    expect rows[3] == "+ growth, day 67 12.9 mm 4.1 mm 119 s 84% -6.9 mm 15.6 mm"
-    expect rows[4].starts_with("+ growth, day 200 0.0 mm 0.0 mm - 0% ")
-    expect run_command("explain wharf.json --inlet 301")
-      == refusal("an inlet of 301 mm is wider than the well")
   })
 }
 
@@ -176,26 +130,6 @@ test "a mistake in the site file is never turned into advice" with scenarios {
     )
     expect run_command(command)
       == refusal("site.json: tide, swell and surge can reach 4.000 m, which is over well.top_m")
-  })
-}
-
-test "explain uses the rate of clogging that's named" with scenarios {
-  with_tool(() => {
-    slow = run_command("explain reef.json --inlet 30 --age 100 --clogging slow")
-    expect slow.stdout.contains("+ growth, day 100  30.0 mm")
-    fastest = run_command("explain reef.json --inlet 30 --age 100")
-    expect fastest.stdout.contains("+ growth, day 100  10.0 mm")
-  })
-}
-
-test "an inlet that shuts during a record holds its level from then on" with scenarios {
-  with_tool(() => {
-    fresh = run_command("record reef.json --inlet 0.3 --days 3")
-    levels = fresh.stdout.lines()[1..].map(row => "{row.split(',').get(3) else ""}")
-
-    // Growth shuts 0.3 mm in a day and a half.
-    expect Set.of(levels[..36].filter(level => level != "")).size > 1
-    expect Set.of(levels[37..].filter(level => level != "")).size == 1
   })
 }
 
@@ -329,56 +263,6 @@ test "a swell that would break is refused" with scenarios {
   })
 }
 
-test "a tide and a swell that are exactly at their limits are recorded" with scenarios {
-  with_tool(() => {
-    // In floating point, these amplitudes add up to more than the depth.
-    site = """
-      \{
-        "well": \{ "diameter_mm": 300, "top_m": 9, "inlet_height_m": 0.5 },
-        "inlets_mm": [25],
-        "sea": \{
-          "mean_depth_m": 3.3,
-          "tides": [\{ "amplitude_m": 1.1, "period_h": 24 }, \{ "amplitude_m": 2.2, "period_h": 12 }],
-          "swell": [\{ "height_m": 2.474, "period_s": 13.3 }, \{ "height_m": 0.1, "period_s": 7.7 }],
-          "current": \{ "steady_m_s": 0.2, "tidal_m_s": 0.6 }
-        },
-        "clogging": [\{ "name": "warm season", "mm_per_month": 1.6 }],
-        "logger": \{ "sample_every_s": 1, "samples_per_value": 181, "log_every_s": 3600 },
-        "surge": \{ "height_m": 0.5, "duration_s": 600 }
-      }
-      """
-    expected = """
-      time_s,opening_mm,tide_m,logged_m,error_mm,status
-      90,25.00,6.5998,6.5629,-36.9,valid
-      3690,25.00,6.2513,6.2268,-24.6,valid
-      7290,24.99,5.3240,5.3066,-17.4,valid
-      10890,24.99,4.0439,4.0312,-12.7,valid
-      14490,24.98,2.7189,2.7040,-15.0,valid
-      18090,24.98,1.6582,,,invalid
-      21690,24.97,1.0930,,,invalid
-      25290,24.97,1.1177,,,invalid
-      28890,24.96,1.6688,,,invalid
-      32490,24.96,2.5459,2.4819,-64.0,valid
-      36090,24.96,3.4686,3.4072,-61.5,valid
-      39690,24.95,4.1551,4.1030,-52.1,valid
-      43290,24.95,4.3998,4.3624,-37.5,valid
-      46890,24.94,4.1301,4.1036,-26.5,valid
-      50490,24.94,3.4260,3.4042,-21.7,valid
-      54090,24.93,2.4985,2.4799,-18.6,valid
-      57690,24.93,1.6314,,,invalid
-      61290,24.92,1.1028,,,invalid
-      64890,24.92,1.1074,,,invalid
-      68490,24.92,1.7010,,,invalid
-      72090,24.91,2.7813,2.7053,-76.0,valid
-      75690,24.91,4.1117,4.0328,-78.9,valid
-      79290,24.90,5.3811,5.3104,-70.7,valid
-      82890,24.90,6.2839,6.2274,-56.5,valid
-      """
-    write_file("site.json", site)
-    expect run_command("record site.json --inlet 25") == CommandResult { stdout: "{expected}\n" }
-  })
-}
-
 test "an inlet whose lag can't be measured at springs fails the lag limit" with scenarios {
   with_tool(() => {
     // Without the higher limit, it would be refused as too dry, and its lag would never be tried.
@@ -400,25 +284,6 @@ test "an inlet whose lag can't be measured at springs fails the lag limit" with 
 // A site with two seasons, which aren't listed in the year's order.
 const harbour_bytes: [u8] = embed "../test/harbour.json"
 const harbour: Text = harbour_bytes.utf8_lossy()
-
-test "explain uses a season's swell, with the rate that's named" with scenarios {
-  with_tool(() => {
-    write_file("site.json", harbour)
-    expected = """
-      What distorts the record of the 25 mm inlet, with growth of 0.8 mm a month:
-
-                        opening   ripple  tidal lag  surge shown  mean error  rms error
-      tide alone        25.0 mm   0.0 mm        0 s          99%      0.0 mm     0.0 mm
-      + current         25.0 mm   0.0 mm        0 s          99%      0.0 mm     0.0 mm
-      + swell           25.0 mm  32.5 mm       61 s          93%    -22.0 mm    22.5 mm
-      + growth, day 60  21.8 mm  24.7 mm       80 s          90%    -22.0 mm    22.9 mm
-
-      The inlet was above water for 15 of 130 logged values, which are invalid and left out.
-      """
-    expect run_command("explain site.json --inlet 25 --age 60 --season cyclones --clogging cool")
-      == CommandResult { stdout: "{expected}\n" }
-  })
-}
 
 // Returns the harbour with no seasons, and this swell as its own.
 fn harbour_without_seasons(swell: Str) -> Text {
@@ -603,35 +468,6 @@ test "with a boat, there's no plan if the first call within the limits is a day 
       stdout: "No plan: the 14.4 mm inlet hides the surge on 2027-02-08 (all year), "
         + "too soon after a cleaning on 2027-01-01.\n",
     }
-  })
-}
-
-test "with an overtide, the flood reaches its given speed, and the ebb may pass it" with scenarios {
-  with_tool(() => {
-    (phase_deg, errors) = each((90, "-64.3 mm    86.5 mm"), (270, "-17.5 mm    23.5 mm"))
-    (before, _) = wharf_text().replace("1.9", "1.0").cut_text(`"tides"`)
-    (_, some(after)) = wharf_text().cut_text(`"clogging"`) else panic("the wharf clogs")
-    sea = """
-      "tides": [
-        \{ "amplitude_m": 0.56, "period_h": 12.4206 },
-        \{ "amplitude_m": 0.1, "period_h": 6.2103, "phase_deg": {phase_deg} }
-      ],
-      "current": \{ "steady_m_s": 0, "tidal_m_s": 1.5 }
-      """
-    expected = """
-      What distorts the record of the 60 mm inlet, with growth of 1.6 mm a month:
-
-                        opening  ripple  tidal lag  surge shown  mean error  rms error
-      tide alone        60.0 mm  0.0 mm        0 s         100%      0.0 mm     0.0 mm
-      + current         60.0 mm  0.0 mm        0 s         100%    {errors}
-      + swell           60.0 mm  0.0 mm        0 s         100%    {errors}
-      + growth, day 30  56.8 mm  0.0 mm        0 s         100%    {errors}
-
-      The inlet was above water for 0 of 250 logged values.
-      """
-    write_file("site.json", "{before}{sea} }, \"clogging\"{after}")
-    expect run_command("explain site.json --inlet 60 --age 30")
-      == CommandResult { stdout: "{expected}\n" }
   })
 }
 
