@@ -84,6 +84,15 @@ pub fn season_from(
   Season { name: start, starts, clogging, swell }
 }
 
+pub fn named_season(
+  name: Str,
+  start: Str,
+  clogging: Str,
+  swell: List<sea.Swell>? = none,
+) -> Season {
+  Season { ..season_from(start, clogging, swell), name }
+}
+
 pub fn metres_of(reading: logger.Reading) -> F64 {
   :valid(level) = reading else panic("the reading should be valid")
   logger.metres(level)

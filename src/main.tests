@@ -37,88 +37,6 @@ test "bad input exits with 2, and prints no result" with scenarios {
   })
 }
 
-// Runs `compare` on the reef, with two parts of its file replaced.
-fn compare_reef(log_every_s: Str, inlets: Str) -> CommandResult {
-  write_file("site.json", reef.replace("3600", log_every_s).replace("[30]", inlets))
-  run_command("compare site.json")
-}
-
-test "compare gives each inlet a verdict, and recommends one" with scenarios {
-  with_tool(() => {
-    // By Torricelli's law, a calm well needs 6.89 mm to be 80% full for a whole minute, from 41 s
-    // before the surge ends until 19 s after. The fast growth takes 0.2 mm a day.
-    result = compare_reef("60", "[3, 8, 14.4, 20]")
-    lines = result.stdout.lines()
-    expect result.exit_code == 0
-    expect lines[4].starts_with("   3 mm") and lines[4].ends_with(" never  hides the surge")
-    expect lines[5].ends_with(" 5 days  clogs too soon")
-    expect lines[6].ends_with(" 37 days  acceptable")
-    expect lines[7].ends_with(" 65 days  RECOMMENDED")
-    expect lines.has("Fit the 20 mm inlet, and clean it every 65 days.")
-    expect lines.has("  slow  0 mm a month  365+ days")
-  })
-}
-
-test "compare says so when a life in its table is an estimate" with scenarios {
-  with_tool(() => {
-    warning = "Past 30 days, an acceptable inlet's life is an estimate, which can be too long."
-    expect compare_reef("60", "[14.4, 20]").stdout.lines().has(warning)
-    expect not compare_reef("60", "[8, 20]").stdout.contains("estimate")
-  })
-}
-
-test "when every inlet hides the surge, none is recommended" with scenarios {
-  with_tool(() => {
-    result = compare_reef("60", "[0.1, 3]")
-    expect result.exit_code == 1 and result.stdout.ends_with("\nNo inlet is recommended.\n")
-    expect result.stdout.count("hides the surge") == 2 and result.stdout.contains("A dash means")
-  })
-}
-
-test "a logger that would miss the surge gets the blame" with scenarios {
-  with_tool(() => {
-    result = compare_reef("3600", "[30]")
-    expect result.exit_code == 1 and not result.stdout.contains("RECOMMENDED")
-    expect result.stdout.contains("as wide as the well would log only 0% of the surge")
-  })
-}
-
-// Runs `compare` on the reef with a value every minute, under these limits.
-fn compare_within(limits: Str, inlets: Str) -> CommandResult {
-  site = reef.replace("3600", "60").replace("[30]", inlets)
-  write_file("site.json", site.replace(`"max_dry_percent"`, "{limits}, \"max_dry_percent\""))
-  run_command("compare site.json")
-}
-
-test "an inlet that lasts just long enough is recommended" with scenarios {
-  with_tool(() => {
-    enough = compare_within(`"min_cleaning_days": 37`, "[14.4]")
-    expect enough.exit_code == 0 and enough.stdout.contains(" 37 days  RECOMMENDED\n")
-    short = compare_within(`"min_cleaning_days": 38`, "[14.4]")
-    expect short.exit_code == 1 and short.stdout.contains(" 37 days  clogs too soon\n")
-  })
-}
-
-test "an inlet that lags is refused, and the logger isn't blamed" with scenarios {
-  with_tool(() => {
-    result = compare_within(`"max_lag_s": 0, "min_surge_percent": 100`, "[12]")
-    expect result.exit_code == 1 and result.stdout.contains(" never  fails the lag limit\n")
-    expect result.stdout.ends_with("\nNo inlet is recommended.\n")
-  })
-}
-
-test "compare counts the invalid values, and gives each rate its own life" with scenarios {
-  with_tool(() => {
-    // Two low tides each uncover the inlet for 240 minutes.
-    lines = compare_reef("60", "[20]").stdout.lines().map(line => "{line}")
-    expect lines.has(
-      "The inlet was above water for 480 of 1500 logged values, which are invalid and left out."
-    )
-    expect lines.last_items(2)
-      == ["  slow  0 mm a month  365+ days", "  fast  3 mm a month    65 days"]
-  })
-}
-
 test "a mistake in the site file is never turned into advice" with scenarios {
   with_tool(() => {
     write_file("site.json", reef.replace(`"top_m": 5`, `"top_m": 3.9`))
@@ -144,82 +62,12 @@ fn write_wharf(edits: [(Str, Str)]) {
   write_file("site.json", site)
 }
 
-fn inlet_at(height_m: Str) -> (Str, Str) { ("1.9", height_m) }
-const from_neaps = (`"phase_deg": 20`, `"phase_deg": 180`)
-
-fn too_dry(percent: Int, limit: Int) -> CommandResult {
+pub fn too_dry(percent: Int, limit: Int) -> CommandResult {
   CommandResult {
     exit_code: 1,
     stdout: "Over a year the inlet is dry for {percent}% of the time, and the limit is {limit}%.\n"
       + "No inlet is recommended. Set it lower, or raise limits.max_dry_percent.\n",
   }
-}
-
-test "an inlet that's mostly dry gets no advice" with scenarios {
-  with_tool(() => {
-    write_wharf([inlet_at("3.0")])
-    expect run_command("compare site.json") == too_dry(75, 5)
-  })
-}
-
-test "an inlet that's too dry gets no advice, even if the trial never uncovers it" with scenarios {
-  with_tool(() => {
-    write_wharf([inlet_at("2.1"), from_neaps])
-    expect run_command("compare site.json") == too_dry(12, 5)
-  })
-}
-
-// What `compare` prints for a site from `write_wharf`, given all but its heading.
-fn comparison(exit_code: u8, body: Str) -> CommandResult {
-  CommandResult {
-    exit_code,
-    stdout: "An inlet must show 80% of the surge and lag at most 120 s, for 30 days of the fastest clogging.\n"
-      + "These figures are for clean inlets.\n\n{body}\n",
-  }
-}
-
-test "the dry share follows the count of invalid values" with scenarios {
-  set_time_limit(120s)
-  with_tool(() => {
-    write_wharf([("[25]", "[15, 20]"), (",\n    \"max_dry_percent\": 5", "")])
-    expected = """
-      inlet   ripple  tidal lag  surge shown  mean error  rms error  good for  verdict
-      15 mm   5.6 mm       88 s          89%     -6.9 mm    13.5 mm   20 days  clogs too soon
-      20 mm  10.0 mm       49 s          95%     -7.0 mm    11.1 mm  30+ days  RECOMMENDED
-
-      The inlet was above water for 21 of 250 logged values, which are invalid and left out.
-      Over a year the inlet is dry for 3% of the time, and the limit is 5%.
-
-      Fit the 20 mm inlet, and clean it every 30 days.
-      At each rate of clogging, it's good for:
-        cool season  0.8 mm a month  30+ days
-        warm season  1.6 mm a month  30+ days
-      """
-    expect run_command("compare site.json") == comparison(0, expected)
-  })
-}
-
-test "a dry share that's at the limit gets advice, and one that's over doesn't" with scenarios {
-  set_time_limit(120s)
-  with_tool(() => {
-    write_wharf([inlet_at("2.1"), from_neaps, (`dry_percent": 5`, `dry_percent": 11`)])
-    expect run_command("compare site.json") == too_dry(12, 11)
-
-    write_wharf([inlet_at("2.1"), from_neaps, (`dry_percent": 5`, `dry_percent": 12`)])
-    expected = """
-      inlet   ripple  tidal lag  surge shown  mean error  rms error  good for  verdict
-      25 mm  15.6 mm       31 s          98%     -3.7 mm     4.8 mm  30+ days  RECOMMENDED
-
-      The inlet was above water for 0 of 250 logged values.
-      Over a year the inlet is dry for 12% of the time, and the limit is 12%.
-
-      Fit the 25 mm inlet, and clean it every 30 days.
-      At each rate of clogging, it's good for:
-        cool season  0.8 mm a month  30+ days
-        warm season  1.6 mm a month  30+ days
-      """
-    expect run_command("compare site.json") == comparison(0, expected)
-  })
 }
 
 test "explain and record take no notice of the limit on dry time" with scenarios {
@@ -260,24 +108,6 @@ test "a swell that would break is refused" with scenarios {
       "site.json: the swell would break: its heights add up to {sum} m, "
         + "and sea.mean_depth_m allows at most 2.34 m"
     )
-  })
-}
-
-test "an inlet whose lag can't be measured at springs fails the lag limit" with scenarios {
-  with_tool(() => {
-    // Without the higher limit, it would be refused as too dry, and its lag would never be tried.
-    write_wharf([inlet_at("3.5"), (`dry_percent": 5`, `dry_percent": 100`)])
-    expected = """
-      inlet   ripple  tidal lag  surge shown  mean error  rms error  good for  verdict
-      25 mm  15.8 mm          -          98%     -3.7 mm     4.0 mm     never  fails the lag limit
-
-      The inlet was above water for 235 of 250 logged values, which are invalid and left out.
-      Over a year the inlet is dry for 100% of the time, and the limit is 100%.
-      A dash means too few valid readings, or a well that hardly follows the tide.
-
-      No inlet is recommended.
-      """
-    expect run_command("compare site.json") == comparison(1, expected)
   })
 }
 
@@ -329,27 +159,6 @@ test "a season's swell that would break is refused, whichever season is asked fo
 
     expect run_command(any_command()) == expected
     expect run_command("record site.json --inlet 25 --season trades") == expected
-  })
-}
-
-test "a season's swell counts toward the dry share" with scenarios {
-  with_tool(() => {
-    write_file("site.json", harbour.replace("1.4", "1.8"))
-    expect run_command("compare site.json") == too_dry(16, 5)
-  })
-}
-
-test "an inlet as wide as the well is tried in each season too" with scenarios {
-  with_tool(() => {
-    // This swell's troughs uncover the inlet even at high water, so no value is valid.
-    storm = `"seasons": [{ "name": "storms", "starts": "01-01", "clogging": "slow", `
-      + `"swell": [{ "height_m": 1.9, "period_s": 30 }] }], "limits": { "max_dry_percent": 100`
-    site = reef.replace("3600", "60").replace(`_value": 2`, `_value": 60`)
-    write_file("site.json", site.replace(`"limits": { "max_dry_percent": 40`, storm))
-    result = run_command("compare site.json")
-    expect result.exit_code == 1
-    expect result.stdout.lines()[2] == "Ripple, surge and lag are the worst in any season."
-    expect result.stdout.contains("as wide as the well would log only 0% of the surge")
   })
 }
 

@@ -1,5 +1,6 @@
 // The sites that the tests of whole commands share.
-import ../helpers { wharf_text }
+import ../helpers { wharf, wharf_text }
+import ../site { Diameter, Site }
 
 // A tide of 0.5 m, which is below the inlet from hour 4 to hour 8, and a value every hour.
 // That's dry for a third of the time, so the site allows it.
@@ -16,4 +17,21 @@ pub fn site_files() -> List<(Text, Text)> {
     ("wharf.json", wharf_text()),
     ("empty.json", "\{}"),
   ]
+}
+
+pub fn reef() -> Site { site.parse(reef_bytes.utf8_lossy()) }
+pub fn harbour() -> Site { site.parse(harbour_bytes.utf8_lossy()) }
+
+// The reef with these inlets, and a value every minute so that its logger can see the surge.
+pub fn watched_reef(inlets_mm: [Diameter] = [30]) -> Site {
+  var site = Site { ..reef(), inlets_mm }
+  site.logger.log_every_s = 60
+  site
+}
+
+// The wharf with just a 25 mm inlet, which is cleaned within 30 days.
+pub fn quick_wharf() -> Site {
+  var site = Site { ..wharf(), inlets_mm: [25] }
+  site.limits.max_cleaning_days = 30
+  site
 }
