@@ -37,6 +37,13 @@ pub fn wharf_in(swells: [(F64, F64, F64)]) -> Site {
   site
 }
 
+// Gives the site a surge of 0.3 m for three minutes, and a logger that averages every minute.
+pub fn with_brief_surge(take site: Site) -> Site {
+  site.logger = logger.Logger { sample_every_s: 1, samples_per_value: 60, log_every_s: 60 }
+  site.surge = site.Surge { height_m: 0.3, duration_s: 180 }
+  site
+}
+
 // Returns the lagoon in two or three swells, of which the last nearly keeps time with the others.
 // It slips by a whole wave in anything from ten minutes to a year, so in the long run it has every
 // phase. Each run of eight seeds has every kind of sea.

@@ -1,5 +1,6 @@
 import ./helpers {
-  at_every_phase, lagoon, metres_of, slipping_sea, wharf, wharf_in, with_inlet_at, with_swell,
+  at_every_phase, lagoon, metres_of, slipping_sea, wharf, wharf_in, with_brief_surge, with_inlet_at,
+  with_swell,
 }
 import ./logger { Seconds }
 import ./sea
@@ -248,20 +249,15 @@ test "swells with the same period, or all but the same, can be tried" {
   expect percent_shown(site, 300.0) == 100
 }
 
-const every_minute = Logger { sample_every_s: 1, samples_per_value: 60, log_every_s: 60 }
-
 test "the surge comes at the worst moment of two swells that nearly keep time" {
   // A scan of each whole repeat finds 77.05% and 76.46%.
   (long, short, phase_deg, least) =
     each((15.9, 8.0, 0.0, 77), (15.9, 8.0, 225.0, 77), (15.1, 5.0, 90.0, 76))
-  site = Site {
-    ..wharf_in([(1.0, long, 0.0), (0.6, short, phase_deg)]),
-    logger: every_minute,
-    surge: site.Surge { height_m: 0.3, duration_s: 180 },
-  }
-
+  site = with_brief_surge(wharf_in([(1.0, long, 0.0), (0.6, short, phase_deg)]))
   expect percent_shown(site, 20.0) == least
 }
+
+const every_minute = Logger { sample_every_s: 1, samples_per_value: 60, log_every_s: 60 }
 
 test "however slowly the swells slip past each other, the surge is tried at their worst" {
   set_time_limit(120s)
