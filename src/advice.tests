@@ -4,10 +4,10 @@ import ./sea
 
 const one_mm_a_day = Clogging { name: "fast", mm_per_month: 15.0 }
 
-fn swelling() -> Site { with_swell(lagoon(), 0.5, 15.0) }
+fn in_15_s_swell() -> Site { with_swell(lagoon(), 0.5, 15.0) }
 
 test "an inlet is sound on every day of its life, and not on the next" {
-  var site = swelling()
+  var site = in_15_s_swell()
   (max_lag_s, expected) = each((3600, Fault.hides_surge), (60, Fault.lags))
   site.limits.max_lag_s = max_lag_s
   :lasts(days) = life(site, 25, one_mm_a_day) else panic("a clean inlet of 25 mm is sound")
@@ -17,8 +17,8 @@ test "an inlet is sound on every day of its life, and not on the next" {
 }
 
 test "an inlet can be unfit even when clean" {
-  expect life(swelling(), 5, one_mm_a_day) == :unfit(:hides_surge)
-  var strict = swelling()
+  expect life(in_15_s_swell(), 5, one_mm_a_day) == :unfit(:hides_surge)
+  var strict = in_15_s_swell()
   strict.limits.max_lag_s = 5
   expect life(strict, 25, one_mm_a_day) == :unfit(:lags)
 }
@@ -60,7 +60,12 @@ test "of two inlets as smooth, the wider is picked" {
 
 test "the fastest rate of clogging sets the interval" {
   slow = Clogging { name: "slow", mm_per_month: 1.0 }
-  var site = Site { ..swelling(), inlets_mm: [60, 5, 25], clogging: [slow, one_mm_a_day, slow] }
+  var site = Site {
+    ..in_15_s_swell(),
+    inlets_mm: [60, 5, 25],
+    clogging: [slow, one_mm_a_day, slow],
+  }
+
   site.limits.min_cleaning_days = 5
   pick = advise(site).pick else panic("25 mm lasts five days")
   expect pick.inlet == 25 and life(site, 25, one_mm_a_day) == :lasts(pick.cleaning_days)

@@ -11,7 +11,7 @@ fn conductance(opening_mm: F64) -> F64 { 0.6 * (opening_mm / 300.0).powi(2) * 4.
 // A 10 s swell in 3 m of water has a wave number of 0.1182, which sets its head at the inlet.
 const swell_head = 0.25 * 1.0253 / 1.0635
 
-fn swelling() -> Site { with_swell(lagoon(), 0.5, 10.0) }
+fn in_10_s_swell() -> Site { with_swell(lagoon(), 0.5, 10.0) }
 
 fn is_within(found: F64, expected: F64, share: F64) -> Bool {
   (found - expected).abs() <= share * expected.abs()
@@ -23,7 +23,7 @@ fn lag_of(site: Site, opening_mm: F64) -> F64 {
 
 test "the ripple is the swell's flow, summed over half a wave" {
   opening_mm = each(15.0, 30.0)
-  found = ripple(swelling(), opening_mm) else panic("the inlet is wet")
+  found = ripple(in_10_s_swell(), opening_mm) else panic("the inlet is wet")
 
   // The signed root of a cosine has a first harmonic of 1.1128.
   amplitude = 1.1128 * conductance(opening_mm) * swell_head.sqrt() / (tau / 10.0)
@@ -31,7 +31,7 @@ test "the ripple is the swell's flow, summed over half a wave" {
 }
 
 test "there's no ripple without a swell, or behind a shut inlet" {
-  expect ripple(lagoon(), 30.0) == 0 and ripple(swelling(), 0.0) == 0
+  expect ripple(lagoon(), 30.0) == 0 and ripple(in_10_s_swell(), 0.0) == 0
 }
 
 test "in calm water, the lag comes from the head that drives the tide in" {
@@ -44,7 +44,7 @@ test "in calm water, the lag comes from the head that drives the tide in" {
 test "a swell chokes the inlet, and so makes the tide late" {
   // The inverse root of a cosine averages 1.6693.
   expected = 2.0 * swell_head.sqrt() / (1.6693 * conductance(20.0))
-  expect is_within(lag_of(swelling(), 20.0), expected, 0.02)
+  expect is_within(lag_of(in_10_s_swell(), 20.0), expected, 0.02)
 }
 
 test "a lopsided current isn't taken for a lag" {
@@ -64,13 +64,13 @@ test "hours above water don't count toward the lag or the error" {
 }
 
 test "an inlet that's always dry has no figures" {
-  site = with_inlet_at(swelling(), 5.0)
+  site = with_inlet_at(in_10_s_swell(), 5.0)
   expect ripple(site, 30.0) is none and lag_seconds(site, 30.0) is none
   expect log_errors(site, 30.0).mean_m() is none
 }
 
 test "a well that's shut, or nearly, isn't said to have no lag" {
-  expect lag_seconds(swelling(), each(0.0, 0.1, 0.5, 1.0)) is none
+  expect lag_seconds(in_10_s_swell(), each(0.0, 0.1, 0.5, 1.0)) is none
 }
 
 test "a current makes the log read low" {
