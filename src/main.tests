@@ -143,3 +143,11 @@ test "an unknown season is bad input" with scenarios {
       == refusal(`no season is named "trades", and the site has none`)
   })
 }
+
+test "an unknown season is reported before an unknown rate of clogging" with scenarios {
+  with_tool(() => {
+    command = each("explain", "record")
+    expect run_command("{command} harbour.json --inlet 25 --clogging tepid --season monsoon")
+      == refusal(`no season is named "monsoon", only "cyclones", "trades"`)
+  })
+}

@@ -191,6 +191,24 @@ Over a year the inlet is dry for 16% of the time, and the limit is 5%.
 No inlet is recommended. Set it lower, or raise limits.max_dry_percent.
 END
 
+# The call on 2 November is closer to the first cleaning's date, but comes too late.
+new_harbour
+expect 0 plan site.json --inlet 25 --cleaned 2027-06-01 --boat 14 <<'END'
+Cleanings of the 25 mm inlet, last cleaned on 2027-06-01, with a boat every 14 days:
+
+clean by       after  opening  if it's missed
+2027-10-19  140 days  17.5 mm  fails the lag limit on 2027-11-01 (cyclones)
+2027-12-28   70 days  18.2 mm  fails the lag limit on 2028-01-02 (cyclones)
+2028-02-22   56 days  19.0 mm  fails the lag limit on 2028-03-05 (cyclones)
+2028-04-18   56 days  19.0 mm  fails the lag limit on 2028-04-30 (cyclones)
+2028-10-31  196 days  13.9 mm  hides the surge on 2028-11-01 (cyclones)
+END
+
+# This inlet has a plan without a boat, but doesn't last through 70 days of cyclones.
+expect 1 plan site.json --inlet 25 --cleaned 2027-06-01 --boat 70 <<'END'
+No plan: the 25 mm inlet fails the lag limit on 2028-03-05 (cyclones), too soon after a cleaning on 2027-12-28.
+END
+
 # The most cleanings that a boat allows, and then its rarest calls.
 new_harbour
 set_limits '"min_cleaning_days": 1, "max_cleaning_days": 3'

@@ -68,6 +68,32 @@ test "an inlet that lasts just long enough is recommended" with scenarios {
   })
 }
 
+test "of inlets with the same ripple, the widest is recommended, wherever it's listed"
+    with scenarios {
+  with_tool(() => {
+    var site = Site { ..harbour(), inlets_mm: [25, 40, 30], seasons: none }
+    site.sea.swell = []
+    site.limits.max_cleaning_days = 60
+    expected = """
+      inlet  ripple  tidal lag  surge shown  mean error  rms error  good for  verdict
+      25 mm  0.0 mm        0 s          99%      0.0 mm     0.0 mm  60+ days  acceptable
+      40 mm  0.0 mm        0 s         100%      0.0 mm     0.0 mm  60+ days  RECOMMENDED
+      30 mm  0.0 mm        0 s         100%      0.0 mm     0.0 mm  60+ days  acceptable
+
+      The inlet was above water for 0 of 130 logged values.
+      Over a year the inlet is dry for 0% of the time, and the limit is 5%.
+      Past 30 days, an acceptable inlet's life is an estimate, which can be too long.
+      To have it tried on every day, list that inlet alone.
+
+      Fit the 40 mm inlet, and clean it every 60 days.
+      At each rate of clogging, it's good for:
+        cool  0.8 mm a month  60+ days
+        warm  1.6 mm a month  60+ days
+      """
+    expect compare(site) == comparison(0, expected)
+  })
+}
+
 // When no inlet will do
 
 test "when every inlet hides the surge, none is recommended" with scenarios {
@@ -83,6 +109,25 @@ test "a logger that would miss the surge gets the blame" with scenarios {
     result = compare(reef())
     expect result.exit_code == 1 and not result.stdout.contains("RECOMMENDED")
     expect result.stdout.contains("as wide as the well would log only 0% of the surge")
+  })
+}
+
+test "a surge that fits between the logger's bursts is hidden by every inlet" with scenarios {
+  with_tool(() => {
+    var site = Site { ..harbour(), inlets_mm: [25, 60], seasons: none }
+    site.surge.duration_s = 120
+    expected = """
+      inlet   ripple  tidal lag  surge shown  mean error  rms error  good for  verdict
+      25 mm  13.2 mm       29 s           1%     -1.1 mm     2.4 mm     never  hides the surge
+      60 mm  69.5 mm        5 s           0%     -1.2 mm     1.3 mm     never  hides the surge
+
+      The inlet was above water for 0 of 130 logged values.
+      Over a year the inlet is dry for 0% of the time, and the limit is 5%.
+
+      No inlet is recommended. Even one as wide as the well would log only 0% of the surge,
+      so look at the logger's timing and the inlet's height.
+      """
+    expect compare(site) == comparison(1, expected)
   })
 }
 

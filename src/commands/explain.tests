@@ -1,7 +1,8 @@
 import server/scenarios { CommandResult, run_command }
 import ../helpers { wharf, with_inlet_at }
 import ../main { refusal, run_on, with_tool }
-import ../sea { Current, Tide }
+import ../sea { Current, Swell, Tide }
+import ./sites { harbour }
 
 test "explain adds the causes one at a time" with scenarios {
   with_tool(() => {
@@ -68,6 +69,30 @@ test "with an overtide, the flood reaches its given speed, and the ebb may pass 
       The inlet was above water for 0 of 250 logged values.
       """
     expect run_on(site, "explain site.json --inlet 60 --age 30")
+      == CommandResult { stdout: "{expected}\n" }
+  })
+}
+
+test "swells in an exact ratio keep their given phases" with scenarios {
+  with_tool(() => {
+    var site = with_inlet_at(harbour(), 1.0)
+    site.seasons = none
+    site.sea.swell = [
+      Swell { height_m: 1.0, period_s: 14.0 },
+      Swell { height_m: 0.6, period_s: 7.0 },
+    ]
+    expected = """
+      What distorts the record of the 20 mm inlet, with growth of 1.6 mm a month:
+
+                        opening   ripple  tidal lag  surge shown  mean error  rms error
+      tide alone        20.0 mm   0.0 mm        1 s          98%      0.0 mm     0.1 mm
+      + current         20.0 mm   0.0 mm        1 s          98%      0.0 mm     0.1 mm
+      + swell           20.0 mm  13.9 mm       75 s          93%    -82.8 mm    82.9 mm
+      + growth, day 30  16.8 mm   9.8 mm      106 s          90%    -82.8 mm    83.2 mm
+
+      The inlet was above water for 0 of 130 logged values.
+      """
+    expect run_on(site, "explain site.json --inlet 20 --age 30")
       == CommandResult { stdout: "{expected}\n" }
   })
 }

@@ -1,5 +1,8 @@
 import server/scenarios { CommandResult, run_command, start_command, write_file }
-import ../main { with_tool }
+import ../helpers { with_inlet_at }
+import ../main { run_on, with_tool }
+import ../sea { Current, Tide }
+import ./sites { harbour }
 
 test "a record has a row for each interval, and no level while the inlet is dry" with scenarios {
   with_tool(() => {
@@ -80,6 +83,85 @@ test "a tide and a swell that are exactly at their limits are recorded" with sce
       """
     write_file("site.json", site)
     expect run_command("record site.json --inlet 25") == CommandResult { stdout: "{expected}\n" }
+  })
+}
+
+test "a season's record has its swell and its rate of clogging" with scenarios {
+  with_tool(() => {
+    var site = with_inlet_at(harbour(), 1.9)
+    site.logger.log_every_s = 3600
+    expected = """
+      time_s,opening_mm,tide_m,logged_m,error_mm,status
+      90,21.80,3.7677,3.7445,-23.1,valid
+      3690,21.80,3.7025,3.6838,-18.8,valid
+      7290,21.79,3.4577,3.4424,-15.2,valid
+      10890,21.79,3.0952,3.0817,-13.5,valid
+      14490,21.78,2.7077,,,invalid
+      18090,21.78,2.3941,,,invalid
+      21690,21.77,2.2348,,,invalid
+      25290,21.77,2.2708,,,invalid
+      28890,21.76,2.4932,,,invalid
+      32490,21.76,2.8455,2.8149,-30.5,valid
+      36090,21.76,3.2378,3.2070,-30.7,valid
+      39690,21.75,3.5698,3.5413,-28.4,valid
+      43290,21.75,3.7565,3.7320,-24.5,valid
+      46890,21.74,3.7502,3.7302,-20.0,valid
+      50490,21.74,3.5521,3.5361,-16.1,valid
+      54090,21.73,3.2129,3.1992,-13.7,valid
+      57690,21.73,2.8190,2.8062,-12.8,valid
+      61290,21.72,2.4712,,,invalid
+      64890,21.72,2.2584,,,invalid
+      68490,21.72,2.2350,,,invalid
+      72090,21.71,2.4069,,,invalid
+      75690,21.71,2.7304,,,invalid
+      79290,21.70,3.1226,3.0915,-31.1,valid
+      82890,21.70,3.4834,3.4541,-29.4,valid
+      """
+    expect run_on(site, "record site.json --inlet 25 --season cyclones --age 30")
+      == CommandResult { stdout: "{expected}\n" }
+  })
+}
+
+test "a tide that hardly rises drives only a slight current" with scenarios {
+  with_tool(() => {
+    var site = harbour()
+    site.seasons = none
+    site.logger.log_every_s = 3600
+    site.sea.swell = []
+    site.sea.current = Current { steady_m_s: 0.5, tidal_m_s: 2.0 }
+    site.sea.tides = [
+      Tide { amplitude_m: 0.5, period_h: 12.0 },
+      Tide { amplitude_m: 0.48, period_h: 12.0, phase_deg: 180.0 },
+    ]
+
+    expected = """
+      time_s,opening_mm,tide_m,logged_m,error_mm,status
+      90,60.00,3.0200,3.0136,-6.4,valid
+      3690,60.00,3.0172,3.0113,-5.9,valid
+      7290,59.99,3.0098,3.0043,-5.5,valid
+      10890,59.99,2.9997,2.9944,-5.4,valid
+      14490,59.98,2.9898,2.9843,-5.5,valid
+      18090,59.98,2.9826,2.9767,-5.9,valid
+      21690,59.97,2.9800,2.9736,-6.4,valid
+      25290,59.97,2.9828,2.9759,-6.9,valid
+      28890,59.96,2.9902,2.9829,-7.3,valid
+      32490,59.96,3.0003,2.9928,-7.5,valid
+      36090,59.96,3.0102,3.0029,-7.3,valid
+      39690,59.95,3.0174,3.0106,-6.9,valid
+      43290,59.95,3.0200,3.0136,-6.4,valid
+      46890,59.94,3.0172,3.0113,-5.9,valid
+      50490,59.94,3.0098,3.0043,-5.5,valid
+      54090,59.93,2.9997,2.9944,-5.4,valid
+      57690,59.93,2.9898,2.9843,-5.5,valid
+      61290,59.92,2.9826,2.9767,-5.9,valid
+      64890,59.92,2.9800,2.9736,-6.4,valid
+      68490,59.92,2.9828,2.9759,-6.9,valid
+      72090,59.91,2.9902,2.9829,-7.3,valid
+      75690,59.91,3.0003,2.9928,-7.5,valid
+      79290,59.90,3.0102,3.0029,-7.3,valid
+      82890,59.90,3.0174,3.0106,-6.9,valid
+      """
+    expect run_on(site, "record site.json --inlet 60") == CommandResult { stdout: "{expected}\n" }
   })
 }
 
