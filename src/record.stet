@@ -1,15 +1,13 @@
 // The logger's record as CSV, while growth slowly closes the inlet.
 import ./gauge { Gauge }
 import ./logger
+import ./rounding { fixed }
 import ./site { Site }
 import ./well
 
 const seconds_per_day = 86_400
 
 pub data Request { inlet: site.Diameter, clogging: site.Clogging, age: site.Days, days: site.Days }
-
-// Formats a number with no minus sign on a zero.
-pub fn fixed(number: F64, places: Int) -> Text { (number.round_to(places) + 0.0).to_fixed(places) }
 
 fn row(time: F64, opening_mm: F64, tide: F64, value: logger.Reading) -> Text {
   logged = match value {

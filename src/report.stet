@@ -5,7 +5,7 @@ import unicode
 import ./advice { Advice, Candidate, Life, Pick }
 import ./fit
 import ./plan { Plan }
-import ./record { fixed }
+import ./rounding { fixed }
 import ./sea
 import ./site { Clogging, Days, Diameter, Site, millimetres }
 import ./trials

@@ -2,6 +2,7 @@
 // in metres above the seabed.
 import json { Json }
 import math { tau }
+import ./rounding { is_over }
 import ./well { gravity }
 
 pub const days_per_year = 365
@@ -81,7 +82,7 @@ pub fn Conditions.highest_crest(self) -> F64 {
 // Whether the tide, less half the height of every swell, is below the inlet, to the micrometre.
 pub fn Conditions.is_dry_at(self, inlet_height_m: F64, time: F64) -> Bool {
   trough = @tide_at(time) - @swell.sum(swell => swell.height_m / 2.0)
-  trough.round_to(6) < inlet_height_m.round_to(6)
+  is_over(inlet_height_m, trough)
 }
 
 // Returns the fastest rise at any moment of the site's year, in m/s.

@@ -3,6 +3,7 @@
 import json { Json }
 import time
 import ./logger { Logger }
+import ./rounding { is_over, to_micrometre }
 import ./sea
 import ./season { Season }
 
@@ -158,11 +159,7 @@ pub fn Site.in_season(self, season: Season) -> Site {
   @with_only_swell(season.swell else @sea.swell)
 }
 
-// It's rounded to a micrometre, so that heights that add up to the well's top don't pass it.
-fn Site.highest_water(self) -> F64 { (@sea.highest_crest() + @surge.metres()).round_to(6) }
-
-// Compares two heights to the micrometre, so that a sum that's exactly at its limit isn't over it.
-fn is_over(height_m: F64, most_m: F64) -> Bool { height_m.round_to(6) > most_m.round_to(6) }
+fn Site.highest_water(self) -> F64 { to_micrometre(@sea.highest_crest() + @surge.metres()) }
 
 // Whether the fields make a gauge that can be simulated, and leave something to advise on.
 pub spec fn Site.fits_together(self) -> Bool {
@@ -194,16 +191,14 @@ spec fn Site.fits_seasons(self, seasons: [Season]) -> Bool {
 // Refuses heights whose sum is over the most that the depth allows.
 fn check_against_depth(sum_m: F64, most_m: F64, problem: Str) {
   if is_over(sum_m, most_m) {
-    (sum, most) = (to_the_micrometre(sum_m), to_the_micrometre(most_m))
+    (sum, most) = (height_text(sum_m), height_text(most_m))
     fail Mistake {
       message: "{problem} add up to {sum} m, and sea.mean_depth_m allows at most {most} m",
     }
   }
 }
 
-fn to_the_micrometre(metres: F64) -> Text {
-  metres.round_to(6).to_fixed(6).without_trailing_zeros()
-}
+fn height_text(metres: F64) -> Text { to_micrometre(metres).to_fixed(6).without_trailing_zeros() }
 
 // Checks what no single field can show.
 fn Site.check(self) {
