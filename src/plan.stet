@@ -52,8 +52,7 @@ pub fn season_on(site: Site, day: Int) -> Season { site.season_on(date(day)) }
 pub fn millimetres(opening: Opening) -> F64 { F64(opening.units) / 1e9 }
 
 fn rate_on(site: Site, day: Int) -> F64? {
-  name = season_on(site, day).clogging
-  site.clogging.first_where(rate => rate.name == name)?.mm_per_month
+  site.find_clogging(season_on(site, day).clogging)?.mm_per_month
 }
 
 // Several days' growth is that of one day at the sum of their rates.

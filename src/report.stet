@@ -7,7 +7,7 @@ import ./fit
 import ./plan { Plan }
 import ./rounding { fixed }
 import ./sea
-import ./site { Clogging, Days, Diameter, Site, millimetres }
+import ./site { Clogging, Days, Diameter, Site, millimetres, size_text }
 import ./trials
 import ./worst
 
@@ -58,7 +58,6 @@ fn dash_footnote(rows: [Figures]) -> Text {
   "A dash means too few valid readings, or a well that hardly follows the tide.\n"
 }
 
-fn size(inlet: Diameter) -> Text { "{inlet.text().without_trailing_zeros()} mm" }
 fn days(count: Int) -> Text { count.with_noun("day", "days") }
 
 fn life_cell(site: Site, life: Life) -> Text {
@@ -107,7 +106,7 @@ fn recommendation(site: Site, pick: Pick) -> Text {
     ])
   }
 
-  "Fit the {size(pick.inlet)} inlet, and clean it every {days(pick.cleaning_days)}.\n"
+  "Fit the {size_text(pick.inlet)} inlet, and clean it every {days(pick.cleaning_days)}.\n"
     + "At each rate of clogging, it's good for:\n"
     + unicode.format_table(rows, [:left, :right, :right])
 }
@@ -137,7 +136,7 @@ pub fn comparison(site: Site, found: Advice) -> Text {
   var rows: List<List<Text>> = [["inlet"] + figure_titles + ["good for", "verdict"]]
   for at, candidate in found.candidates {
     rows.push(
-      [size(candidate.inlet)]
+      [size_text(candidate.inlet)]
         + figures[at].cells()
         + [life_cell(site, candidate.life), "{verdict(site, candidate, found.pick)}"]
     )
@@ -189,7 +188,7 @@ pub fn distortions(site: Site, inlet: Diameter, clogging: Clogging, ages: [Days]
     rows.push([stage.name, "{fixed(stage.opening_mm, 1)} mm"] + figures[at].cells())
   }
 
-  "What distorts the record of the {size(inlet)} inlet, with growth of {clogging.mm_per_month} mm a month:\n\n"
+  "What distorts the record of the {size_text(inlet)} inlet, with growth of {clogging.mm_per_month} mm a month:\n\n"
     + unicode.format_table(rows, [:left, :right, :right, :right, :right, :right, :right])
     + "\n"
     + invalid_footnote(figures)
@@ -217,7 +216,7 @@ fn cleaning_table(site: Site, cleanings: [plan.Cleaning]) -> Text {
 
 fn calendar_heading(request: plan.Request) -> Text {
   boat = request.boat_days.map(count => ", with a boat every {days(count)}") else ""
-  "Cleanings of the {size(request.inlet)} inlet, last cleaned on {request.cleaned}{boat}:\n\n"
+  "Cleanings of the {size_text(request.inlet)} inlet, last cleaned on {request.cleaned}{boat}:\n\n"
 }
 
 pub fn calendar(site: Site, request: plan.Request, found: Plan) -> Text {
@@ -225,7 +224,7 @@ pub fn calendar(site: Site, request: plan.Request, found: Plan) -> Text {
     :too_dry(percent) => too_dry(site, percent)
     :complete(cleanings) => calendar_heading(request) + cleaning_table(site, cleanings)
     :stuck(cleanings, unsound) =>
-      "No plan: the {size(request.inlet)} inlet {unsound_words(site, unsound)}, "
+      "No plan: the {size_text(request.inlet)} inlet {unsound_words(site, unsound)}, "
         + "too soon after a cleaning on {plan.date(request.last_cleaned(cleanings))}.\n"
   }
 }

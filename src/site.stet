@@ -63,6 +63,7 @@ Site is Json { null_is_none = false }
 pub data Mistake { message: Text }
 
 pub fn millimetres(diameter: Diameter) -> F64 { F64(diameter.units) / 100.0 }
+pub fn size_text(diameter: Diameter) -> Text { "{diameter.text().without_trailing_zeros()} mm" }
 pub fn Surge.metres(self) -> F64 { F64(@height_m.units) / 1000.0 }
 
 pub fn Limits.allows_dry(self, percent: Int) -> Bool { percent <= @max_dry_percent }
@@ -91,9 +92,7 @@ pub fn Limits.check_boat(self, days: Int) {
 
 pub fn Well.check_inlet(self, inlet: Diameter) {
   if inlet > @diameter_mm {
-    fail Mistake {
-      message: "an inlet of {inlet.text().without_trailing_zeros()} mm is wider than the well",
-    }
+    fail Mistake { message: "an inlet of {size_text(inlet)} is wider than the well" }
   }
 }
 
@@ -104,10 +103,14 @@ pub fn Site.fastest_clogging(self) -> Clogging {
   @clogging.max_by(rate => rate.mm_per_month) else panic("a site has a rate of clogging")
 }
 
+pub fn Site.find_clogging(self, name: Str) -> read Clogging? {
+  @clogging.first_where(rate => rate.name == name)
+}
+
 // Returns the rate with this name, or the fastest if there's no name.
 pub fn Site.clogging_named(self, name: Text?) -> Clogging {
   wanted = name else return @fastest_clogging()
-  @clogging.first_where(rate => rate.name == wanted) else {
+  @find_clogging(wanted) else {
     names = @clogging.map(rate => "\"{rate.name}\"").join(", ")
     fail Mistake { message: "no rate of clogging is named \"{wanted}\", only {names}" }
   }
