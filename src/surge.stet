@@ -2,24 +2,33 @@
 //
 // Two wells run in the same swell at high water, and only one meets the surge, so the difference
 // between their logs is the surge alone. A calm sea would flatter the inlet, since swell chokes it.
+//
+// It chokes the inlet more at some moments than at others, so `starts` looks for the worst in two
+// steps, a coarse one and then a fine one:
+// 1. `worst_swell_time` searches the patterns that several swells make, over minutes or years, and
+//    the swell is moved on to the worst time that it finds. With no patterns, that's time 0.
+// 2. `times_in_wave` spreads the starts over one wave from there.
+// The search only chooses where to look. The figure comes from the starts alone.
 import ./gauge { Gauge }
 import ./logger { Logger, Reading }
 import ./site { Site }
 import ./timing { Patterns }
 
-// A shift of under a sixteenth of the surge's duration leaves it in nearly the same waves.
-const starts_per_duration = 16.0
+// There's no search if the patterns are weaker than this, as they change the surge by a point at
+// most.
+const least_searched_strength = 0.01
 
-// However long each start takes to run, together they take about a day at most.
-const most_seconds = 86_400.0
-
-// Patterns in the swell that are weaker than this change the surge by a point at most.
-const negligible_strength = 0.01
-
-// A search through patterns of full strength runs for this long, within limits on its tries.
+// The search's tries add up to this much simulated time if the patterns have full strength, and to
+// less if they're weaker, within these limits on their number.
 const search_seconds = 4.0 * 86_400.0
 const fewest_tries = 32
 const most_tries = 1024
+
+// A shift of under a sixteenth of the surge's duration leaves it in nearly the same waves.
+const starts_per_duration = 16.0
+
+// The starts in one wave add up to about this much simulated time at most, besides the search's.
+const most_seconds_of_starts = 86_400.0
 
 // Each start is put off by a multiple of this share of the gap between two, so that they can't keep
 // time with a quicker wave.
@@ -30,19 +39,6 @@ fn run_seconds(site: Site) -> F64 {
   F64(site.surge.duration_s) + site.logger.sample_time(1, 2 * site.logger.samples_per_value)
 }
 
-// Returns the times at which the trial starts, in order. Swell chokes an inlet more at some moments
-// than at others, so they're spread over its longest wave.
-fn start_times(site: Site) -> List<F64> {
-  claim not result.is_empty()
-
-  var span = 0.0
-  for swell in site.sea.swell { span = max(span, swell.period_s) }
-  duration = F64(site.surge.duration_s)
-  wanted = min(starts_per_duration * span / duration, most_seconds / run_seconds(site))
-  count = max(wanted.ceil().to_int() else panic("a surge has a duration"), 1)
-  List.filled_by(count, at => span * (F64(at) + F64(at) * golden_fraction % 1.0) / F64(count))
-}
-
 // A settled gauge, and the time that it has reached.
 type Start { gauge: Gauge, time: F64 }
 
@@ -50,7 +46,7 @@ type Start { gauge: Gauge, time: F64 }
 fn worst_swell_time(site: Site, opening_mm: F64) -> F64 {
   duration = F64(site.surge.duration_s)
   patterns = Patterns(site.sea.swell, duration)
-  if patterns.strength() < negligible_strength { return 0.0 }
+  if patterns.strength() < least_searched_strength { return 0.0 }
   wanted = patterns.strength() * search_seconds / run_seconds(site)
 
   // A well that shows most of a surge settles again within a few of its durations. A slower one may
@@ -66,13 +62,25 @@ fn worst_swell_time(site: Site, opening_mm: F64) -> F64 {
   })
 }
 
+// Returns times that are spread over the swell's longest wave, in order.
+fn times_in_wave(site: Site) -> List<F64> {
+  claim not result.is_empty()
+
+  var span = 0.0
+  for swell in site.sea.swell { span = max(span, swell.period_s) }
+  duration = F64(site.surge.duration_s)
+  wanted = min(starts_per_duration * span / duration, most_seconds_of_starts / run_seconds(site))
+  count = max(wanted.ceil().to_int() else panic("a surge has a duration"), 1)
+  List.filled_by(count, at => span * (F64(at) + F64(at) * golden_fraction % 1.0) / F64(count))
+}
+
 // One gauge runs through all the starts, so that it only has to settle once.
 fn starts(site: Site, opening_mm: F64) -> List<Start> {
-  claim result.size == start_times(site).size
+  claim result.size == times_in_wave(site).size
 
   at_worst = site.with_swell_later(worst_swell_time(site, opening_mm))
   var gauge = Gauge(at_worst, opening_mm, :held_high), found = List<Start>()
-  for time in start_times(site) {
+  for time in times_in_wave(site) {
     _ = gauge.sample(time)
     found.push(Start { gauge, time })
   }

@@ -157,7 +157,7 @@ fn plain_percent_from(
 }
 
 fn plain_percent(site: Site, opening_mm: F64, ticks: Ticks, intervals_after: Int) -> Int {
-  start_times(site)
+  times_in_wave(site)
       .map(start => plain_percent_from(start, site, opening_mm, ticks, intervals_after))
       .min()
     else panic("a trial has a start")

@@ -19,7 +19,7 @@ const least_strength = 0.001
 const most_patterns = 128
 
 // This much of the patterns, left uncancelled, puts a lag out by a few seconds at most.
-const negligible_strength = 0.003
+const most_uncancelled_strength = 0.003
 
 // This many gaps between runs are drawn, and the best is kept.
 const gaps_drawn = 512
@@ -70,7 +70,10 @@ fn mixtures(swell: [Swell]) -> List<Pattern> {
 }
 
 // The patterns that a trial doesn't even out by itself, strongest first.
-pub type Patterns { list: List<Pattern> }
+pub type Patterns {
+  list: List<Pattern>,
+  has_several_swells: Bool,  // even if they make no pattern that's in the list
+}
 
 // A trial that averages over this many seconds keeps less of a pattern the more often it repeats.
 pub fn Patterns.new(swell: [Swell], seconds: F64) -> Patterns {
@@ -85,7 +88,7 @@ pub fn Patterns.new(swell: [Swell], seconds: F64) -> Patterns {
 
   list.sort_by(pattern => -pattern.strength)
   list.truncate(most_patterns)
-  Patterns { list }
+  Patterns { list, has_several_swells: swell.size > 1 }
 }
 
 pub fn Patterns.strength(self) -> F64 { @list.sum(pattern => pattern.strength.powi(2)).sqrt() }
@@ -112,15 +115,22 @@ fn Patterns.best_gap(self, runs: Int) -> F64 {
 }
 
 // Returns this many times, from time 0, at which the patterns cancel out best.
-pub fn Patterns.even_times(self, runs: Size) -> List<F64> {
+fn Patterns.even_times(self, runs: Size) -> List<F64> {
   gap = @best_gap(runs)
   List.filled_by(runs, run => F64(run) * gap)
+}
+
+// Returns this many such times, or just time 0 if every wave is like the last. Several swells get
+// them all even if the list is empty, as their waves differ in ways that are too quick or too weak
+// to be listed.
+pub fn Patterns.long_run_times(self, runs: Size) -> List<F64> {
+  @even_times(if @has_several_swells { runs } else { 1 })
 }
 
 // Returns about as few such times as will cancel the patterns, or the most that are allowed.
 pub fn Patterns.fewest_even_times(self, most: Size) -> List<F64> {
   var runs = 1
-  while runs < most and @left_by(runs, @best_gap(runs)) > negligible_strength {
+  while runs < most and @left_by(runs, @best_gap(runs)) > most_uncancelled_strength {
     runs += runs.ceil_div(4)
   }
 

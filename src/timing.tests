@@ -32,6 +32,13 @@ test "the times cancel two beats at once, whether they take hours or decades" {
   expect share_left(times, slow) < 0.03 and share_left(times, slower) < 0.03
 }
 
+test "the long run takes one time in a single swell, and all of them in several" {
+  (periods, count): (List<F64>, Int) =
+    each(([], 1), ([12.0], 1), ([14.0, 7.0], 64), ([13.3, 7.7], 64))
+  times = Patterns(swells(periods), 1800.0).long_run_times(64)
+  expect times.size == count and times[0] == 0.0
+}
+
 test "quick patterns need one run, and no swell gets more than are allowed" {
   expect Patterns(swells([13.3, 7.7]), 10_800.0).fewest_even_times(30) == [0.0]
   expect Patterns(swells([15.0, 15.0001, 7.50001, 5.00002]), 10_800.0).fewest_even_times(6).size

@@ -35,11 +35,9 @@ pub fn ripple(site: Site, opening_mm: F64) -> Millimetres? {
   for swell in site.sea.swell { seconds = max(seconds, 30.0 * swell.period_s) }
   count = (seconds.to_int() else panic("a swell's period is finite")) * ripple_samples_per_second
 
-  runs = if site.sea.swell.size > 1 { ripple_runs } else { 1 }
-
   // A parabola takes out any slow settling of a narrow inlet, which is the same in every run.
   var fit = Fit()
-  for later in Patterns(site.sea.swell, seconds).even_times(runs) {
+  for later in Patterns(site.sea.swell, seconds).long_run_times(ripple_runs) {
     var gauge = Gauge(site.with_swell_later(later), opening_mm, :held_high)
     for at in 0..count {
       progress = F64(at) / F64(count)
