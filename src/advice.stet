@@ -2,7 +2,7 @@
 import parallel
 import ./dry { is_wet_enough }
 import ./season { Season }
-import ./site { Clogging, Days, Diameter, Site, millimetres }
+import ./site { Clogging, Days, Diameter, Limits, Setup, Site, millimetres }
 import ./surge
 import ./trials { Millimetres }
 import ./well
@@ -18,25 +18,26 @@ pub fn opening_mm(inlet: Diameter, clogging: Clogging, day: Int) -> F64 {
   well.opening_mm(millimetres(inlet), clogging.mm_per_month, F64(day))
 }
 
-// These two are about the site's own swell alone.
-pub spec fn shows_surge(site: Site, opening: F64) -> Bool {
-  surge.percent_shown(site, opening) >= site.limits.min_surge_percent
+pub spec fn shows_surge(setup: Setup, limits: Limits, opening: F64) -> Bool {
+  surge.percent_shown(setup, opening) >= limits.min_surge_percent
 }
 
-pub spec fn keeps_up(site: Site, opening: F64) -> Bool {
-  trials.lag_seconds(site, opening) is some(lag) and lag.abs() <= site.limits.max_lag_s
+pub spec fn keeps_up(setup: Setup, limits: Limits, opening: F64) -> Bool {
+  trials.lag_seconds(setup, opening) is some(lag) and lag.abs() <= limits.max_lag_s
 }
 
 spec fn always_shows_surge(site: Site, opening: F64) -> Bool {
   opaque
-  shows_surge(site.without_seasons(), opening)
-    and every season in site.listed_seasons() { shows_surge(site.in_season(season), opening) }
+  shows_surge(site.in_own_swell(), site.limits, opening) and every season in site.listed_seasons() {
+    shows_surge(site.in_season(season), site.limits, opening)
+  }
 }
 
 spec fn always_keeps_up(site: Site, opening: F64) -> Bool {
   opaque
-  keeps_up(site.without_seasons(), opening)
-    and every season in site.listed_seasons() { keeps_up(site.in_season(season), opening) }
+  keeps_up(site.in_own_swell(), site.limits, opening) and every season in site.listed_seasons() {
+    keeps_up(site.in_season(season), site.limits, opening)
+  }
 }
 
 spec fn is_sound(site: Site, inlet: Diameter, clogging: Clogging, day: Int) -> Bool {
@@ -57,23 +58,30 @@ spec fn is_life(site: Site, inlet: Diameter, clogging: Clogging, days: Int) -> B
     and every day in 0..days { is_sound(site, inlet, clogging, day) }
 }
 
-// A lag that can't be measured counts as too long.
+// Judges an opening by its figures. The lag is only measured if it's needed, and one that can't be
+// measured counts as too long.
+fn judge(limits: Limits, percent_shown: Int, measure_lag: fn() -> Int?) -> Fault? {
+  if percent_shown < limits.min_surge_percent { return :hides_surge }
+  lag = measure_lag() else return :lags
+  if lag.abs() > limits.max_lag_s { :lags } else { none }
+}
+
 fn fault(site: Site, opening: F64) -> Fault? {
   claim (result is none) == (always_shows_surge(site, opening) and always_keeps_up(site, opening))
   claim (result == :hides_surge) == not always_shows_surge(site, opening)
 
-  if worst.percent_shown(site, opening) < site.limits.min_surge_percent { return :hides_surge }
-  lag = worst.lag_seconds(site, opening) else return :lags
-  if lag.abs() > site.limits.max_lag_s { :lags } else { none }
+  judge(site.limits, worst.percent_shown(site, opening), () => worst.lag_seconds(site, opening))
 }
 
 // Returns the fault in one season's swell, which is the surge's if there are both.
 pub fn fault_in(site: Site, season: Season, opening: F64) -> Fault? {
   spec seasonal = site.in_season(season)
-  claim (result is none) == (shows_surge(seasonal, opening) and keeps_up(seasonal, opening))
-  claim (result == :hides_surge) == not shows_surge(seasonal, opening)
+  claim (result is none)
+    == (shows_surge(seasonal, site.limits, opening) and keeps_up(seasonal, site.limits, opening))
+  claim (result == :hides_surge) == not shows_surge(seasonal, site.limits, opening)
 
-  fault(site.in_season(season), opening)
+  setup = site.in_season(season)
+  judge(site.limits, surge.percent_shown(setup, opening), () => trials.lag_seconds(setup, opening))
 }
 
 // Finds a day on which a clogging inlet has no fault, and has one the day after. It searches by
@@ -247,13 +255,13 @@ spec fn lasts_long_enough(site: Site, inlet: Diameter) -> Bool {
   }
 }
 
-// Whether the clean inlet's ripple is measured, and is at most this, in the site's own swell alone.
-spec fn is_as_smooth_as(site: Site, inlet: Diameter, most: Millimetres) -> Bool {
-  trials.ripple(site, millimetres(inlet)) is some(ripple) and ripple <= most
+// Whether the clean inlet's ripple is measured, and is at most this.
+spec fn is_as_smooth_as(setup: Setup, inlet: Diameter, most: Millimetres) -> Bool {
+  trials.ripple(setup, millimetres(inlet)) is some(ripple) and ripple <= most
 }
 
 spec fn is_always_as_smooth_as(site: Site, inlet: Diameter, most: Millimetres) -> Bool {
-  is_as_smooth_as(site.without_seasons(), inlet, most) and every season in site.listed_seasons() {
+  is_as_smooth_as(site.in_own_swell(), inlet, most) and every season in site.listed_seasons() {
     is_as_smooth_as(site.in_season(season), inlet, most)
   }
 }

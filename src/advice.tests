@@ -1,10 +1,10 @@
-import ./helpers { lagoon, season_from, with_inlet_at, with_swell }
+import ./helpers { lagoon, season_from, site_of, with_inlet_at, with_swell }
 import ./logger { Logger }
 import ./sea
 
 const one_mm_a_day = Clogging { name: "fast", mm_per_month: 15.0 }
 
-fn in_15_s_swell() -> Site { with_swell(lagoon(), 0.5, 15.0) }
+fn in_15_s_swell() -> Site { site_of(with_swell(lagoon(), 0.5, 15.0)) }
 
 test "an inlet is sound on every day of its life, and not on the next" {
   var site = in_15_s_swell()
@@ -25,15 +25,15 @@ test "an inlet can be unfit even when clean" {
 
 test "an inlet whose lag can't be measured is unfit" {
   // Only the top 5 mm of the tide covers it. That does for the surge, but gives the lag six values.
-  expect life(with_inlet_at(lagoon(), 3.495), 60, one_mm_a_day) == :unfit(:lags)
+  expect life(site_of(with_inlet_at(lagoon(), 3.495)), 60, one_mm_a_day) == :unfit(:lags)
 }
 
 test "with no growth, an inlet lasts the longest time between cleanings" {
-  expect life(lagoon(), 25, Clogging { name: "none", mm_per_month: 0.0 }) == :lasts(365)
+  expect life(site_of(lagoon()), 25, Clogging { name: "none", mm_per_month: 0.0 }) == :lasts(365)
 }
 
 test "growth that shuts the inlet overnight leaves it no days" {
-  expect life(lagoon(), 25, Clogging { name: "plague", mm_per_month: 1000.0 }) == :lasts(0)
+  expect life(site_of(lagoon()), 25, Clogging { name: "plague", mm_per_month: 1000.0 }) == :lasts(0)
 }
 
 fn lasting(inlet: Diameter, ripple: Millimetres, days: Days) -> Candidate {
@@ -81,16 +81,18 @@ fn tide_race(mm_per_month: F64) -> Site {
   ]
 
   current = sea.Current { steady_m_s: 0.2, tidal_m_s: 1.5 }
-  site = Site {
+  setup = Setup {
     ..lagoon(),
     sea: sea.Conditions { mean_depth_m: 3.0, tides, current },
-    clogging: [Clogging { name: "fast", mm_per_month }],
     logger: Logger { sample_every_s: 1, samples_per_value: 60, log_every_s: 60 },
     surge: site.Surge { height_m: 0.1, duration_s: 1800 },
-    limits: site.Limits { max_cleaning_days: 320, max_dry_percent: 100 },
   }
 
-  with_inlet_at(with_swell(site, 0.3, 200.0), 3.03)
+  Site {
+    ..site_of(with_inlet_at(with_swell(setup, 0.3, 200.0), 3.03)),
+    clogging: [Clogging { name: "fast", mm_per_month }],
+    limits: site.Limits { max_cleaning_days: 320, max_dry_percent: 100 },
+  }
 }
 
 // Tries one day after another, with no search.
@@ -131,7 +133,11 @@ test "no other inlet or rate is said to last past the fault that ends the pick's
 }
 
 test "the advice is the same as if every day of every inlet were tried" {
-  drying = Site { ..with_inlet_at(with_swell(lagoon(), 0.5, 60.0), 2.9), clogging: [one_mm_a_day] }
+  drying = Site {
+    ..site_of(with_inlet_at(with_swell(lagoon(), 0.5, 60.0), 2.9)),
+    clogging: [one_mm_a_day],
+  }
+
   var site = each(tide_race(15.0), tide_race(22.0), drying)
   site.inlets_mm = [24, 18, 40, 30]
   site.limits = site.Limits {
@@ -142,7 +148,7 @@ test "the advice is the same as if every day of every inlet were tried" {
 
   candidates = site.inlets_mm.map(inlet => Candidate {
     inlet,
-    ripple: trials.ripple(site, millimetres(inlet)),
+    ripple: trials.ripple(site.in_own_swell(), millimetres(inlet)),
     life: plain_life(site, inlet, site.clogging[0]),
   })
 
@@ -151,7 +157,7 @@ test "the advice is the same as if every day of every inlet were tried" {
 
 test "an inlet isn't recommended if it hides a surge that comes at another point in the swell" {
   site = Site {
-    ..with_swell(lagoon(), 0.6, 300.0),
+    ..site_of(with_swell(lagoon(), 0.6, 300.0)),
     inlets_mm: [25],
     logger: Logger { sample_every_s: 1, samples_per_value: 15, log_every_s: 15 },
     surge: site.Surge { height_m: 0.2, duration_s: 60 },
@@ -162,7 +168,7 @@ test "an inlet isn't recommended if it hides a surge that comes at another point
 }
 
 test "a site that's described at neap tides gets an interval that holds at springs" {
-  var springs = Site { ..lagoon(), inlets_mm: [12], trial_hours: 25 }
+  var springs = Site { ..site_of(lagoon()), inlets_mm: [12], trial_hours: 25 }
   springs.surge.duration_s = 3600
   springs.sea.tides = [
     sea.Tide { amplitude_m: 0.56, period_h: 12.4206 },
@@ -185,7 +191,7 @@ test "an inlet that's passed over isn't acceptable if it has a fault too soon" {
 
 test "an inlet that hides the surge in one day's swell isn't recommended" {
   slow = Clogging { name: "cool season", mm_per_month: 0.1 }
-  var site = Site { ..lagoon(), inlets_mm: [10], clogging: [slow] }
+  var site = Site { ..site_of(lagoon()), inlets_mm: [10], clogging: [slow] }
   site.limits.max_cleaning_days = 30
   expect advise(site).pick?.inlet == 10
 

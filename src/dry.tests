@@ -1,8 +1,9 @@
-import ./helpers { lagoon, season_from, with_inlet_at }
+import ./helpers { lagoon, season_from, site_of, with_inlet_at }
 import ./sea { Conditions, Sea, Swell, Tide }
+import ./site { Setup }
 
 fn share(conditions: Conditions, inlet_m: F64) -> Int {
-  percent(with_inlet_at(Site { ..lagoon(), sea: conditions }, inlet_m))
+  percent(site_of(with_inlet_at(Setup { ..lagoon(), sea: conditions }, inlet_m)))
 }
 
 test "the dry share is the part of each tide that's below the inlet, rounded up" {
@@ -90,7 +91,7 @@ test "each day has its season's swell, in a year with no leap day" {
     ("12-31", "01-01", 1),
   )
 
-  var site = with_inlet_at(lagoon(), 2.4)
+  var site = site_of(with_inlet_at(lagoon(), 2.4))
   site.seasons = [season_from(from, swell: huge), season_from(until)]
   expect percent(site) == expected
 
@@ -102,7 +103,7 @@ test "each day has its season's swell, in a year with no leap day" {
 
 test "the tides' time 0 is the start of 1 January" {
   // This tide is low on 1 January, and below its mean until 2 April and from 1 October.
-  var site = with_inlet_at(lagoon(), 1.85)
+  var site = site_of(with_inlet_at(lagoon(), 1.85))
   site.sea.tides = [Tide { amplitude_m: 0.5, period_h: 8760.0, phase_deg: 180.0 }]
   (from, until, expected) = each(("01-01", "03-15", 20), ("04-03", "10-01", 0))
   site.seasons = [season_from(from, swell: huge), season_from(until)]

@@ -1,7 +1,7 @@
 // The whole instrument: the sea, the well that it fills, and the logger that samples the well.
 import ./logger { Logger, Reading }
 import ./sea { Sea }
-import ./site { Site }
+import ./site { Setup }
 import ./well
 
 // The fraction is the golden ratio's, so that the steps fall on every part of a swell in turn. A
@@ -35,29 +35,29 @@ pub type Gauge {
   // The well never drains below its inlet.
   claim @now.inside >= @well.inlet_height_m
 
-pub fn mouth(site: Site) -> sea.Mouth {
+pub fn mouth(setup: Setup) -> sea.Mouth {
   sea.Mouth {
-    height_m: site.well.inlet_height_m,
-    drawdown_coefficient: site.well.drawdown_coefficient,
+    height_m: setup.well.inlet_height_m,
+    drawdown_coefficient: setup.well.drawdown_coefficient,
   }
 }
 
-pub fn Gauge.new(site: Site, opening_mm: F64, mode: sea.TideMode) -> Gauge {
+pub fn Gauge.new(setup: Setup, opening_mm: F64, mode: sea.TideMode) -> Gauge {
   var shortest_swell = longest_swell_seconds
-  for swell in site.sea.swell { shortest_swell = min(shortest_swell, swell.period_s) }
+  for swell in setup.sea.swell { shortest_swell = min(shortest_swell, swell.period_s) }
   step_seconds = shortest_swell / steps_per_swell
 
   still_level = match mode {
-    :running => site.sea.tide_at(-settling_seconds)
-    :held_high => site.sea.highest_tide()
+    :running => setup.sea.tide_at(-settling_seconds)
+    :held_high => setup.sea.highest_tide()
   }
 
-  inlet = site.well.inlet_height_m
+  inlet = setup.well.inlet_height_m
   inside = if still_level > inlet { still_level } else { inlet }
   start = Levels { inside, surface: still_level }
   var gauge = Gauge {
-    well: site.well,
-    sea: Sea(site.sea, mouth(site), mode, -settling_seconds, step_seconds),
+    well: setup.well,
+    sea: Sea(setup.sea, mouth(setup), mode, -settling_seconds, step_seconds),
     step_seconds,
     before: start,
     now: start,
@@ -73,8 +73,8 @@ pub fn Gauge.set_opening(edit self, opening_mm: F64) {
 }
 
 // Puts the well, at the level that it has, in the same sea at another time.
-pub fn Gauge.set_sea(edit self, site: Site, mode: sea.TideMode) {
-  @sea = Sea(site.sea, mouth(site), mode, @time(), @step_seconds)
+pub fn Gauge.set_sea(edit self, setup: Setup, mode: sea.TideMode) {
+  @sea = Sea(setup.sea, mouth(setup), mode, @time(), @step_seconds)
 }
 
 pub fn Gauge.set_pulse(edit self, pulse: Pulse) { @pulse = pulse }

@@ -10,10 +10,10 @@ test "a wide inlet follows the tide" {
 }
 
 test "a logged value is the mean of the first samples of its interval, and of no others" {
-  site = with_swell(lagoon(), 0.6, 11.0)
+  setup = with_swell(lagoon(), 0.6, 11.0)
   count = each(1, 7, 10)
   settings = Logger { sample_every_s: 2, samples_per_value: count, log_every_s: 20 }
-  var logged = Gauge(site, 80.0, :running), sampled = Gauge(site, 80.0, :running)
+  var logged = Gauge(setup, 80.0, :running), sampled = Gauge(setup, 80.0, :running)
   for index in 0..20 {
     var levels = List<F64>()
     for at in 0..10 {
@@ -37,21 +37,21 @@ test "samples are invalid just while the tide is below the inlet" {
 }
 
 test "a swell's trough uncovers an inlet that the tide doesn't" {
-  site = with_inlet_at(with_swell(lagoon(), 1.0, 12.0), 3.2)
-  var gauge = Gauge(site, 30.0, :held_high)
+  setup = with_inlet_at(with_swell(lagoon(), 1.0, 12.0), 3.2)
+  var gauge = Gauge(setup, 30.0, :held_high)
   for second in 0..36 {
     expect (gauge.sample(F64(second)) is :invalid) == (5 <= second % 12 <= 7)
   }
 
-  expect gauge.log_value(site.logger, 1) == :invalid
+  expect gauge.log_value(setup.logger, 1) == :invalid
 }
 
 // This model takes tiny explicit steps, straight from the law of flow through an orifice.
 test "the level in a swell matches a plain model" {
   inlet_mm = each(15.0, 40.0, 100.0)
-  site = with_inlet_at(with_swell(lagoon(), 0.6, 10.0), 3.0)
+  setup = with_inlet_at(with_swell(lagoon(), 0.6, 10.0), 3.0)
   var gauge = Gauge(
-    Site { ..site, well: site.Well { ..site.well, drawdown_coefficient: 0.0 } },
+    Setup { ..setup, well: site.Well { ..setup.well, drawdown_coefficient: 0.0 } },
     inlet_mm,
     :held_high,
   )

@@ -1,9 +1,9 @@
-// The sites that the tests share.
+// The sites and setups that the tests share.
 import random
 import ./logger
 import ./sea
 import ./season { Season }
-import ./site { Site }
+import ./site { Setup, Site }
 
 const wharf_bytes: [u8] = embed "../examples/wharf.json"
 
@@ -13,41 +13,51 @@ pub fn wharf() -> Site {
   site.parse(wharf_text()) catch e { panic("{e.message}") }
 }
 
+// Returns a site with this setup, and the wharf's inlets, rates of clogging and limits.
+pub fn site_of(setup: Setup) -> Site {
+  Setup { well, sea, logger, surge, trial_hours } = setup
+  Site { ..wharf(), well, sea, logger, surge, trial_hours }
+}
+
 // The wharf with one 12-hour tide of 0.5 m, which is high at time 0, and no swell or current.
-pub fn lagoon() -> Site {
+pub fn lagoon() -> Setup {
   tides: List<sea.Tide> = [sea.Tide { amplitude_m: 0.5, period_h: 12.0 }]
-  Site { ..wharf(), sea: sea.Conditions { mean_depth_m: 3.0, tides }, trial_hours: 13 }
+  Setup {
+    ..wharf().in_own_swell(),
+    sea: sea.Conditions { mean_depth_m: 3.0, tides },
+    trial_hours: 13,
+  }
 }
 
-pub fn with_inlet_at(take site: Site, height_m: F64) -> Site {
-  site.well.inlet_height_m = height_m
-  site
+pub fn with_inlet_at(take setup: Setup, height_m: F64) -> Setup {
+  setup.well.inlet_height_m = height_m
+  setup
 }
 
-pub fn with_swell(take site: Site, height_m: F64, period_s: F64) -> Site {
-  site.sea.swell = [sea.Swell { height_m, period_s }]
-  site
+pub fn with_swell(take setup: Setup, height_m: F64, period_s: F64) -> Setup {
+  setup.sea.swell = [sea.Swell { height_m, period_s }]
+  setup
 }
 
 // The wharf with its inlet at 1 m, and these swells, each as a height, a period and a phase.
-pub fn wharf_in(swells: [(F64, F64, F64)]) -> Site {
-  var site = with_inlet_at(wharf(), 1.0)
-  site.sea.swell =
+pub fn wharf_in(swells: [(F64, F64, F64)]) -> Setup {
+  var setup = with_inlet_at(wharf().in_own_swell(), 1.0)
+  setup.sea.swell =
     swells.map(((height_m, period_s, phase_deg)) => sea.Swell { height_m, period_s, phase_deg })
-  site
+  setup
 }
 
-// Gives the site a surge of 0.3 m for three minutes, and a logger that averages every minute.
-pub fn with_brief_surge(take site: Site) -> Site {
-  site.logger = logger.Logger { sample_every_s: 1, samples_per_value: 60, log_every_s: 60 }
-  site.surge = site.Surge { height_m: 0.3, duration_s: 180 }
-  site
+// Gives the setup a surge of 0.3 m for three minutes, and a logger that averages every minute.
+pub fn with_brief_surge(take setup: Setup) -> Setup {
+  setup.logger = logger.Logger { sample_every_s: 1, samples_per_value: 60, log_every_s: 60 }
+  setup.surge = site.Surge { height_m: 0.3, duration_s: 180 }
+  setup
 }
 
 // Returns the lagoon in two or three swells, of which the last nearly keeps time with the others.
 // It slips by a whole wave in anything from ten minutes to a year, so in the long run it has every
 // phase. Each run of eight seeds has every kind of sea.
-pub fn slipping_sea(seed: Size) -> Site {
+pub fn slipping_sea(seed: Size) -> Setup {
   // Each kind has the other periods, and the frequency that would keep time with them.
   kinds: List<(List<F64>, F64)> = [
     ([15.9], 1.0 / 15.9),
@@ -61,22 +71,22 @@ pub fn slipping_sea(seed: Size) -> Site {
   ]
 
   (others, in_time) = kinds[seed % kinds.size]
-  var rng = random.new(seed), site = with_inlet_at(lagoon(), 1.0)
+  var rng = random.new(seed), setup = with_inlet_at(lagoon(), 1.0)
   slip_seconds = 600.0 * 50_000.0.pow(rng.float().powi(2))
-  site.sea.swell = (others + [1.0 / (in_time + 1.0 / slip_seconds)]).map(period_s => sea.Swell {
+  setup.sea.swell = (others + [1.0 / (in_time + 1.0 / slip_seconds)]).map(period_s => sea.Swell {
     height_m: 0.3 + 0.45 * rng.float(),
     period_s,
     phase_deg: 360.0 * rng.float(),
   })
 
-  site
+  setup
 }
 
-// Returns the site with its last swell at each of many phases, evenly spaced.
-pub fn at_every_phase(site: Site) -> List<Site> {
+// Returns the setup with its last swell at each of many phases, evenly spaced.
+pub fn at_every_phase(setup: Setup) -> List<Setup> {
   List.filled_by(23, at => {
-    var turned = copy site
-    turned.sea.swell[site.sea.swell.size - 1].phase_deg = 360.0 * F64(at) / 23.0
+    var turned = copy setup
+    turned.sea.swell[setup.sea.swell.size - 1].phase_deg = 360.0 * F64(at) / 23.0
     turned
   })
 }

@@ -7,7 +7,7 @@ import ./advice
 import ./plan
 import ./record
 import ./report
-import ./site { Site }
+import ./site { Setup, Site }
 
 // Simulates a tide gauge's stilling well, as a JSON site file describes it.
 data Options { command: Command }
@@ -78,24 +78,24 @@ fn print_comparison(site: Site) -> u8 {
   if found.pick is none { no_advice } else { 0 }
 }
 
-// Returns the site and the rate of clogging that `--season` and `--clogging` ask for.
-fn apply_options(site: Site, season_name: Text?, rate_name: Text?) -> (Site, site.Clogging) {
-  name = season_name else return (site, site.clogging_named(rate_name))
+// Returns the swell and the rate of clogging that `--season` and `--clogging` ask for.
+fn apply_options(site: Site, season_name: Text?, rate_name: Text?) -> (Setup, site.Clogging) {
+  name = season_name else return (site.in_own_swell(), site.clogging_named(rate_name))
   season = site.season_named(name)
   (site.in_season(season), site.clogging_named(rate_name else season.clogging))
 }
 
 fn print_distortions(site: Site, options: ExplainOptions) {
   site.well.check_inlet(options.inlet)
-  (chosen, clogging) = apply_options(site, options.season, options.clogging)
-  io.write_stdout(report.distortions(chosen, options.inlet, clogging, options.ages))
+  (setup, clogging) = apply_options(site, options.season, options.clogging)
+  io.write_stdout(report.distortions(setup, options.inlet, clogging, options.ages))
 }
 
 fn print_record(site: Site, options: RecordOptions) {
   site.well.check_inlet(options.inlet)
-  (chosen, clogging) = apply_options(site, options.season, options.clogging)
+  (setup, clogging) = apply_options(site, options.season, options.clogging)
   request = record.Request { inlet: options.inlet, clogging, age: options.age, days: options.days }
-  io.with_stdout(add => record.write(chosen, request, add))
+  io.with_stdout(add => record.write(setup, request, add))
 }
 
 fn print_plan(site: Site, options: PlanOptions) -> u8 {
@@ -116,14 +116,10 @@ fn print_plan(site: Site, options: PlanOptions) -> u8 {
 fn run(command: Command) -> u8 {
   // A site with a mistake is never simulated.
   claim before advice.advise(given) { given.fits_together() }
-  claim before report.distortions(given, inlet, _, _) {
-    given.fits_together() and inlet <= given.well.diameter_mm
-  }
-
-  claim before record.write(given, request, _) {
-    given.fits_together() and request.inlet <= given.well.diameter_mm
-  }
-
+  claim before print_distortions(given, _) { given.fits_together() }
+  claim before print_record(given, _) { given.fits_together() }
+  claim before report.distortions(setup, inlet, _, _) { setup.fits_with(inlet) }
+  claim before record.write(setup, request, _) { setup.fits_with(request.inlet) }
   claim before plan.make(given, request) {
     given.fits_together() and request.inlet <= given.well.diameter_mm
   }

@@ -3,7 +3,6 @@
 import json
 import server/scenarios { CommandResult, run_command, write_file }
 import ./commands/sites { harbour, quick_wharf, reef, site_files }
-import ./helpers { with_swell }
 import ./sea { Swell }
 
 pub fn with_tool(scene: fn()) {
@@ -128,7 +127,8 @@ test "a season is the same as its swell and rate, and none is the site's own" wi
     )
 
     result = run_command("{command} harbour.json --inlet 25 --age 60{options}")
-    all_year = with_swell(Site { ..harbour(), seasons: none }, height_m, period_s)
+    var all_year = Site { ..harbour(), seasons: none }
+    all_year.sea.swell = [Swell { height_m, period_s }]
     expect result.exit_code == 0
     expect result == run_on(all_year, "{command} site.json --inlet 25 --age 60 --clogging {rate}")
   })

@@ -100,8 +100,9 @@ spec fn Trial.has_outcome(self, site: Site, fault: Fault?) -> Bool {
   opaque
   seasonal = site.in_season(site.season_at(@season))
   opening = millimetres(@opening)
-  (fault is none) == (shows_surge(seasonal, opening) and keeps_up(seasonal, opening))
-    and (fault == :hides_surge) == not shows_surge(seasonal, opening)
+  (fault is none)
+      == (shows_surge(seasonal, site.limits, opening) and keeps_up(seasonal, site.limits, opening))
+    and (fault == :hides_surge) == not shows_surge(seasonal, site.limits, opening)
 }
 
 fn Trial.fault(self, site: Site) -> Fault? {

@@ -1,4 +1,4 @@
-import ./helpers { lagoon, season_from, with_inlet_at }
+import ./helpers { lagoon, season_from, site_of }
 import ./logger { Logger }
 import ./sea { Swell }
 import ./site { Clogging }
@@ -19,7 +19,7 @@ fn request(
 // A calm site that's quick to simulate. Its rates take 0, 0.1 and 0.2 mm a day off the opening.
 fn quiet() -> Site {
   Site {
-    ..lagoon(),
+    ..site_of(lagoon()),
     clogging: [
       Clogging { name: "none", mm_per_month: 0.0 },
       Clogging { name: "fast", mm_per_month: 3.0 },
@@ -155,7 +155,9 @@ test "a plan goes on if a cleaning is moved back into the year" {
 }
 
 test "an inlet that's too dry gets no plan" {
-  expect make(with_inlet_at(quiet(), 2.75), request(1, "2027-06-01")) == :too_dry(33)
+  var site = quiet()
+  site.well.inlet_height_m = 2.75
+  expect make(site, request(1, "2027-06-01")) == :too_dry(33)
 }
 
 // Walks the calendar a date at a time, and returns each cleaning's date, with the first unsound
@@ -166,15 +168,15 @@ fn plain_plan(site: Site, asked: Request) -> List<Text> {
     var today = cleaned, tenths = asked.inlet.units / 10, sound = List<time.Date>(), why = "longest"
     while sound.size <= site.limits.max_cleaning_days + asked.spare_days {
       is_stormy = today.month < 3 or today.month == 12 and today.day >= 15
-      var sea = Site { ..site, seasons: none }
-      sea.sea.swell = if is_stormy { storm } else { [] }
+      var setup = site.in_own_swell()
+      setup.sea.swell = if is_stormy { storm } else { [] }
       opening = F64(tenths) / 10.0
-      if surge.percent_shown(sea, opening) < site.limits.min_surge_percent {
+      if surge.percent_shown(setup, opening) < site.limits.min_surge_percent {
         why = "hides_surge {today}"
         break
       }
 
-      if not (trials.lag_seconds(sea, opening) is some(lag)
+      if not (trials.lag_seconds(setup, opening) is some(lag)
           and lag.abs() <= site.limits.max_lag_s) {
         why = "lags {today}"
         break

@@ -2,7 +2,7 @@
 import ./gauge { Gauge }
 import ./logger
 import ./rounding { fixed }
-import ./site { Site }
+import ./site { Setup }
 import ./well
 
 const seconds_per_day = 86_400
@@ -21,14 +21,14 @@ fn row(time: F64, opening_mm: F64, tide: F64, value: logger.Reading) -> Text {
   "{fixed(time, 3).without_trailing_zeros()},{fixed(opening_mm, 2)},{fixed(tide, 4)},{logged}\n"
 }
 
-pub fn write<E>(site: Site, request: Request, add: fn([u8]) fails E) {
+pub fn write<E>(setup: Setup, request: Request, add: fn([u8]) fails E) {
   add("time_s,opening_mm,tide_m,logged_m,error_mm,status\n")
-  var gauge = Gauge(site, request.opening_mm(0.0), :running)
-  for index in 0..site.logger.values_in(request.days * seconds_per_day) {
-    time = site.logger.value_time(index)
+  var gauge = Gauge(setup, request.opening_mm(0.0), :running)
+  for index in 0..setup.logger.values_in(request.days * seconds_per_day) {
+    time = setup.logger.value_time(index)
     opening_mm = request.opening_mm(time)
     gauge.set_opening(opening_mm)
-    add(row(time, opening_mm, site.sea.tide_at(time), gauge.log_value(site.logger, index)))
+    add(row(time, opening_mm, setup.sea.tide_at(time), gauge.log_value(setup.logger, index)))
   }
 }
 

@@ -7,11 +7,12 @@ import ./fit
 import ./plan { Plan }
 import ./rounding { fixed }
 import ./sea
-import ./site { Clogging, Days, Diameter, Site, millimetres, size_text }
+import ./site { Clogging, Days, Diameter, Setup, Site, millimetres, size_text }
+import ./surge
 import ./trials
 import ./worst
 
-// The results of all the trials of one opening. Only the errors leave out the seasons.
+// The results of all the trials of one opening.
 type Figures {
   ripple: trials.Millimetres?,
   lag_seconds: Int?,
@@ -19,12 +20,22 @@ type Figures {
   errors: fit.Errors,
 }
 
-fn Figures.new(site: Site, opening_mm: F64) -> Figures {
+fn Figures.in_one_swell(setup: Setup, opening_mm: F64) -> Figures {
+  Figures {
+    ripple: trials.ripple(setup, opening_mm),
+    lag_seconds: trials.lag_seconds(setup, opening_mm),
+    surge_percent: surge.percent_shown(setup, opening_mm),
+    errors: trials.log_errors(setup, opening_mm),
+  }
+}
+
+// Only the errors leave out the seasons.
+fn Figures.at_worst(site: Site, opening_mm: F64) -> Figures {
   Figures {
     ripple: worst.ripple(site, opening_mm),
     lag_seconds: worst.lag_seconds(site, opening_mm),
     surge_percent: worst.percent_shown(site, opening_mm),
-    errors: trials.log_errors(site, opening_mm),
+    errors: trials.log_errors(site.in_own_swell(), opening_mm),
   }
 }
 
@@ -132,7 +143,10 @@ fn too_dry(site: Site, percent: Int) -> Text {
 pub fn comparison(site: Site, found: Advice) -> Text {
   if not site.limits.allows_dry(found.dry_percent) { return too_dry(site, found.dry_percent) }
 
-  figures = parallel.map(found.candidates, candidate => Figures(site, millimetres(candidate.inlet)))
+  figures = parallel.map(
+    found.candidates,
+    candidate => Figures.at_worst(site, millimetres(candidate.inlet)),
+  )
   var rows: List<List<Text>> = [["inlet"] + figure_titles + ["good for", "verdict"]]
   for at, candidate in found.candidates {
     rows.push(
@@ -163,26 +177,25 @@ pub fn comparison(site: Site, found: Advice) -> Text {
 }
 
 // One row of `distortions`.
-type Stage { name: Text, site: Site, opening_mm: F64 }
+type Stage { name: Text, setup: Setup, opening_mm: F64 }
 
 // Shows what spoils one inlet's record, by adding the causes one at a time.
-pub fn distortions(site: Site, inlet: Diameter, clogging: Clogging, ages: [Days]) -> Text {
-  no_swell = site.with_only_swell([])
-  own_swell = site.without_seasons()
-  tide_alone = Site { ..no_swell, sea: sea.Conditions { ..no_swell.sea, current: sea.Current {} } }
+pub fn distortions(setup: Setup, inlet: Diameter, clogging: Clogging, ages: [Days]) -> Text {
+  no_swell = setup.with_swell([])
+  tide_alone = Setup { ..no_swell, sea: sea.Conditions { ..no_swell.sea, current: sea.Current {} } }
   clean = millimetres(inlet)
   var stages: List<Stage> = [
-    Stage { name: "tide alone", site: tide_alone, opening_mm: clean },
-    Stage { name: "+ current", site: no_swell, opening_mm: clean },
-    Stage { name: "+ swell", site: own_swell, opening_mm: clean },
+    Stage { name: "tide alone", setup: tide_alone, opening_mm: clean },
+    Stage { name: "+ current", setup: no_swell, opening_mm: clean },
+    Stage { name: "+ swell", setup, opening_mm: clean },
   ]
 
   for age in ages {
     opening_mm = advice.opening_mm(inlet, clogging, age)
-    stages.push(Stage { name: "+ growth, day {age}", site: own_swell, opening_mm })
+    stages.push(Stage { name: "+ growth, day {age}", setup, opening_mm })
   }
 
-  figures = parallel.map(stages, stage => Figures(stage.site, stage.opening_mm))
+  figures = parallel.map(stages, stage => Figures.in_one_swell(stage.setup, stage.opening_mm))
   var rows: List<List<Text>> = [["", "opening"] + figure_titles]
   for at, stage in stages {
     rows.push([stage.name, "{fixed(stage.opening_mm, 1)} mm"] + figures[at].cells())

@@ -60,6 +60,16 @@ pub data Site {
 
 Site is Json { null_is_none = false }
 
+// A site's gauge in just one swell, which is its own or a season's. Every simulation takes one of
+// these, and a function that takes a whole Site has its seasons to think of.
+pub data Setup {
+  well: Well,
+  sea: sea.Conditions,
+  logger: Logger,
+  surge: Surge,
+  trial_hours: TrialHours,
+}
+
 pub data Mistake { message: Text }
 
 pub fn millimetres(diameter: Diameter) -> F64 { F64(diameter.units) / 100.0 }
@@ -145,24 +155,24 @@ pub fn Site.season_on(self, date: time.Date) -> Season {
   @season_at(season.find_running(@listed_seasons(), date))
 }
 
-// Returns the site as it would be with this swell all year round.
-pub fn Site.with_only_swell(self, swell: [sea.Swell]) -> Site {
-  Site { ..self, sea: sea.Conditions { ..@sea, swell }, seasons: none }
+pub fn Site.in_own_swell(self) -> Setup {
+  Setup { well: @well, sea: @sea, logger: @logger, surge: @surge, trial_hours: @trial_hours }
 }
 
-pub fn Site.without_seasons(self) -> Site { @with_only_swell(@sea.swell) }
-
-// Returns the site with the same tide, and its own swell as it is this many seconds later.
-pub fn Site.with_swell_later(self, seconds: F64) -> Site {
-  @with_only_swell(@sea.swell.map(swell => swell.seconds_later(seconds)))
+pub fn Site.in_season(self, season: Season) -> Setup {
+  @in_own_swell().with_swell(season.swell else @sea.swell)
 }
 
-// Returns the site as it would be with this season's swell all year round.
-pub fn Site.in_season(self, season: Season) -> Site {
-  @with_only_swell(season.swell else @sea.swell)
+pub fn Setup.with_swell(self, swell: [sea.Swell]) -> Setup {
+  Setup { ..self, sea: sea.Conditions { ..@sea, swell } }
 }
 
-fn Site.highest_water(self) -> F64 { to_micrometre(@sea.highest_crest() + @surge.metres()) }
+// Keeps the tide as it is, and moves the swell on by this many seconds.
+pub fn Setup.with_swell_later(self, seconds: F64) -> Setup {
+  @with_swell(@sea.swell.map(swell => swell.seconds_later(seconds)))
+}
+
+fn Setup.highest_water(self) -> F64 { to_micrometre(@sea.highest_crest() + @surge.metres()) }
 
 // Whether the fields make a gauge that can be simulated, and leave something to advise on.
 pub spec fn Site.fits_together(self) -> Bool {
@@ -172,14 +182,22 @@ pub spec fn Site.fits_together(self) -> Bool {
     and Set.of(@clogging.map(rate => rate.name)).size == @clogging.size
     and (every inlet in @inlets_mm { inlet <= @well.diameter_mm })
     and @well.inlet_height_m < @well.top_m
-    and @has_room_for_sea()
+    and @in_own_swell().has_room_for_sea()
     and (if @seasons is some(seasons) { @fits_seasons(seasons) })
 }
 
-spec fn Site.has_room_for_sea(self) -> Bool {
+spec fn Setup.has_room_for_sea(self) -> Bool {
   not (@highest_water() > @well.top_m)
     and not is_over(@sea.tides.sum(tide => tide.amplitude_m), @sea.mean_depth_m)
     and not is_over(@sea.swell.sum(swell => swell.height_m), 0.78 * @sea.mean_depth_m)
+}
+
+// Whether this inlet can be simulated in the setup.
+pub spec fn Setup.fits_with(self, inlet: Diameter) -> Bool {
+  not @sea.tides.is_empty()
+    and inlet <= @well.diameter_mm
+    and @well.inlet_height_m < @well.top_m
+    and @has_room_for_sea()
 }
 
 spec fn Site.fits_seasons(self, seasons: [Season]) -> Bool {
@@ -225,11 +243,11 @@ fn Site.check(self) {
     fail Mistake { message: "well.inlet_height_m must be below well.top_m" }
   }
 
-  @check_sea()
+  @in_own_swell().check_sea()
   if @seasons is some(seasons) { @check_seasons(seasons) }
 }
 
-fn Site.check_sea(self) {
+fn Setup.check_sea(self) {
   claim succeeds == @has_room_for_sea()
 
   // The model has no water coming in over the top.

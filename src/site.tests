@@ -249,7 +249,7 @@ test "a season has its own swell, or else the site's" {
   some([cyclones, trades]) = site.seasons else panic("there are two seasons")
   expect cyclones.starts == season.Start { month: 11, day: 1 }
   expect site.in_season(cyclones).sea == sea.Conditions { ..wharf().sea, swell }
-  expect site.in_season(trades) == wharf()
+  expect site.in_season(trades) == wharf().in_own_swell()
 }
 
 test "seasons that don't fit together are refused" {

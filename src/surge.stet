@@ -11,7 +11,7 @@
 // The search only chooses where to look. The figure comes from the starts alone.
 import ./gauge { Gauge }
 import ./logger { Logger, Reading }
-import ./site { Site }
+import ./site { Setup }
 import ./timing { Patterns }
 
 // There's no search if the patterns are weaker than this, as they change the surge by a point at
@@ -35,52 +35,52 @@ const most_seconds_of_starts = 86_400.0
 const golden_fraction = 0.618_033_988_7
 
 // Returns about how long the wells run from one start.
-fn run_seconds(site: Site) -> F64 {
-  F64(site.surge.duration_s) + site.logger.sample_time(1, 2 * site.logger.samples_per_value)
+fn run_seconds(setup: Setup) -> F64 {
+  F64(setup.surge.duration_s) + setup.logger.sample_time(1, 2 * setup.logger.samples_per_value)
 }
 
 // A settled gauge, and the time that it has reached.
 type Start { gauge: Gauge, time: F64 }
 
 // Returns how many seconds on the swell hides the most of the surge, as far as a search can tell.
-fn worst_swell_time(site: Site, opening_mm: F64) -> F64 {
-  duration = F64(site.surge.duration_s)
-  patterns = Patterns(site.sea.swell, duration)
+fn worst_swell_time(setup: Setup, opening_mm: F64) -> F64 {
+  duration = F64(setup.surge.duration_s)
+  patterns = Patterns(setup.sea.swell, duration)
   if patterns.strength() < least_searched_strength { return 0.0 }
-  wanted = patterns.strength() * search_seconds / run_seconds(site)
+  wanted = patterns.strength() * search_seconds / run_seconds(setup)
 
   // A well that shows most of a surge settles again within a few of its durations. A slower one may
   // lead the search a little astray, but its figure is a real one, since the trial starts afresh.
-  var settled = Gauge(site, opening_mm, :held_high)
+  var settled = Gauge(setup, opening_mm, :held_high)
   _ = settled.sample(0.0)
   lead = min(4.0 * duration, gauge.settling_seconds)
   patterns.worst_time(wanted.to_int_clamped(fewest_tries, most_tries), later => {
     var gauge = copy settled
-    gauge.set_sea(site.with_swell_later(later - lead), :held_high)
+    gauge.set_sea(setup.with_swell_later(later - lead), :held_high)
     _ = gauge.sample(lead)
-    run_twins(site, Start { gauge, time: lead }).least_rise(site)
+    run_twins(setup, Start { gauge, time: lead }).least_rise(setup)
   })
 }
 
 // Returns times that are spread over the swell's longest wave, in order.
-fn times_in_wave(site: Site) -> List<F64> {
+fn times_in_wave(setup: Setup) -> List<F64> {
   claim not result.is_empty()
 
   var span = 0.0
-  for swell in site.sea.swell { span = max(span, swell.period_s) }
-  duration = F64(site.surge.duration_s)
-  wanted = min(starts_per_duration * span / duration, most_seconds_of_starts / run_seconds(site))
+  for swell in setup.sea.swell { span = max(span, swell.period_s) }
+  duration = F64(setup.surge.duration_s)
+  wanted = min(starts_per_duration * span / duration, most_seconds_of_starts / run_seconds(setup))
   count = max(wanted.ceil().to_int() else panic("a surge has a duration"), 1)
   List.filled_by(count, at => span * (F64(at) + F64(at) * golden_fraction % 1.0) / F64(count))
 }
 
 // One gauge runs through all the starts, so that it only has to settle once.
-fn starts(site: Site, opening_mm: F64) -> List<Start> {
-  claim result.size == times_in_wave(site).size
+fn starts(setup: Setup, opening_mm: F64) -> List<Start> {
+  claim result.size == times_in_wave(setup).size
 
-  at_worst = site.with_swell_later(worst_swell_time(site, opening_mm))
+  at_worst = setup.with_swell_later(worst_swell_time(setup, opening_mm))
   var gauge = Gauge(at_worst, opening_mm, :held_high), found = List<Start>()
-  for time in times_in_wave(site) {
+  for time in times_in_wave(setup) {
     _ = gauge.sample(time)
     found.push(Start { gauge, time })
   }
@@ -111,18 +111,18 @@ fn possible_values(take start: Start, logger: Logger, sample_count: Int) -> List
 // The possible values of the well without the surge and of the one with it, for each phase.
 type Twins { plain: List<List<Reading>>, surged: List<List<Reading>> }
 
-fn run_twins(site: Site, start: Start) -> Twins {
-  claim is_phase_count(site.logger, result.plain.size) and result.surged.size == result.plain.size
+fn run_twins(setup: Setup, start: Start) -> Twins {
+  claim is_phase_count(setup.logger, result.plain.size) and result.surged.size == result.plain.size
 
-  logger = site.logger
+  logger = setup.logger
   from = logger.sample_time(0, logger.samples_per_value) + 1.0
-  until = from + F64(site.surge.duration_s)
+  until = from + F64(setup.surge.duration_s)
 
   var twin = start
   twin.gauge.set_pulse(gauge.Pulse {
     from: start.time + from,
     until: start.time + until,
-    height_m: site.surge.metres(),
+    height_m: setup.surge.metres(),
   })
 
   // After the surge the well only falls, so one more interval and window cover every log's peak.
@@ -178,9 +178,9 @@ fn least_rise(plain: [Reading], surged: [Reading], stride: Int) -> Int {
 
 // Whether the log shows this percentage of the surge however the logger is timed: at whatever phase
 // its samples fall, and whichever of them opens its first window.
-spec fn every_log_shows(site: Site, twins: Twins, percent: Int) -> Bool {
-  stride = site.logger.samples_per_interval()
-  height_micrometres = site.surge.height_m.units * 1000
+spec fn every_log_shows(setup: Setup, twins: Twins, percent: Int) -> Bool {
+  stride = setup.logger.samples_per_interval()
+  height_micrometres = setup.surge.height_m.units * 1000
   twins.plain.size == twins.surged.size and every phase in 0..twins.plain.size {
     every first in 0..stride {
       100 * highest_rise(twins.plain[phase], twins.surged[phase], first, stride)
@@ -190,31 +190,31 @@ spec fn every_log_shows(site: Site, twins: Twins, percent: Int) -> Bool {
 }
 
 // Returns the rise in the log that shows the least, at any phase.
-fn Twins.least_rise(self, site: Site) -> Int {
+fn Twins.least_rise(self, setup: Setup) -> Int {
   require @plain.size == @surged.size
 
-  stride = site.logger.samples_per_interval()
+  stride = setup.logger.samples_per_interval()
   rises = List.filled_by(@plain.size, phase => least_rise(@plain[phase], @surged[phase], stride))
   rises.min() else panic("a logger has a phase")
 }
 
-fn Twins.percent_shown(self, site: Site) -> Int {
+fn Twins.percent_shown(self, setup: Setup) -> Int {
   require @plain.size == @surged.size
-  claim every_log_shows(site, self, result)
-  claim not every_log_shows(site, self, result + 1)
+  claim every_log_shows(setup, self, result)
+  claim not every_log_shows(setup, self, result + 1)
 
-  100 * @least_rise(site) / (site.surge.height_m.units * 1000)
+  100 * @least_rise(setup) / (setup.surge.height_m.units * 1000)
 }
 
 // Returns the percentage of the surge's height that the log shows, rounded down. A surge waits for
 // neither the swell nor the logger, so this is for the worst start and the logger's worst timing.
-pub fn percent_shown(site: Site, opening_mm: F64) -> Int {
-  spec tried = starts(site, opening_mm)
-  claim every start in tried { every_log_shows(site, run_twins(site, start), result) }
+pub fn percent_shown(setup: Setup, opening_mm: F64) -> Int {
+  spec tried = starts(setup, opening_mm)
+  claim every start in tried { every_log_shows(setup, run_twins(setup, start), result) }
   claim any start in tried {
-    not every_log_shows(site, run_twins(site, start), result + 1)
+    not every_log_shows(setup, run_twins(setup, start), result + 1)
   }
 
-  percents = starts(site, opening_mm).map(start => run_twins(site, start).percent_shown(site))
+  percents = starts(setup, opening_mm).map(start => run_twins(setup, start).percent_shown(setup))
   percents.min() else panic("a trial has a start")
 }

@@ -7,8 +7,8 @@ import ./sea
 
 const every_second = Logger { sample_every_s: 1, samples_per_value: 1, log_every_s: 1 }
 
-fn calm(logger: Logger, duration_s: Int) -> Site {
-  Site { ..lagoon(), logger, surge: site.Surge { height_m: 0.5, duration_s } }
+fn calm(logger: Logger, duration_s: Int) -> Setup {
+  Setup { ..lagoon(), logger, surge: site.Surge { height_m: 0.5, duration_s } }
 }
 
 fn percent_filled(opening_mm: F64, seconds: F64) -> F64 {
@@ -26,8 +26,8 @@ test "in calm water, the well fills along Torricelli's parabola" {
 }
 
 test "a shut inlet shows none of the surge, and so does a dry one" {
-  expect percent_shown(wharf(), 0.0) == 0
-  expect percent_shown(with_inlet_at(wharf(), 4.1), 60.0) == 0
+  expect percent_shown(wharf().in_own_swell(), 0.0) == 0
+  expect percent_shown(with_inlet_at(wharf().in_own_swell(), 4.1), 60.0) == 0
 }
 
 test "a surge that can come and go between two windows is hidden, whatever the inlet" {
@@ -45,16 +45,16 @@ test "a surge that's split between two windows is averaged down in both" {
 }
 
 test "a swell hides more of the surge, and isn't itself taken for one" {
-  site = calm(every_second, 600)
-  expect percent_shown(with_swell(site, 2.0, 12.0), 8.0) < percent_shown(site, 8.0) - 20
-  expect percent_shown(with_swell(site, 2.0, 12.0), 200.0) == 100
+  setup = calm(every_second, 600)
+  expect percent_shown(with_swell(setup, 2.0, 12.0), 8.0) < percent_shown(setup, 8.0) - 20
+  expect percent_shown(with_swell(setup, 2.0, 12.0), 200.0) == 100
 }
 
 test "a narrower opening never shows more" {
-  site = wharf()
+  setup = wharf().in_own_swell()
   var shown = 0
   for half_mm in 0..60 {
-    wider = percent_shown(site, F64(half_mm) / 2.0)
+    wider = percent_shown(setup, F64(half_mm) / 2.0)
     expect shown <= wider <= 100
     shown = wider
   }
@@ -71,25 +71,25 @@ test "a value that's invalid in either well is no part of the rise" {
 
 test "a surge that covers an inlet in the troughs isn't measured from the invalid values" {
   // Every window of the plain well has a dry sample, and the surge's windows have none.
-  expect percent_shown(with_inlet_at(wharf(), 3.6), each(10.0, 300.0)) == 0
+  expect percent_shown(with_inlet_at(wharf().in_own_swell(), 3.6), each(10.0, 300.0)) == 0
 }
 
 const every_five_minutes = Logger { sample_every_s: 300, samples_per_value: 1, log_every_s: 300 }
 
 test "the surge comes at the worst moment between two samples" {
   expect percent_shown(calm(every_five_minutes, 295), 300.0) == 0
-  expect percent_shown(Site { ..wharf(), logger: every_five_minutes }, 10.0) == 81
+  expect percent_shown(Setup { ..wharf().in_own_swell(), logger: every_five_minutes }, 10.0) == 81
 }
 
 // Returns the highest rise in the real log of a surge that starts at this time, in metres.
-fn logged_rise(site: Site, opening_mm: F64, from: F64) -> F64 {
-  until = from + F64(site.surge.duration_s)
-  var plain = Gauge(site, opening_mm, :held_high), surged = Gauge(site, opening_mm, :held_high)
-  surged.set_pulse(gauge.Pulse { from, until, height_m: site.surge.metres() })
+fn logged_rise(setup: Setup, opening_mm: F64, from: F64) -> F64 {
+  until = from + F64(setup.surge.duration_s)
+  var plain = Gauge(setup, opening_mm, :held_high), surged = Gauge(setup, opening_mm, :held_high)
+  surged.set_pulse(gauge.Pulse { from, until, height_m: setup.surge.metres() })
   var highest = 0.0
-  for index in 0..site.logger.values_in(3000) {
-    low = metres_of(plain.log_value(site.logger, index))
-    highest = max(highest, metres_of(surged.log_value(site.logger, index)) - low)
+  for index in 0..setup.logger.values_in(3000) {
+    low = metres_of(plain.log_value(setup.logger, index))
+    highest = max(highest, metres_of(surged.log_value(setup.logger, index)) - low)
   }
 
   highest
@@ -99,13 +99,13 @@ fn logged_rise(site: Site, opening_mm: F64, from: F64) -> F64 {
 // would, and reads the log that `record` prints.
 test "whenever the surge comes, the log shows what was promised, and at some time no more" {
   bursts = Logger { sample_every_s: 20, samples_per_value: 3, log_every_s: 300 }
-  site = calm(each(every_five_minutes, bursts), 400)
+  setup = calm(each(every_five_minutes, bursts), 400)
   opening_mm = each(7.0, 12.0)
-  rises = List.filled_by(150, at => logged_rise(site, opening_mm, 600.0 + 2.0 * F64(at)))
+  rises = List.filled_by(150, at => logged_rise(setup, opening_mm, 600.0 + 2.0 * F64(at)))
   worst_percent = 100.0 * (rises.min() else panic("there are rises")) / 0.5
 
   // The trial rounds down, and the two sets of times differ by up to a second.
-  shown = F64(percent_shown(site, opening_mm))
+  shown = F64(percent_shown(setup, opening_mm))
   expect shown - 0.3 <= worst_percent < shown + 1.3
 }
 
@@ -116,16 +116,16 @@ data Ticks { seconds: F64, per_sample: Int, per_interval: Int }
 // afresh.
 fn plain_percent_from(
   start: F64,
-  site: Site,
+  setup: Setup,
   opening_mm: F64,
   ticks: Ticks,
   intervals_after: Int,
 ) -> Int {
-  width = site.logger.samples_per_value
+  width = setup.logger.samples_per_value
   from = start + (F64(width * ticks.per_sample) * ticks.seconds + 1.0)
-  until = from + F64(site.surge.duration_s)
-  var plain = Gauge(site, opening_mm, :held_high), surged = Gauge(site, opening_mm, :held_high)
-  surged.set_pulse(gauge.Pulse { from, until, height_m: site.surge.metres() })
+  until = from + F64(setup.surge.duration_s)
+  var plain = Gauge(setup, opening_mm, :held_high), surged = Gauge(setup, opening_mm, :held_high)
+  surged.set_pulse(gauge.Pulse { from, until, height_m: setup.surge.metres() })
   var end = 0
   while start + F64(end) * ticks.seconds < until { end += ticks.per_sample }
   end += ticks.per_sample + intervals_after * ticks.per_interval
@@ -156,9 +156,9 @@ fn plain_percent_from(
   worst / 5000  // A hundredth of the surge is 5000 micrometres.
 }
 
-fn plain_percent(site: Site, opening_mm: F64, ticks: Ticks, intervals_after: Int) -> Int {
-  times_in_wave(site)
-      .map(start => plain_percent_from(start, site, opening_mm, ticks, intervals_after))
+fn plain_percent(setup: Setup, opening_mm: F64, ticks: Ticks, intervals_after: Int) -> Int {
+  times_in_wave(setup)
+      .map(start => plain_percent_from(start, setup, opening_mm, ticks, intervals_after))
       .min()
     else panic("a trial has a start")
 }
@@ -176,13 +176,13 @@ test "the trial agrees with a plain model, whether the inlet is wet, dry or both
   logger = Logger { sample_every_s, samples_per_value, log_every_s }
   swelling = with_swell(calm(logger, each(20, 110)), 0.6, 11.0)
   inlet_height_m = each(1.9, 3.22, 3.5, 3.9)
-  site = with_inlet_at(swelling, inlet_height_m)
+  setup = with_inlet_at(swelling, inlet_height_m)
   for opening_mm in [8.0, 25.0, 300.0] {
-    shown = percent_shown(site, opening_mm)
-    expect shown == plain_percent(site, opening_mm, ticks, 1)
+    shown = percent_shown(setup, opening_mm)
+    expect shown == plain_percent(setup, opening_mm, ticks, 1)
 
     // Looking for longer finds more only where invalid values hid the peak.
-    with_tail = plain_percent(site, opening_mm, ticks, 30)
+    with_tail = plain_percent(setup, opening_mm, ticks, 30)
     expect if inlet_height_m < 3.2 { shown == with_tail } else { shown <= with_tail }
   }
 }
@@ -190,32 +190,32 @@ test "the trial agrees with a plain model, whether the inlet is wet, dry or both
 test "the site's own well and surge set how fast it fills" {
   (diameter_mm, discharge_coefficient, height_m): (site.Diameter, F64, site.SurgeHeight) =
     each((500, 0.6, 0.5), (300, 0.3, 0.5), (300, 0.6, 1.5))
-  var site = calm(every_second, 600)
-  site.well = site.Well { ..site.well, diameter_mm, discharge_coefficient }
-  site.surge.height_m = height_m
+  var setup = calm(every_second, 600)
+  setup.well = site.Well { ..setup.well, diameter_mm, discharge_coefficient }
+  setup.surge.height_m = height_m
 
   // The root of the share that's still to fill falls steadily from 1.
   ratio = 700.0 / F64(diameter_mm.units)
   fall = discharge_coefficient * ratio * ratio * 4.4287 / (F64(height_m.units) / 1000.0).sqrt()
   filled = 100.0 * (1.0 - (1.0 - fall * 600.0 / 2.0).powi(2))
-  expect filled - 1.2 <= F64(percent_shown(site, 7.0)) <= filled
+  expect filled - 1.2 <= F64(percent_shown(setup, 7.0)) <= filled
 }
 
 // Returns the least percentage that the real log shows of any surge in three hours. Each comes by
 // itself, and starts about a fortieth of its duration after the one before.
-fn least_logged_percent(site: Site, opening_mm: F64) -> F64 {
-  logger = site.logger
-  var gauge = Gauge(site, opening_mm, :held_high), next = 0, least = F64.infinity()
-  for at in 0..40 * 3 * 3600 / site.surge.duration_s {
-    from = 1.0 + F64(at * site.surge.duration_s) / 40.618
-    until = from + F64(site.surge.duration_s)
+fn least_logged_percent(setup: Setup, opening_mm: F64) -> F64 {
+  logger = setup.logger
+  var gauge = Gauge(setup, opening_mm, :held_high), next = 0, least = F64.infinity()
+  for at in 0..40 * 3 * 3600 / setup.surge.duration_s {
+    from = 1.0 + F64(at * setup.surge.duration_s) / 40.618
+    until = from + F64(setup.surge.duration_s)
     while logger.sample_time(next + 1, 0) < from {
       _ = gauge.log_value(logger, next)
       next += 1
     }
 
     var plain = copy gauge, surged = copy gauge, index = next, highest = 0.0
-    surged.set_pulse(gauge.Pulse { from, until, height_m: site.surge.metres() })
+    surged.set_pulse(gauge.Pulse { from, until, height_m: setup.surge.metres() })
     while logger.sample_time(index - 1, 0) < until {
       low = metres_of(plain.log_value(logger, index))
       highest = max(highest, metres_of(surged.log_value(logger, index)) - low)
@@ -225,7 +225,7 @@ fn least_logged_percent(site: Site, opening_mm: F64) -> F64 {
     least = min(least, highest)
   }
 
-  100.0 * least / site.surge.metres()
+  100.0 * least / setup.surge.metres()
 }
 
 test "wherever in the swell the surge comes, the log shows about what was promised" {
@@ -234,27 +234,27 @@ test "wherever in the swell the surge comes, the log shows about what was promis
     each([12.0], [300.0], [14.0, 14.5], [13.3, 13.4], [11.0, 170.0], [12.0, 13.0, 14.0])
   (samples_per_value, log_every_s, duration_s, opening_mm): (Int, Seconds, Int, F64) =
     each((1, 1, 15, 50.0), (15, 15, 60, 25.0), (181, 360, 600, 13.0))
-  var site = calm(Logger { sample_every_s: 1, samples_per_value, log_every_s }, duration_s)
-  site.sea.swell = periods.map(period_s => sea.Swell { height_m: 0.6, period_s })
-  site.sea.swell[0].phase_deg = each(0.0, 110.0, 250.0)
+  var setup = calm(Logger { sample_every_s: 1, samples_per_value, log_every_s }, duration_s)
+  setup.sea.swell = periods.map(period_s => sea.Swell { height_m: 0.6, period_s })
+  setup.sea.swell[0].phase_deg = each(0.0, 110.0, 250.0)
 
   // The trial rounds down, and neither it nor this model can try every moment.
-  shown = F64(percent_shown(site, opening_mm))
-  expect shown - 2.0 <= least_logged_percent(site, opening_mm) < shown + 2.0
+  shown = F64(percent_shown(setup, opening_mm))
+  expect shown - 2.0 <= least_logged_percent(setup, opening_mm) < shown + 2.0
 }
 
 test "swells with the same period, or all but the same, can be tried" {
-  var site = with_swell(calm(every_second, 10), 0.6, 12.0)
-  site.sea.swell.push(sea.Swell { height_m: 0.6, period_s: each(12.0, 12.000_000_001) })
-  expect percent_shown(site, 300.0) == 100
+  var setup = with_swell(calm(every_second, 10), 0.6, 12.0)
+  setup.sea.swell.push(sea.Swell { height_m: 0.6, period_s: each(12.0, 12.000_000_001) })
+  expect percent_shown(setup, 300.0) == 100
 }
 
 test "the surge comes at the worst moment of two swells that nearly keep time" {
   // A scan of each whole repeat finds 77.05% and 76.46%.
   (long, short, phase_deg, least) =
     each((15.9, 8.0, 0.0, 77), (15.9, 8.0, 225.0, 77), (15.1, 5.0, 90.0, 76))
-  site = with_brief_surge(wharf_in([(1.0, long, 0.0), (0.6, short, phase_deg)]))
-  expect percent_shown(site, 20.0) == least
+  setup = with_brief_surge(wharf_in([(1.0, long, 0.0), (0.6, short, phase_deg)]))
+  expect percent_shown(setup, 20.0) == least
 }
 
 const every_minute = Logger { sample_every_s: 1, samples_per_value: 60, log_every_s: 60 }
@@ -262,14 +262,14 @@ const every_minute = Logger { sample_every_s: 1, samples_per_value: 60, log_ever
 test "however slowly the swells slip past each other, the surge is tried at their worst" {
   set_time_limit(120s)
   surge = site.Surge { height_m: 0.5, duration_s: 180 }
-  site = Site { ..slipping_sea(each(0..16)), logger: every_minute, surge }
+  setup = Setup { ..slipping_sea(each(0..16)), logger: every_minute, surge }
   ticks = Ticks { seconds: 1.0, per_sample: 1, per_interval: 60 }
-  percents = at_every_phase(site).flat_map(turned => {
+  percents = at_every_phase(setup).flat_map(turned => {
     [0.0, 23.0, 47.0].map(start => plain_percent_from(start, turned, 19.0, ticks, 1))
   })
 
   least = percents.min() else panic("there are phases")
-  expect (percent_shown(site, 19.0) - least).abs() <= 2
+  expect (percent_shown(setup, 19.0) - least).abs() <= 2
 }
 
 test "the same swell at another time shows the same surge, even with several slow patterns" {
@@ -278,7 +278,7 @@ test "the same swell at another time shows the same surge, even with several slo
     each([15.0, 7.5001, 5.0003], [16.0, 16.001, 8.00001], [15.3, 12.9, 7.0, 6.4501], [14.0, 7.0])
   (samples_per_value, log_every_s, duration_s, opening_mm): (Int, Seconds, Int, F64) =
     each((15, 15, 60, 30.0), (60, 60, 180, 19.0))
-  site = calm(Logger { sample_every_s: 1, samples_per_value, log_every_s }, duration_s)
+  setup = calm(Logger { sample_every_s: 1, samples_per_value, log_every_s }, duration_s)
   percents = [0.0, 5e4, 3e6, 1e8].map(time => {
     swell = periods.map(period_s => sea.Swell {
       height_m: 0.5,
@@ -286,7 +286,7 @@ test "the same swell at another time shows the same surge, even with several slo
       phase_deg: -360.0 * time / period_s % 360.0,
     })
 
-    percent_shown(site.with_only_swell(swell), opening_mm)
+    percent_shown(setup.with_swell(swell), opening_mm)
   })
 
   expect percents.all(percent => percents.all(other => percent - other <= 2))

@@ -1,9 +1,9 @@
-// Trials of one opening in the site's everyday sea: its ripple, its lag and its log's error.
+// Trials of one opening in one swell: its ripple, its lag and its log's error.
 import ./fit { Errors, Fit }
 import ./gauge { Gauge }
 import ./logger { Logger }
 import ./sea
-import ./site { Site }
+import ./site { Setup }
 import ./timing { Patterns }
 
 pub type Millimetres = Decimal(1)
@@ -30,15 +30,15 @@ const least_tide_gain = 0.5
 
 // Returns the root mean square of the swell that's left in the well at high water, in the long run,
 // or none if the inlet is dry even then.
-pub fn ripple(site: Site, opening_mm: F64) -> Millimetres? {
+pub fn ripple(setup: Setup, opening_mm: F64) -> Millimetres? {
   var seconds = 1800.0
-  for swell in site.sea.swell { seconds = max(seconds, 30.0 * swell.period_s) }
+  for swell in setup.sea.swell { seconds = max(seconds, 30.0 * swell.period_s) }
   count = (seconds.to_int() else panic("a swell's period is finite")) * ripple_samples_per_second
 
   // A parabola takes out any slow settling of a narrow inlet, which is the same in every run.
   var fit = Fit()
-  for later in Patterns(site.sea.swell, seconds).long_run_times(ripple_runs) {
-    var gauge = Gauge(site.with_swell_later(later), opening_mm, :held_high)
+  for later in Patterns(setup.sea.swell, seconds).long_run_times(ripple_runs) {
+    var gauge = Gauge(setup.with_swell_later(later), opening_mm, :held_high)
     for at in 0..count {
       progress = F64(at) / F64(count)
       fit.add(gauge.sample(progress * seconds), progress, progress * progress)
@@ -49,19 +49,19 @@ pub fn ripple(site: Site, opening_mm: F64) -> Millimetres? {
   Millimetres.from_float(residual_m * 1000.0, :half_even) else panic("a ripple fits in the well")
 }
 
-// Returns the site with its trial moved to the year's strongest tides.
-fn spring_trial(site: Site) -> Site {
-  Site { ..site, sea: site.sea.at_springs(spring_hours), trial_hours: spring_hours }
+// Returns the setup with its trial moved to the year's strongest tides.
+fn spring_trial(setup: Setup) -> Setup {
+  Setup { ..setup, sea: setup.sea.at_springs(spring_hours), trial_hours: spring_hours }
 }
 
 // Returns how many seconds the well runs behind the tide, or none if it's too often dry to tell or
 // hardly follows the tide at all. In calm water the lag grows with the tide's range, so this is the
 // worse of the site's own trial and one at the year's strongest tides.
-pub fn lag_seconds(site: Site, opening_mm: F64) -> Int? {
+pub fn lag_seconds(setup: Setup, opening_mm: F64) -> Int? {
   // There's a lag just when both trials measure one, and it's the larger of theirs.
   claim match (
-    trial_lag_seconds(site, opening_mm),
-    trial_lag_seconds(spring_trial(site), opening_mm),
+    trial_lag_seconds(setup, opening_mm),
+    trial_lag_seconds(spring_trial(setup), opening_mm),
   ) {
     (some(first), some(second)) => result is some(lag)
       and (lag == first or lag == second)
@@ -69,8 +69,8 @@ pub fn lag_seconds(site: Site, opening_mm: F64) -> Int? {
     else => result is none
   }
 
-  springs = spring_trial(site)
-  in_trial = try trial_lag_seconds(site, opening_mm)
+  springs = spring_trial(setup)
+  in_trial = try trial_lag_seconds(setup, opening_mm)
   at_springs = try trial_lag_seconds(springs, opening_mm)
   if at_springs.abs() > in_trial.abs() { at_springs } else { in_trial }
 }
@@ -81,13 +81,13 @@ pub fn lag_seconds(site: Site, opening_mm: F64) -> Int? {
 //
 // Several swells can raise and lower the well's mean level over hours, so the same tide is run at
 // enough times in the swell to cancel that.
-fn trial_lag_seconds(site: Site, opening_mm: F64) -> Int? {
-  calm = sea.Calm(site.sea, gauge.mouth(site))
-  swell_times = Patterns(site.sea.swell, lag_pattern_seconds).fewest_even_times(most_lag_runs)
+fn trial_lag_seconds(setup: Setup, opening_mm: F64) -> Int? {
+  calm = sea.Calm(setup.sea, gauge.mouth(setup))
+  swell_times = Patterns(setup.sea.swell, lag_pattern_seconds).fewest_even_times(most_lag_runs)
   var fit = Fit()
   for later in swell_times {
-    var gauge = Gauge(site.with_swell_later(later), opening_mm, :running)
-    for index in 0..lag_logger.values_in(site.trial_hours * 3600) {
+    var gauge = Gauge(setup.with_swell_later(later), opening_mm, :running)
+    for index in 0..lag_logger.values_in(setup.trial_hours * 3600) {
       time = lag_logger.value_time(index)
       rise = calm.head_at(time + 0.5) - calm.head_at(time - 0.5)
       fit.add(gauge.log_value(lag_logger, index), calm.head_at(time), rise)
@@ -102,10 +102,13 @@ fn trial_lag_seconds(site: Site, opening_mm: F64) -> Int? {
 }
 
 // Compares each value of the site's own logger with the true tide.
-pub fn log_errors(site: Site, opening_mm: F64) -> Errors {
-  var gauge = Gauge(site, opening_mm, :running), errors = Errors()
-  for index in 0..site.logger.values_in(site.trial_hours * 3600) {
-    errors.add(gauge.log_value(site.logger, index), site.sea.tide_at(site.logger.value_time(index)))
+pub fn log_errors(setup: Setup, opening_mm: F64) -> Errors {
+  var gauge = Gauge(setup, opening_mm, :running), errors = Errors()
+  for index in 0..setup.logger.values_in(setup.trial_hours * 3600) {
+    errors.add(
+      gauge.log_value(setup.logger, index),
+      setup.sea.tide_at(setup.logger.value_time(index)),
+    )
   }
 
   errors

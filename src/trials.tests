@@ -11,14 +11,14 @@ fn conductance(opening_mm: F64) -> F64 { 0.6 * (opening_mm / 300.0).powi(2) * 4.
 // A 10 s swell in 3 m of water has a wave number of 0.1182, which sets its head at the inlet.
 const swell_head = 0.25 * 1.0253 / 1.0635
 
-fn in_10_s_swell() -> Site { with_swell(lagoon(), 0.5, 10.0) }
+fn in_10_s_swell() -> Setup { with_swell(lagoon(), 0.5, 10.0) }
 
 fn is_within(found: F64, expected: F64, share: F64) -> Bool {
   (found - expected).abs() <= share * expected.abs()
 }
 
-fn lag_of(site: Site, opening_mm: F64) -> F64 {
-  F64(lag_seconds(site, opening_mm) else panic("there should be a lag"))
+fn lag_of(setup: Setup, opening_mm: F64) -> F64 {
+  F64(lag_seconds(setup, opening_mm) else panic("there should be a lag"))
 }
 
 test "the ripple is the swell's flow, summed over half a wave" {
@@ -48,25 +48,25 @@ test "a swell chokes the inlet, and so makes the tide late" {
 }
 
 test "a lopsided current isn't taken for a lag" {
-  var site = lagoon()
-  site.sea.current = sea.Current { steady_m_s: each(-0.5, 0.5), tidal_m_s: 1.0 }
-  expect lag_seconds(site, 60.0) == 0
+  var setup = lagoon()
+  setup.sea.current = sea.Current { steady_m_s: each(-0.5, 0.5), tidal_m_s: 1.0 }
+  expect lag_seconds(setup, 60.0) == 0
 }
 
 test "hours above water don't count toward the lag or the error" {
-  site = with_inlet_at(lagoon(), 2.7501)
-  expect lag_seconds(site, 30.0) == 0
+  setup = with_inlet_at(lagoon(), 2.7501)
+  expect lag_seconds(setup, 30.0) == 0
 
   // The tide is below the inlet at the start of each window from hour 4 to hour 8.
-  errors = log_errors(site, 30.0)
+  errors = log_errors(setup, 30.0)
   expect errors.valid == 89 and errors.invalid == 41
   expect errors.root_mean_square_m() is some(error) and error < 1e-4
 }
 
 test "an inlet that's always dry has no figures" {
-  site = with_inlet_at(in_10_s_swell(), 5.0)
-  expect ripple(site, 30.0) is none and lag_seconds(site, 30.0) is none
-  expect log_errors(site, 30.0).mean_m() is none
+  setup = with_inlet_at(in_10_s_swell(), 5.0)
+  expect ripple(setup, 30.0) is none and lag_seconds(setup, 30.0) is none
+  expect log_errors(setup, 30.0).mean_m() is none
 }
 
 test "a well that's shut, or nearly, isn't said to have no lag" {
@@ -74,16 +74,16 @@ test "a well that's shut, or nearly, isn't said to have no lag" {
 }
 
 test "a current makes the log read low" {
-  var site = lagoon()
-  site.sea.current = sea.Current { steady_m_s: 1.0 }
-  expect log_errors(site, 60.0).mean_m() is some(offset) and offset.is_near(-0.0255, 1e-4)
+  var setup = lagoon()
+  setup.sea.current = sea.Current { steady_m_s: 1.0 }
+  expect log_errors(setup, 60.0).mean_m() is some(offset) and offset.is_near(-0.0255, 1e-4)
 }
 
 test "a well that's still settling has no ripple for that" {
   // The current draws the level down by 0.64 m, which takes this inlet over two hours.
-  var site = lagoon()
-  site.sea.current = sea.Current { steady_m_s: 5.0 }
-  expect ripple(site, 2.5) == 0
+  var setup = lagoon()
+  setup.sea.current = sea.Current { steady_m_s: 5.0 }
+  expect ripple(setup, 2.5) == 0
 }
 
 test "the ripple of the slowest swell is its whole root mean square" {
@@ -94,8 +94,8 @@ test "the ripple of the slowest swell is its whole root mean square" {
 
 test "the troughs that uncover an inlet are left out of its ripple" {
   // Only the upper half of each wave is read. That has a mean of 2/π, and a mean square of 1/2.
-  site = with_inlet_at(with_swell(lagoon(), 0.5, 60.0), 3.5)
-  still = Site { ..site, well: site.Well { ..site.well, drawdown_coefficient: 0.0 } }
+  setup = with_inlet_at(with_swell(lagoon(), 0.5, 60.0), 3.5)
+  still = Setup { ..setup, well: site.Well { ..setup.well, drawdown_coefficient: 0.0 } }
   found = ripple(still, 300.0) else panic("the crests cover the inlet")
   expect is_within(F64(found.units) / 10_000.0, 0.25 * (0.5 - (4.0 / tau).powi(2)).sqrt(), 0.01)
 }
@@ -103,8 +103,8 @@ test "the troughs that uncover an inlet are left out of its ripple" {
 test "a lag is measured until the well passes only half of the tide" {
   // With the swell's choking, the well is a first-order filter, and passes the cosine of its lag.
   // By hand, that's 0.56 of the tide at 2 mm, and 0.44 at 1.7 mm.
-  site = Site { ..with_swell(lagoon(), 2.0, 30.0), trial_hours: 48 }
-  deep = with_inlet_at(site, 0.0)
+  setup = Setup { ..with_swell(lagoon(), 2.0, 30.0), trial_hours: 48 }
+  deep = with_inlet_at(setup, 0.0)
   expect is_within((lag_of(deep, 2.0) * tau / 43_200.0).cos(), 0.56, 0.05)
   expect lag_seconds(deep, 1.7) is none
 }
@@ -134,19 +134,19 @@ test "the lag is that of the year's worst day, whenever time 0 is" {
   )
 
   hours = 24.0 * each(0.0, 3.3, 7.4, 11.0, 100.0)
-  var site = Site { ..lagoon(), trial_hours: 25 }
-  site.sea.tides = parts.map(((amplitude_m, period_h)) => sea.Tide {
+  var setup = Setup { ..lagoon(), trial_hours: 25 }
+  setup.sea.tides = parts.map(((amplitude_m, period_h)) => sea.Tide {
     amplitude_m,
     period_h,
     phase_deg: -360.0 * hours / period_h % 360.0,
   })
 
-  expect is_within(lag_of(site, 5.0), worst_calm_lag(site.sea, 5.0), 0.03)
+  expect is_within(lag_of(setup, 5.0), worst_calm_lag(setup.sea, 5.0), 0.03)
 }
 
 test "there's no lag if just one of the two trials can't measure it" {
   // The year's strongest tides don't cover this inlet for long enough, though the first day's do.
-  high = with_inlet_at(wharf(), 3.5)
+  high = with_inlet_at(wharf().in_own_swell(), 3.5)
   expect trial_lag_seconds(high, 25.0) is not none
   expect trial_lag_seconds(spring_trial(high), 25.0) is none
   expect lag_seconds(high, 25.0) is none
@@ -159,19 +159,19 @@ test "there's no lag if just one of the two trials can't measure it" {
   expect lag_seconds(neaps, 25.0) is none
 }
 
-fn ripple_of(site: Site, opening_mm: F64) -> F64 {
-  F64((ripple(site, opening_mm) else panic("the inlet is wet")).units) / 10.0
+fn ripple_of(setup: Setup, opening_mm: F64) -> F64 {
+  F64((ripple(setup, opening_mm) else panic("the inlet is wet")).units) / 10.0
 }
 
 test "the ripple of two swells that beat slowly is their long-run one" {
   (long, short, long_run) = each((18.1, 18.0, 15.0), (12.01, 12.0, 10.0))
-  site = wharf_in([(0.5, short, 0.0), (0.5, long, each(0.0, 90.0, 180.0, 270.0))])
-  expect is_within(ripple_of(site, 20.0), long_run, 0.01)
+  setup = wharf_in([(0.5, short, 0.0), (0.5, long, each(0.0, 90.0, 180.0, 270.0))])
+  expect is_within(ripple_of(setup, 20.0), long_run, 0.01)
 }
 
 // Returns the standard deviation of the level at high water, in millimetres, over every phase.
-fn long_run_ripple(site: Site, opening_mm: F64) -> F64 {
-  levels = at_every_phase(site).flat_map(turned => {
+fn long_run_ripple(setup: Setup, opening_mm: F64) -> F64 {
+  levels = at_every_phase(setup).flat_map(turned => {
     var gauge = Gauge(turned, opening_mm, :held_high)
     List.filled_by(3000, at => 1000.0 * metres_of(gauge.sample(0.618 * F64(at))))
   })
@@ -181,24 +181,24 @@ fn long_run_ripple(site: Site, opening_mm: F64) -> F64 {
 }
 
 test "however slowly the swells slip past each other, the ripple is the long-run one" {
-  site = slipping_sea(each(0..16))
+  setup = slipping_sea(each(0..16))
   opening_mm = each(12.0, 30.0)
-  expect is_within(ripple_of(site, opening_mm), long_run_ripple(site, opening_mm), 0.05)
+  expect is_within(ripple_of(setup, opening_mm), long_run_ripple(setup, opening_mm), 0.05)
 }
 
 test "the lag in three swells has their timing averaged out" {
-  site = wharf_in([(0.5, 15.3, 0.0), (0.3, 12.9, 0.0), (0.2, 7.0, each(90.0, 270.0))])
+  setup = wharf_in([(0.5, 15.3, 0.0), (0.3, 12.9, 0.0), (0.2, 7.0, each(90.0, 270.0))])
 
   // These are a 15 mm inlet when it's clean, and on day 30.
   (opening_mm, averaged) = each((15.0, 85.0), (11.8, 137.0))
-  expect lag_of(site, opening_mm).is_near(averaged, 1.0)
+  expect lag_of(setup, opening_mm).is_near(averaged, 1.0)
 }
 
 // Averages the log of the lagoon's tide over every phase, and returns how late that peaks.
-fn long_run_lag(site: Site, opening_mm: F64) -> F64 {
+fn long_run_lag(setup: Setup, opening_mm: F64) -> F64 {
   logger = Logger { sample_every_s: 2, samples_per_value: 180, log_every_s: 360 }
   var in_step = 0.0, behind = 0.0
-  for turned in at_every_phase(site) {
+  for turned in at_every_phase(setup) {
     var gauge = Gauge(turned, opening_mm, :running)
     for index in 0..120 {
       level = metres_of(gauge.log_value(logger, index))
@@ -213,6 +213,6 @@ fn long_run_lag(site: Site, opening_mm: F64) -> F64 {
 
 test "however slowly the swells slip past each other, the lag is the long-run one" {
   set_time_limit(120s)
-  site = slipping_sea(each(0..16))
-  expect lag_of(site, 14.0).is_near(long_run_lag(site, 14.0), 10.0)
+  setup = slipping_sea(each(0..16))
+  expect lag_of(setup, 14.0).is_near(long_run_lag(setup, 14.0), 10.0)
 }

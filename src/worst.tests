@@ -1,11 +1,11 @@
-import ./helpers { lagoon, season_from, with_inlet_at, with_swell }
+import ./helpers { lagoon, season_from, site_of, with_inlet_at, with_swell }
 import ./sea { Swell }
 
 fn swell_of(height_m: F64) -> List<Swell> { [Swell { height_m, period_s: 60.0 }] }
 
 test "the roughest swell sets every figure, whether it's a season's or the site's own" {
   (own, first, last) = each((1.0, 0.2, 0.5), (0.2, 1.0, 0.5), (0.5, 0.2, 1.0), (0.2, 1.0, 1.0))
-  var site = with_swell(lagoon(), own, 60.0)
+  var site = site_of(with_swell(lagoon(), own, 60.0))
   site.seasons = [
     season_from("03-01", swell: swell_of(first)),
     season_from("06-01"),
@@ -24,11 +24,13 @@ test "the roughest swell sets every figure, whether it's a season's or the site'
 test "a lag that can't be measured in one swell is the worst of all" {
   // The swell's troughs uncover this inlet in every six minutes.
   calm = with_inlet_at(lagoon(), 2.9)
-  expect lag_seconds(calm, 30.0) is not none
-  expect lag_seconds(Site { ..calm, seasons: [season_from("01-01", swell: swell_of(2.0))] }, 30.0)
-    is none
+  expect lag_seconds(site_of(calm), 30.0) is not none
+  expect lag_seconds(
+    Site { ..site_of(calm), seasons: [season_from("01-01", swell: swell_of(2.0))] },
+    30.0,
+  ) is none
 
-  var rough = with_swell(calm, 2.0, 60.0)
+  var rough = site_of(with_swell(calm, 2.0, 60.0))
   rough.seasons = [season_from("01-01", swell: List<Swell>())]
   expect lag_seconds(rough, 30.0) is none
 }
@@ -36,10 +38,12 @@ test "a lag that can't be measured in one swell is the worst of all" {
 test "a ripple that can't be measured in one swell is the worst of all" {
   // Only the swell's crests reach this inlet.
   calm = with_inlet_at(lagoon(), 3.6)
-  rough = with_swell(calm, 1.0, 60.0)
+  rough = site_of(with_swell(calm, 1.0, 60.0))
   expect ripple(rough, 30.0) is not none
   expect ripple(Site { ..rough, seasons: [season_from("01-01", swell: List<Swell>())] }, 30.0)
     is none
-  expect ripple(Site { ..calm, seasons: [season_from("01-01", swell: swell_of(1.0))] }, 30.0)
-    is none
+  expect ripple(
+    Site { ..site_of(calm), seasons: [season_from("01-01", swell: swell_of(1.0))] },
+    30.0,
+  ) is none
 }

@@ -1,6 +1,6 @@
 import json
 import server/scenarios { CommandResult, run_command, write_file }
-import ../helpers { named_season, with_inlet_at }
+import ../helpers { named_season }
 import ../main { run_on, too_dry, with_tool }
 import ../sea { Swell }
 import ../site { Site }
@@ -160,7 +160,8 @@ test "an inlet that lags is refused, and the logger isn't blamed" with scenarios
 test "an inlet whose lag can't be measured at springs fails the lag limit" with scenarios {
   with_tool(() => {
     // Without the higher limit, it would be refused as too dry, and its lag would never be tried.
-    var site = with_inlet_at(quick_wharf(), 3.5)
+    var site = quick_wharf()
+    site.well.inlet_height_m = 3.5
     site.limits.max_dry_percent = 100
     expected = """
       inlet   ripple  tidal lag  surge shown  mean error  rms error  good for  verdict
@@ -180,14 +181,17 @@ test "an inlet whose lag can't be measured at springs fails the lag limit" with 
 
 // An inlet that spring tides uncover, at a site whose time 0 is at neaps.
 fn wet_at_neaps() -> Site {
-  var site = with_inlet_at(quick_wharf(), 2.1)
+  var site = quick_wharf()
+  site.well.inlet_height_m = 2.1
   site.sea.tides[1].phase_deg = 180.0
   site
 }
 
 test "an inlet that's mostly dry gets no advice" with scenarios {
   with_tool(() => {
-    expect compare(with_inlet_at(quick_wharf(), 3.0)) == too_dry(75, 5)
+    var site = quick_wharf()
+    site.well.inlet_height_m = 3.0
+    expect compare(site) == too_dry(75, 5)
   })
 }
 
@@ -197,7 +201,9 @@ test "an inlet that's too dry gets no advice, even if the trial never uncovers i
 
 test "a season's swell counts toward the dry share" with scenarios {
   with_tool(() => {
-    expect compare(with_inlet_at(harbour(), 1.8)) == too_dry(16, 5)
+    var site = harbour()
+    site.well.inlet_height_m = 1.8
+    expect compare(site) == too_dry(16, 5)
   })
 }
 

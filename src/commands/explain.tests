@@ -1,5 +1,5 @@
 import server/scenarios { CommandResult, run_command }
-import ../helpers { wharf, with_inlet_at }
+import ../helpers { wharf }
 import ../main { refusal, run_on, with_tool }
 import ../sea { Current, Swell, Tide }
 import ./sites { harbour }
@@ -49,7 +49,8 @@ test "explain uses a season's swell, with the rate that's named" with scenarios 
 test "with an overtide, the flood reaches its given speed, and the ebb may pass it" with scenarios {
   with_tool(() => {
     (phase_deg, errors) = each((90.0, "-64.3 mm    86.5 mm"), (270.0, "-17.5 mm    23.5 mm"))
-    var site = with_inlet_at(wharf(), 1.0)
+    var site = wharf()
+    site.well.inlet_height_m = 1.0
     site.sea.swell = []
     site.sea.current = Current { steady_m_s: 0.0, tidal_m_s: 1.5 }
     site.sea.tides = [
@@ -75,7 +76,8 @@ test "with an overtide, the flood reaches its given speed, and the ebb may pass 
 
 test "swells in an exact ratio keep their given phases" with scenarios {
   with_tool(() => {
-    var site = with_inlet_at(harbour(), 1.0)
+    var site = harbour()
+    site.well.inlet_height_m = 1.0
     site.seasons = none
     site.sea.swell = [
       Swell { height_m: 1.0, period_s: 14.0 },

@@ -1,5 +1,5 @@
 import server/scenarios { CommandResult }
-import ../helpers { named_season, wharf_in, with_brief_surge, with_inlet_at }
+import ../helpers { named_season, site_of, wharf_in, with_brief_surge }
 import ../main { refusal, run_on, too_dry, with_tool }
 import ../site { Site }
 import ./sites { harbour, quick_wharf, watched_reef }
@@ -81,7 +81,8 @@ test "plan refuses a boat's days that aren't a whole number from 2 to 365" with 
 // Runs `plan` with a boat on the harbour, whose inlet is set too high, and cleaned in 30 to 55
 // days.
 fn plan_dry_harbour(inlet: Int, boat_days: Int) -> CommandResult {
-  var site = with_inlet_at(harbour(), 1.8)
+  var site = harbour()
+  site.well.inlet_height_m = 1.8
   site.limits.max_cleaning_days = 55
   plan(site, "--inlet {inlet} --cleaned 2027-06-01 --boat {boat_days}")
 }
@@ -152,7 +153,7 @@ test "a plan in three swells doesn't hang on their timing" with scenarios {
   set_time_limit(120s)
   with_tool(() => {
     swells = [(0.5, 15.3, 0.0), (0.3, 12.9, 0.0), (0.2, 7.0, each(270.0, 90.0))]
-    var site = without_growth(wharf_in(swells))
+    var site = without_growth(site_of(wharf_in(swells)))
     site.limits.max_lag_s = 70
     expect plan(site, "--inlet 15 --cleaned 2027-06-01")
       == unfit_when_clean(15, "fails the lag limit")
@@ -166,12 +167,12 @@ test "an inlet that hides the surge at two swells' worst moment has no plan" wit
   with_tool(() => {
     twice = with_brief_surge(wharf_in([(1.0, 15.9, 0.0), (0.6, 8.0, 0.0)]))
     thrice = with_brief_surge(wharf_in([(1.0, 15.1, 0.0), (0.6, 5.0, 90.0)]))
-    for site in [twice, thrice] {
-      expect plan(site, "--inlet 20 --cleaned 2027-06-01")
+    for setup in [twice, thrice] {
+      expect plan(site_of(setup), "--inlet 20 --cleaned 2027-06-01")
         == unfit_when_clean(20, "hides the surge")
     }
 
-    var strict = without_growth(twice)
+    var strict = without_growth(site_of(twice))
     strict.limits.min_surge_percent = 85
     expect plan(strict, "--inlet 25 --cleaned 2027-06-01") == cleaned_yearly(25)
   })

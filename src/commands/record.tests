@@ -1,5 +1,4 @@
 import server/scenarios { CommandResult, run_command, start_command, write_file }
-import ../helpers { with_inlet_at }
 import ../main { run_on, with_tool }
 import ../sea { Current, Tide }
 import ./sites { harbour }
@@ -88,7 +87,8 @@ test "a tide and a swell that are exactly at their limits are recorded" with sce
 
 test "a season's record has its swell and its rate of clogging" with scenarios {
   with_tool(() => {
-    var site = with_inlet_at(harbour(), 1.9)
+    var site = harbour()
+    site.well.inlet_height_m = 1.9
     site.logger.log_every_s = 3600
     expected = """
       time_s,opening_mm,tide_m,logged_m,error_mm,status
