@@ -70,7 +70,11 @@ fn fault(site: Site, opening: F64) -> Fault? {
   claim (result is none) == (always_shows_surge(site, opening) and always_keeps_up(site, opening))
   claim (result == :hides_surge) == not always_shows_surge(site, opening)
 
-  judge(site.limits, worst.percent_shown(site, opening), () => worst.lag_seconds(site, opening))
+  judge(
+    site.limits,
+    worst.least_percent_shown(site, opening),
+    () => worst.longest_lag_seconds(site, opening),
+  )
 }
 
 // Returns the fault in one season's swell, which is the surge's if there are both.
@@ -174,12 +178,12 @@ spec fn has_true_verdict(site: Site, candidate: Candidate) -> Bool {
 
 // Its verdict rests on the days up to `min_cleaning_days`, so each of those is tried.
 fn candidate(site: Site, inlet: Diameter) -> Candidate {
-  claim result.inlet == inlet and result.ripple == worst.ripple(site, millimetres(inlet))
+  claim result.inlet == inlet and result.ripple == worst.largest_ripple(site, millimetres(inlet))
   claim has_true_verdict(site, result)
 
   Candidate {
     inlet,
-    ripple: worst.ripple(site, millimetres(inlet)),
+    ripple: worst.largest_ripple(site, millimetres(inlet)),
     life: life_tried_until(site, inlet, site.fastest_clogging(), site.limits.min_cleaning_days),
   }
 }
@@ -298,12 +302,14 @@ pub fn advise(site: Site) -> Advice {
   claim every inlet in site.inlets_mm {
     if is_wet_enough(site)
         and lasts_long_enough(site, inlet)
-        and worst.ripple(site, millimetres(inlet)) is some(ripple) {
+        and worst.largest_ripple(site, millimetres(inlet)) is some(ripple) {
       result.pick is some(pick) and pick.ripple <= ripple
     }
   }
 
-  claim if result.pick is some(pick) { worst.ripple(site, millimetres(pick.inlet)) == pick.ripple }
+  claim if result.pick is some(pick) {
+    worst.largest_ripple(site, millimetres(pick.inlet)) == pick.ripple
+  }
 
   // In no season is it rougher than an inlet that would have done is in its roughest.
   claim every inlet in site.inlets_mm {

@@ -32,9 +32,9 @@ fn Figures.in_one_swell(setup: Setup, opening_mm: F64) -> Figures {
 // Only the errors leave out the seasons.
 fn Figures.at_worst(site: Site, opening_mm: F64) -> Figures {
   Figures {
-    ripple: worst.ripple(site, opening_mm),
-    lag_seconds: worst.lag_seconds(site, opening_mm),
-    surge_percent: worst.percent_shown(site, opening_mm),
+    ripple: worst.largest_ripple(site, opening_mm),
+    lag_seconds: worst.longest_lag_seconds(site, opening_mm),
+    surge_percent: worst.least_percent_shown(site, opening_mm),
     errors: trials.log_errors(site.in_own_swell(), opening_mm),
   }
 }
@@ -124,7 +124,7 @@ fn recommendation(site: Site, pick: Pick) -> Text {
 
 // A wider inlet won't help if a pipe with no bottom would hide the surge too.
 fn refusal(site: Site) -> Text {
-  best = worst.percent_shown(site, millimetres(site.well.diameter_mm))
+  best = worst.least_percent_shown(site, millimetres(site.well.diameter_mm))
   if best >= site.limits.min_surge_percent { return "No inlet is recommended.\n" }
   "No inlet is recommended. Even one as wide as the well would log only {best}% of the surge,\n"
     + "so look at the logger's timing and the inlet's height.\n"

@@ -13,36 +13,38 @@ test "the roughest swell sets every figure, whether it's a season's or the site'
   ]
 
   (rough, milder) = (with_swell(lagoon(), 1.0, 60.0), with_swell(lagoon(), 0.5, 60.0))
-  expect ripple(site, 12.0) == trials.ripple(rough, 12.0)
-  expect ripple(site, 12.0) != trials.ripple(milder, 12.0)
-  expect percent_shown(site, 12.0) == surge.percent_shown(rough, 12.0)
-  expect percent_shown(site, 12.0) < surge.percent_shown(milder, 12.0)
-  expect lag_seconds(site, 12.0) == trials.lag_seconds(rough, 12.0)
-  expect lag_seconds(site, 12.0) != trials.lag_seconds(milder, 12.0)
+  expect largest_ripple(site, 12.0) == trials.ripple(rough, 12.0)
+  expect largest_ripple(site, 12.0) != trials.ripple(milder, 12.0)
+  expect least_percent_shown(site, 12.0) == surge.percent_shown(rough, 12.0)
+  expect least_percent_shown(site, 12.0) < surge.percent_shown(milder, 12.0)
+  expect longest_lag_seconds(site, 12.0) == trials.lag_seconds(rough, 12.0)
+  expect longest_lag_seconds(site, 12.0) != trials.lag_seconds(milder, 12.0)
 }
 
 test "a lag that can't be measured in one swell is the worst of all" {
   // The swell's troughs uncover this inlet in every six minutes.
   calm = with_inlet_at(lagoon(), 2.9)
-  expect lag_seconds(site_of(calm), 30.0) is not none
-  expect lag_seconds(
+  expect longest_lag_seconds(site_of(calm), 30.0) is not none
+  expect longest_lag_seconds(
     Site { ..site_of(calm), seasons: [season_from("01-01", swell: swell_of(2.0))] },
     30.0,
   ) is none
 
   var rough = site_of(with_swell(calm, 2.0, 60.0))
   rough.seasons = [season_from("01-01", swell: List<Swell>())]
-  expect lag_seconds(rough, 30.0) is none
+  expect longest_lag_seconds(rough, 30.0) is none
 }
 
 test "a ripple that can't be measured in one swell is the worst of all" {
   // Only the swell's crests reach this inlet.
   calm = with_inlet_at(lagoon(), 3.6)
   rough = site_of(with_swell(calm, 1.0, 60.0))
-  expect ripple(rough, 30.0) is not none
-  expect ripple(Site { ..rough, seasons: [season_from("01-01", swell: List<Swell>())] }, 30.0)
-    is none
-  expect ripple(
+  expect largest_ripple(rough, 30.0) is not none
+  expect largest_ripple(
+    Site { ..rough, seasons: [season_from("01-01", swell: List<Swell>())] },
+    30.0,
+  ) is none
+  expect largest_ripple(
     Site { ..site_of(calm), seasons: [season_from("01-01", swell: swell_of(1.0))] },
     30.0,
   ) is none
