@@ -1,11 +1,11 @@
 // The dry share: how much of a year the inlet is out of the water.
-import ./sea { days_per_year, moments_per_day, moments_per_year, seconds_per_moment }
-import ./season
+import ./sea
 import ./site { Site }
+import ./year { days_per_year, moments_per_day, moments_per_year, seconds_per_moment }
 
 // Returns the sea, with its season's swell, this many days after 1 January.
 fn sea_on(site: Site, day: Int) -> sea.Conditions {
-  site.in_season(site.season_on(season.common_date(day))).sea
+  site.in_season(site.season_on(year.common_date(day))).sea
 }
 
 // How many of a year's moments are dry. They're six minutes apart, and the first is at time 0,

@@ -4,8 +4,7 @@ import ./logger
 import ./rounding { fixed }
 import ./site { Setup }
 import ./well
-
-const seconds_per_day = 86_400
+import ./year { seconds_per_day }
 
 pub data Request { inlet: site.Diameter, clogging: site.Clogging, age: site.Days, days: site.Days }
 

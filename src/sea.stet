@@ -4,13 +4,7 @@ import json { Json }
 import math { tau }
 import ./rounding { is_over }
 import ./well { gravity }
-
-pub const days_per_year = 365
-
-// The year's tide is taken at moments that are this far apart.
-pub const seconds_per_moment = 360
-pub const moments_per_day = 86_400 / seconds_per_moment
-pub const moments_per_year = days_per_year * moments_per_day
+import ./year { days_per_year, moments_per_year, seconds_per_moment }
 
 // A tide hardly rises if it stays under this share of the rate that its parts could reach together.
 const least_rise_share = 0.1

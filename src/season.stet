@@ -2,9 +2,7 @@
 import json { Json }
 import time
 import ./sea
-
-// This year has no leap day, so its days are those that every year has.
-const common_year = 2001
+import ./year { common_year }
 
 // A day that every year has, which is written as "11-01".
 pub data Start { month: time.Month, day: time.Day }
@@ -32,13 +30,6 @@ pub data Season {
 }
 
 Season is Json { null_is_none = false }
-
-// Returns the date that's this many days after 1 January, in a year with no leap day.
-pub fn common_date(day: Int) -> time.Date {
-  require 0 <= day < 365
-
-  time.Date { year: common_year, month: 1, day: 1 }.plus_days(day) else panic("it's in that year")
-}
 
 // Returns a number that orders the days of any year, such as 1101 for 1 November.
 fn place_in_year(month: time.Month, day: time.Day) -> Int { 100 * month + day }
