@@ -1,5 +1,5 @@
 import ./helpers { lagoon, season_from, site_of, with_inlet_at }
-import ./sea { Conditions, Sea, Swell, Tide }
+import ./sea { Conditions, RunningTide, Sea, Swell, Tide }
 import ./site { Setup }
 
 fn share(conditions: Conditions, inlet_m: F64) -> Int {
@@ -66,7 +66,8 @@ test "the running sea never uncovers the inlet for more of a year than the dry s
   conditions = Conditions { mean_depth_m: 3.0, tides, swell }
   inlet_m = each(2.0, 2.4, 3.0, 3.6)
   no_suction = sea.Mouth { height_m: 1.0, drawdown_coefficient: 0.0 }
-  var sea = Sea(conditions, no_suction, :running, 0.0, 360.0), uncovered = 0
+  var sea = Sea(conditions, no_suction, :running(RunningTide(conditions)), 0.0, 360.0)
+  var uncovered = 0
   for _ in 0..87_600 {
     if sea.water().surface < inlet_m { uncovered += 1 }
     sea.advance()

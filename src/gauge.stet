@@ -48,7 +48,7 @@ pub fn Gauge.new(setup: Setup, opening_mm: F64, mode: sea.TideMode) -> Gauge {
   step_seconds = shortest_swell / steps_per_swell
 
   still_level = match mode {
-    :running => setup.sea.tide_at(-settling_seconds)
+    :running(tide) => tide.level_at(-settling_seconds)
     :held_high => setup.sea.highest_tide()
   }
 
@@ -65,6 +65,11 @@ pub fn Gauge.new(setup: Setup, opening_mm: F64, mode: sea.TideMode) -> Gauge {
 
   gauge.set_opening(opening_mm)
   gauge
+}
+
+// Returns a gauge in the setup's own tide, as that runs from time 0.
+pub fn Gauge.running(setup: Setup, opening_mm: F64) -> Gauge {
+  Gauge(setup, opening_mm, :running(sea.RunningTide(setup.sea)))
 }
 
 pub fn Gauge.set_opening(edit self, opening_mm: F64) {

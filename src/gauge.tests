@@ -2,7 +2,7 @@ import math { tau }
 import ./helpers { lagoon, metres_of, with_inlet_at, with_swell }
 
 test "a wide inlet follows the tide" {
-  var gauge = Gauge(lagoon(), 100.0, :running)
+  var gauge = Gauge.running(lagoon(), 100.0)
   for at in 0..72 {
     expect metres_of(gauge.sample(600.0 * F64(at)))
       .is_near(3.0 + 0.5 * (tau * F64(at) / 72.0).cos(), 2e-6)
@@ -13,7 +13,7 @@ test "a logged value is the mean of the first samples of its interval, and of no
   setup = with_swell(lagoon(), 0.6, 11.0)
   count = each(1, 7, 10)
   settings = Logger { sample_every_s: 2, samples_per_value: count, log_every_s: 20 }
-  var logged = Gauge(setup, 80.0, :running), sampled = Gauge(setup, 80.0, :running)
+  var logged = Gauge.running(setup, 80.0), sampled = Gauge.running(setup, 80.0)
   for index in 0..20 {
     var levels = List<F64>()
     for at in 0..10 {
@@ -27,7 +27,7 @@ test "a logged value is the mean of the first samples of its interval, and of no
 
 test "samples are invalid just while the tide is below the inlet" {
   // The tide is below 2.75 m from hour 4 to hour 8.
-  var gauge = Gauge(with_inlet_at(lagoon(), 2.7499), 30.0, :running)
+  var gauge = Gauge.running(with_inlet_at(lagoon(), 2.7499), 30.0)
   for minute in 0..720 {
     expect (gauge.sample(60.0 * F64(minute)) is :invalid) == (240 < minute < 480)
     expect gauge.now.inside >= 2.7499

@@ -22,7 +22,7 @@ fn row(time: F64, opening_mm: F64, tide: F64, value: logger.Reading) -> Text {
 
 pub fn write<E>(setup: Setup, request: Request, add: fn([u8]) fails E) {
   add("time_s,opening_mm,tide_m,logged_m,error_mm,status\n")
-  var gauge = Gauge(setup, request.opening_mm(0.0), :running)
+  var gauge = Gauge.running(setup, request.opening_mm(0.0))
   for index in 0..setup.logger.values_in(request.days * seconds_per_day) {
     time = setup.logger.value_time(index)
     opening_mm = request.opening_mm(time)

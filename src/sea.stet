@@ -1,6 +1,5 @@
 // The sea outside the well: tide, swell and current, and how they press on the inlet. Heights are
 // in metres above the seabed.
-import json { Json }
 import math { tau }
 import ./rounding { is_over }
 import ./well { gravity }
@@ -36,10 +35,7 @@ pub data Conditions {
   tides: List<Tide>,
   swell: List<Swell> = [],
   current: Current = Current {},
-  days_on: Int = 0,  // how far time 0 is into the site's year
 }
-
-Conditions is Json { skip days_on }
 
 // Where the inlet is, and the share of a passing stream's velocity head that it loses to suction.
 pub data Mouth { height_m: F64, drawdown_coefficient: F64 }
@@ -53,8 +49,40 @@ pub data Water {
 fn Tide.frequency(self) -> F64 { tau / (@period_h * 3600.0) }
 fn Tide.angle(self, time: F64) -> F64 { @frequency() * time - @phase_deg.to_radians() }
 
+fn Tide.phasor(self, start: F64, step: F64) -> Phasor { Phasor(@angle(start), @frequency() * step) }
+
+// Returns how fast this part of the tide rises at its fastest, in m/s.
+fn Tide.peak_rise(self) -> F64 { @amplitude_m * @frequency() }
+
+// Its height follows the cosine of its angle, so its rise follows the sine.
+fn Tide.rise(self, sine: F64) -> F64 { -@peak_rise() * sine }
+
 fn Tide.hours_later(self, hours: F64) -> Tide {
   Tide { ..self, phase_deg: (@phase_deg - 360.0 * hours / @period_h) % 360.0 }
+}
+
+fn height_at(parts: [Tide], time: F64) -> F64 {
+  parts.sum(part => part.amplitude_m * part.angle(time).cos())
+}
+
+fn rise_at(parts: [Tide], time: F64) -> F64 { parts.sum(part => part.rise(part.angle(time).sin())) }
+
+// Returns the most that `rise_at` gives at any moment of a year. That's a great many sines, so they
+// come from phasors.
+fn fastest_rise(parts: [Tide]) -> F64 {
+  var phasors = parts.map(part => part.phasor(0.0, F64(seconds_per_moment)))
+  var fastest = 0.0
+  for _ in 0..moments_per_year {
+    var rise = 0.0
+    for at, part in parts {
+      rise += part.rise(phasors[at].sin)
+      phasors[at].turn()
+    }
+
+    if rise > fastest { fastest = rise }
+  }
+
+  fastest
 }
 
 // Returns the swell with its time 0 moved on by this many seconds.
@@ -63,9 +91,7 @@ pub fn Swell.seconds_later(self, seconds: F64) -> Swell {
 }
 
 // Returns the true tide, which a perfect gauge would record. Times are in seconds.
-pub fn Conditions.tide_at(self, time: F64) -> F64 {
-  @mean_depth_m + @tides.sum(tide => tide.amplitude_m * tide.angle(time).cos())
-}
+pub fn Conditions.tide_at(self, time: F64) -> F64 { @mean_depth_m + height_at(@tides, time) }
 
 pub fn Conditions.highest_tide(self) -> F64 { @mean_depth_m + @tides.sum(tide => tide.amplitude_m) }
 
@@ -79,30 +105,12 @@ pub fn Conditions.is_dry_at(self, inlet_height_m: F64, time: F64) -> Bool {
   is_over(inlet_height_m, trough)
 }
 
-// Returns the fastest rise at any moment of the site's year, in m/s.
-fn Conditions.fastest_rise(self) -> F64 {
-  start = -86_400.0 * F64(@days_on)
-  var waves = @tides.map(tide => tide_wave(tide, 1.0, start, F64(seconds_per_moment)))
-  var fastest = 0.0
-  for _ in 0..moments_per_year {
-    var rise = 0.0
-    for edit wave in waves {
-      rise -= wave.flood_speed * wave.phasor.sin
-      wave.phasor.turn()
-    }
-
-    if rise > fastest { fastest = rise }
-  }
-
-  fastest
-}
-
 // Returns the tidal current, in m/s, for each m/s that the tide rises. It looks through a whole
 // year, so it's slow.
 fn Conditions.current_per_rise(self) -> F64 {
   if @current.tidal_m_s == 0.0 { return 0.0 }
-  fastest = @fastest_rise()
-  together = @tides.sum(tide => tide.amplitude_m * tide.frequency())
+  fastest = fastest_rise(@tides)
+  together = @tides.sum(tide => tide.peak_rise())
 
   // Going by a tide that hardly rises would make the ebb endlessly fast.
   @current.tidal_m_s / if fastest < least_rise_share * together { together } else { fastest }
@@ -112,33 +120,40 @@ fn Mouth.drawdown(self, speed: F64) -> F64 {
   @drawdown_coefficient * speed * speed / (2.0 * gravity)
 }
 
-// Returns how fast the tide rises, in m/s.
-fn Conditions.rise_at(self, time: F64) -> F64 {
-  @tides.sum(tide => -tide.amplitude_m * tide.frequency() * tide.angle(time).sin())
+// The tide as it runs from some time 0, and the current that goes with it. The current for each
+// rise is found once, from the site's own year, and holds wherever time 0 is moved to.
+pub type RunningTide {
+  mean_depth_m: F64,
+  parts: List<Tide>,
+  steady_m_s: F64,
+  current_per_rise: F64,
 }
 
-// Returns the same sea with its time 0 moved on by whole days, to the stretch of this many hours in
-// which the tide runs hardest in a year.
-pub fn Conditions.at_springs(self, hours: Int) -> Conditions {
+pub fn RunningTide.new(conditions: Conditions) -> RunningTide {
+  RunningTide {
+    mean_depth_m: conditions.mean_depth_m,
+    parts: conditions.tides,
+    steady_m_s: conditions.current.steady_m_s,
+    current_per_rise: conditions.current_per_rise(),
+  }
+}
+
+// Returns the same tide with its time 0 moved on by whole days, to the stretch of this many hours
+// in which it runs hardest in a year.
+pub fn RunningTide.at_springs(self, hours: Int) -> RunningTide {
   squared_rises =
-    List.filled_by(24 * days_per_year + hours, hour => @rise_at(3600.0 * F64(hour)).powi(2))
+    List.filled_by(24 * days_per_year + hours, hour => rise_at(@parts, 3600.0 * F64(hour)).powi(2))
   strengths = List.filled_by(days_per_year, day => squared_rises[24 * day..24 * day + hours].sum())
   day = strengths.find_max_by(strength => strength) else panic("a year has a day")
-  tides = @tides.map(tide => tide.hours_later(F64(24 * day)))
-  Conditions { ..self, tides, days_on: @days_on + day }
+  RunningTide { ..self, parts: @parts.map(part => part.hours_later(F64(24 * day))) }
 }
 
-// The sea at the inlet without its swell.
-pub type Calm { conditions: Conditions, mouth: Mouth, current_per_rise: F64 }
+pub fn RunningTide.level_at(self, time: F64) -> F64 { @mean_depth_m + height_at(@parts, time) }
 
-pub fn Calm.new(conditions: Conditions, mouth: Mouth) -> Calm {
-  Calm { conditions, mouth, current_per_rise: conditions.current_per_rise() }
-}
-
-// Returns the tide, less the current's suction.
-pub fn Calm.head_at(self, time: F64) -> F64 {
-  speed = @conditions.current.steady_m_s + @conditions.rise_at(time) * @current_per_rise
-  @conditions.tide_at(time) - @mouth.drawdown(speed)
+// Returns the tide, less the current's suction, as the inlet would feel it with no swell.
+pub fn RunningTide.head_at(self, mouth: Mouth, time: F64) -> F64 {
+  speed = @steady_m_s + rise_at(@parts, time) * @current_per_rise
+  @level_at(time) - mouth.drawdown(speed)
 }
 
 // Solves ω² = g k tanh(k d) for the wave number k, by Newton's method from Eckart's estimate.
@@ -176,10 +191,10 @@ type Wave {
 
 fn tide_wave(tide: Tide, current_per_rise: F64, start: F64, step: F64) -> Wave {
   Wave {
-    phasor: Phasor(tide.angle(start), tide.frequency() * step),
+    phasor: tide.phasor(start, step),
     surface: tide.amplitude_m,
     head: tide.amplitude_m,
-    flood_speed: tide.amplitude_m * tide.frequency() * current_per_rise,
+    flood_speed: tide.peak_rise() * current_per_rise,
   }
 }
 
@@ -197,8 +212,9 @@ fn swell_wave(swell: Swell, depth: F64, mouth: Mouth, start: F64, step: F64) -> 
   }
 }
 
-// Whether the tide runs, or stands at its highest so that the inlet is as deep as it gets.
-pub type TideMode = running | held_high
+// Whether the tide runs as this one does, or stands at its highest so that the inlet is as deep as
+// it gets.
+pub type TideMode = running(RunningTide) | held_high
 
 // The sea as it moves through time in equal steps.
 pub type Sea { still_level: F64, steady_speed: F64, waves: List<Wave>, mouth: Mouth }
@@ -209,10 +225,9 @@ pub fn Sea.new(conditions: Conditions, mouth: Mouth, mode: TideMode, start: F64,
   steady_speed = conditions.current.steady_m_s
   match mode {
     :held_high => Sea { still_level: conditions.highest_tide(), steady_speed, waves: swells, mouth }
-    :running => {
-      current_per_rise = conditions.current_per_rise()
-      tides = conditions.tides.map(tide => tide_wave(tide, current_per_rise, start, step))
-      Sea { still_level: conditions.mean_depth_m, steady_speed, waves: tides + swells, mouth }
+    :running(tide) => {
+      tides = tide.parts.map(part => tide_wave(part, tide.current_per_rise, start, step))
+      Sea { still_level: tide.mean_depth_m, steady_speed, waves: tides + swells, mouth }
     }
   }
 }

@@ -6,7 +6,7 @@ const no_suction = Mouth { height_m: 1.0, drawdown_coefficient: 0.0 }
 fn tidal() -> Conditions { Conditions { mean_depth_m: 3.0, tides: [twelve_hours] } }
 
 fn water_at(conditions: Conditions, mouth: Mouth, time: F64) -> Water {
-  Sea(conditions, mouth, :running, time, 1.0).water()
+  Sea(conditions, mouth, :running(RunningTide(conditions)), time, 1.0).water()
 }
 
 test "the tide peaks after its phase" {
@@ -46,13 +46,13 @@ test "a current lowers the head by its share of the velocity head" {
   (hour, speed) = each((0.0, 1.0), (3.0, 0.4), (6.0, -0.2))
   mouth = Mouth { height_m: 1.0, drawdown_coefficient: 0.5 }
   water = water_at(conditions, mouth, hour * 3600.0)
-  expect Calm(conditions, mouth).head_at(hour * 3600.0).is_near(water.head, 1e-9)
+  expect RunningTide(conditions).head_at(mouth, hour * 3600.0).is_near(water.head, 1e-9)
   expect (water.surface - water.head).is_near(0.5 * speed * speed / (2.0 * gravity), 1e-9)
 }
 
 test "a million steps don't drift from the true sea" {
   conditions = Conditions { ..tidal(), swell: [Swell { height_m: 1.0, period_s: 7.3 }] }
-  var sea = Sea(conditions, no_suction, :running, -50.0, 0.1)
+  var sea = Sea(conditions, no_suction, :running(RunningTide(conditions)), -50.0, 0.1)
   for _ in 0..1_000_000 { sea.advance() }
   expected = conditions.tide_at(99_950.0) + 0.5 * (tau * 99_950.0 / 7.3).cos()
   expect sea.water().surface.is_near(expected, 1e-8)
@@ -72,13 +72,17 @@ test "a swell peaks after its phase" {
 
 // Returns the tide's rise and the tidal current at this many moments, six minutes apart. The
 // current is read from its suction, on top of a steady one that it never turns back.
-fn rises_and_currents(take conditions: Conditions, count: Int) -> List<(F64, F64)> {
+fn rises_and_currents(
+  take conditions: Conditions,
+  tide: RunningTide,
+  count: Int,
+) -> List<(F64, F64)> {
   conditions.current.steady_m_s = 10.0
   mouth = Mouth { height_m: 1.0, drawdown_coefficient: 1.0 }
-  var sea = Sea(conditions, mouth, :running, 0.0, 360.0), found = List<(F64, F64)>()
+  var sea = Sea(conditions, mouth, :running(tide), 0.0, 360.0), found = List<(F64, F64)>()
   for moment in 0..count {
     (time, water) = (360.0 * F64(moment), sea.water())
-    rise = conditions.tide_at(time + 0.5) - conditions.tide_at(time - 0.5)
+    rise = tide.level_at(time + 0.5) - tide.level_at(time - 0.5)
     found.push((rise, (2.0 * gravity * (water.surface - water.head)).sqrt() - 10.0))
     sea.advance()
   }
@@ -98,11 +102,12 @@ test "the current follows the rise, and has its given speed at the year's fastes
 
   tidal_m_s = 2.0 * rng.float() - 1.0
   conditions = Conditions { mean_depth_m: 3.0, tides, current: Current { tidal_m_s } }
-  year = rises_and_currents(conditions, 87_600)
+  running = RunningTide(conditions)
+  year = rises_and_currents(conditions, running, 87_600)
   fastest = year.map(((rise, _)) => rise).max() else panic("a year has moments")
 
   // The trial at springs is in the same sea, so it has the same current for the same rise.
-  for (rise, current) in year + rises_and_currents(conditions.at_springs(25), 250) {
+  for (rise, current) in year + rises_and_currents(conditions, running.at_springs(25), 250) {
     expect current.is_near(tidal_m_s * rise / fastest, 1e-5)
   }
 }
@@ -118,7 +123,7 @@ test "a tide that hardly rises all year has a current that's never over the give
 
   conditions = Conditions { mean_depth_m: 3.0, tides, current: Current { tidal_m_s: 1.5 } }
   together = tides.sum(tide => 0.5 * tau / (3600.0 * tide.period_h))
-  for (rise, current) in rises_and_currents(conditions, 87_600) {
+  for (rise, current) in rises_and_currents(conditions, RunningTide(conditions), 87_600) {
     expect current.is_near(1.5 * rise / together, 1e-5) and current.abs() <= 1.5
   }
 }

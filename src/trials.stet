@@ -2,7 +2,7 @@
 import ./fit { Errors, Fit }
 import ./gauge { Gauge }
 import ./logger { Logger }
-import ./sea
+import ./sea { RunningTide }
 import ./site { Setup }
 import ./timing { Patterns }
 
@@ -49,19 +49,15 @@ pub fn ripple(setup: Setup, opening_mm: F64) -> Millimetres? {
   Millimetres.from_float(residual_m * 1000.0, :half_even) else panic("a ripple fits in the well")
 }
 
-// Returns the setup with its trial moved to the year's strongest tides.
-fn spring_trial(setup: Setup) -> Setup {
-  Setup { ..setup, sea: setup.sea.at_springs(spring_hours), trial_hours: spring_hours }
-}
-
 // Returns how many seconds the well runs behind the tide, or none if it's too often dry to tell or
 // hardly follows the tide at all. In calm water the lag grows with the tide's range, so this is the
 // worse of the site's own trial and one at the year's strongest tides.
 pub fn lag_seconds(setup: Setup, opening_mm: F64) -> Int? {
   // There's a lag just when both trials measure one, and it's the larger of theirs.
+  spec own = RunningTide(setup.sea)
   claim match (
-    trial_lag_seconds(setup, opening_mm),
-    trial_lag_seconds(spring_trial(setup), opening_mm),
+    trial_lag_seconds(setup, own, setup.trial_hours, opening_mm),
+    trial_lag_seconds(setup, own.at_springs(spring_hours), spring_hours, opening_mm),
   ) {
     (some(first), some(second)) => result is some(lag)
       and (lag == first or lag == second)
@@ -69,9 +65,10 @@ pub fn lag_seconds(setup: Setup, opening_mm: F64) -> Int? {
     else => result is none
   }
 
-  springs = spring_trial(setup)
-  in_trial = try trial_lag_seconds(setup, opening_mm)
-  at_springs = try trial_lag_seconds(springs, opening_mm)
+  tide = RunningTide(setup.sea)
+  springs = tide.at_springs(spring_hours)
+  in_trial = try trial_lag_seconds(setup, tide, setup.trial_hours, opening_mm)
+  at_springs = try trial_lag_seconds(setup, springs, spring_hours, opening_mm)
   if at_springs.abs() > in_trial.abs() { at_springs } else { in_trial }
 }
 
@@ -81,16 +78,16 @@ pub fn lag_seconds(setup: Setup, opening_mm: F64) -> Int? {
 //
 // Several swells can raise and lower the well's mean level over hours, so the same tide is run at
 // enough times in the swell to cancel that.
-fn trial_lag_seconds(setup: Setup, opening_mm: F64) -> Int? {
-  calm = sea.Calm(setup.sea, gauge.mouth(setup))
+fn trial_lag_seconds(setup: Setup, tide: RunningTide, hours: Int, opening_mm: F64) -> Int? {
+  (mouth, mode) = (gauge.mouth(setup), sea.TideMode.running(tide))
   swell_times = Patterns(setup.sea.swell, lag_pattern_seconds).fewest_even_times(most_lag_runs)
   var fit = Fit()
   for later in swell_times {
-    var gauge = Gauge(setup.with_swell_later(later), opening_mm, :running)
-    for index in 0..lag_logger.values_in(setup.trial_hours * 3600) {
+    var gauge = Gauge(setup.with_swell_later(later), opening_mm, mode)
+    for index in 0..lag_logger.values_in(hours * 3600) {
       time = lag_logger.value_time(index)
-      rise = calm.head_at(time + 0.5) - calm.head_at(time - 0.5)
-      fit.add(gauge.log_value(lag_logger, index), calm.head_at(time), rise)
+      rise = tide.head_at(mouth, time + 0.5) - tide.head_at(mouth, time - 0.5)
+      fit.add(gauge.log_value(lag_logger, index), tide.head_at(mouth, time), rise)
     }
   }
 
@@ -103,7 +100,7 @@ fn trial_lag_seconds(setup: Setup, opening_mm: F64) -> Int? {
 
 // Compares each value of the site's own logger with the true tide.
 pub fn log_errors(setup: Setup, opening_mm: F64) -> Errors {
-  var gauge = Gauge(setup, opening_mm, :running), errors = Errors()
+  var gauge = Gauge.running(setup, opening_mm), errors = Errors()
   for index in 0..setup.logger.values_in(setup.trial_hours * 3600) {
     errors.add(
       gauge.log_value(setup.logger, index),

@@ -144,18 +144,27 @@ test "the lag is that of the year's worst day, whenever time 0 is" {
   expect is_within(lag_of(setup, 5.0), worst_calm_lag(setup.sea, 5.0), 0.03)
 }
 
+// These two are the trials of a 25 mm opening.
+fn first_trial_lag(setup: Setup) -> Int? {
+  trial_lag_seconds(setup, RunningTide(setup.sea), setup.trial_hours, 25.0)
+}
+
+fn spring_trial_lag(setup: Setup) -> Int? {
+  trial_lag_seconds(setup, RunningTide(setup.sea).at_springs(spring_hours), spring_hours, 25.0)
+}
+
 test "there's no lag if just one of the two trials can't measure it" {
   // The year's strongest tides don't cover this inlet for long enough, though the first day's do.
   high = with_inlet_at(wharf().in_own_swell(), 3.5)
-  expect trial_lag_seconds(high, 25.0) is not none
-  expect trial_lag_seconds(spring_trial(high), 25.0) is none
+  expect first_trial_lag(high) is not none
+  expect spring_trial_lag(high) is none
   expect lag_seconds(high, 25.0) is none
 
   // This one is only covered at springs, and time 0 is at neaps.
   var neaps = with_inlet_at(lagoon(), 3.5)
   neaps.sea.tides.push(sea.Tide { amplitude_m: 0.3, period_h: 12.42, phase_deg: 180.0 })
-  expect trial_lag_seconds(neaps, 25.0) is none
-  expect trial_lag_seconds(spring_trial(neaps), 25.0) is not none
+  expect first_trial_lag(neaps) is none
+  expect spring_trial_lag(neaps) is not none
   expect lag_seconds(neaps, 25.0) is none
 }
 
@@ -199,7 +208,7 @@ fn long_run_lag(setup: Setup, opening_mm: F64) -> F64 {
   logger = Logger { sample_every_s: 2, samples_per_value: 180, log_every_s: 360 }
   var in_step = 0.0, behind = 0.0
   for turned in at_every_phase(setup) {
-    var gauge = Gauge(turned, opening_mm, :running)
+    var gauge = Gauge.running(turned, opening_mm)
     for index in 0..120 {
       level = metres_of(gauge.log_value(logger, index))
       angle = tau * logger.value_time(index) / 43_200.0
