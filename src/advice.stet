@@ -1,14 +1,12 @@
 // Which inlet to fit, and how often to clean it.
 import parallel
 import ./dry { is_wet_enough }
-import ./season { Season }
-import ./site { Clogging, Days, Diameter, Limits, Setup, Site, millimetres }
+import ./site { Clogging, Days, Diameter, Setup, Site, millimetres }
+import ./soundness { Fault, always_keeps_up, always_shows_surge, fault_in_any_season }
 import ./surge
 import ./trials { Millimetres }
 import ./well
 import ./worst
-
-pub type Fault = hides_surge | lags
 
 pub type Life =
   | unfit(Fault)  // even when clean
@@ -16,28 +14,6 @@ pub type Life =
 
 pub fn opening_mm(inlet: Diameter, clogging: Clogging, day: Int) -> F64 {
   well.opening_mm(millimetres(inlet), clogging.mm_per_month, F64(day))
-}
-
-pub spec fn shows_surge(setup: Setup, limits: Limits, opening: F64) -> Bool {
-  surge.percent_shown(setup, opening) >= limits.min_surge_percent
-}
-
-pub spec fn keeps_up(setup: Setup, limits: Limits, opening: F64) -> Bool {
-  trials.lag_seconds(setup, opening) is some(lag) and lag.abs() <= limits.max_lag_s
-}
-
-spec fn always_shows_surge(site: Site, opening: F64) -> Bool {
-  opaque
-  shows_surge(site.in_own_swell(), site.limits, opening) and every season in site.listed_seasons() {
-    shows_surge(site.in_season(season), site.limits, opening)
-  }
-}
-
-spec fn always_keeps_up(site: Site, opening: F64) -> Bool {
-  opaque
-  keeps_up(site.in_own_swell(), site.limits, opening) and every season in site.listed_seasons() {
-    keeps_up(site.in_season(season), site.limits, opening)
-  }
 }
 
 spec fn is_sound(site: Site, inlet: Diameter, clogging: Clogging, day: Int) -> Bool {
@@ -58,36 +34,6 @@ spec fn is_life(site: Site, inlet: Diameter, clogging: Clogging, days: Int) -> B
     and every day in 0..days { is_sound(site, inlet, clogging, day) }
 }
 
-// Judges an opening by its figures. The lag is only measured if it's needed, and one that can't be
-// measured counts as too long.
-fn judge(limits: Limits, percent_shown: Int, measure_lag: fn() -> Int?) -> Fault? {
-  if percent_shown < limits.min_surge_percent { return :hides_surge }
-  lag = measure_lag() else return :lags
-  if lag.abs() > limits.max_lag_s { :lags } else { none }
-}
-
-fn fault(site: Site, opening: F64) -> Fault? {
-  claim (result is none) == (always_shows_surge(site, opening) and always_keeps_up(site, opening))
-  claim (result == :hides_surge) == not always_shows_surge(site, opening)
-
-  judge(
-    site.limits,
-    worst.least_percent_shown(site, opening),
-    () => worst.longest_lag_seconds(site, opening),
-  )
-}
-
-// Returns the fault in one season's swell, which is the surge's if there are both.
-pub fn fault_in(site: Site, season: Season, opening: F64) -> Fault? {
-  spec seasonal = site.in_season(season)
-  claim (result is none)
-    == (shows_surge(seasonal, site.limits, opening) and keeps_up(seasonal, site.limits, opening))
-  claim (result == :hides_surge) == not shows_surge(seasonal, site.limits, opening)
-
-  setup = site.in_season(season)
-  judge(site.limits, surge.percent_shown(setup, opening), () => trials.lag_seconds(setup, opening))
-}
-
 // Finds a day on which a clogging inlet has no fault, and has one the day after. It searches by
 // halves, since growth usually only makes the surge and the lag worse. But a fault can come and go,
 // most of all in the lag of an inlet that's often dry, so the true life may be shorter.
@@ -95,7 +41,9 @@ fn estimated_life(site: Site, inlet: Diameter, clogging: Clogging) -> Life {
   claim (result is :lasts(_)) == is_sound(site, inlet, clogging, 0)
   claim if result is :lasts(days) { is_edge(site, inlet, clogging, days) }
 
-  if fault(site, opening_mm(inlet, clogging, 0)) is some(found) { return :unfit(found) }
+  if fault_in_any_season(site, opening_mm(inlet, clogging, 0)) is some(found) {
+    return :unfit(found)
+  }
 
   var good = 0, bad = site.limits.max_cleaning_days + 1
   while bad - good > 1 {
@@ -106,7 +54,11 @@ fn estimated_life(site: Site, inlet: Diameter, clogging: Clogging) -> Life {
     invariant bad > site.limits.max_cleaning_days or not is_sound(site, inlet, clogging, bad)
 
     day = (good + bad) / 2
-    if fault(site, opening_mm(inlet, clogging, day)) is none { good = day } else { bad = day }
+    if fault_in_any_season(site, opening_mm(inlet, clogging, day)) is none {
+      good = day
+    } else {
+      bad = day
+    }
   }
 
   :lasts(good)
@@ -121,7 +73,7 @@ fn first_faulty_day(site: Site, inlet: Diameter, clogging: Clogging, end: Days) 
   clean = opening_mm(inlet, clogging, 0)
   has_fault = parallel.filled_by(end, day => {
     opening = opening_mm(inlet, clogging, day)
-    (day == 0 or opening != clean) and fault(site, opening) is not none
+    (day == 0 or opening != clean) and fault_in_any_season(site, opening) is not none
   })
 
   has_fault.find(true)

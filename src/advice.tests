@@ -12,8 +12,8 @@ test "an inlet is sound on every day of its life, and not on the next" {
   site.limits.max_lag_s = max_lag_s
   :lasts(days) = life(site, 25, one_mm_a_day) else panic("a clean inlet of 25 mm is sound")
   expect days >= 5
-  for day in 0..=days { expect fault(site, F64(25 - day)) is none }
-  expect fault(site, F64(25 - days - 1)) == expected
+  for day in 0..=days { expect fault_in_any_season(site, F64(25 - day)) is none }
+  expect fault_in_any_season(site, F64(25 - days - 1)) == expected
 }
 
 test "an inlet can be unfit even when clean" {
@@ -99,7 +99,7 @@ fn tide_race(mm_per_month: F64) -> Site {
 fn plain_life(site: Site, inlet: Diameter, clogging: Clogging) -> Life {
   for day in 0..=site.limits.max_cleaning_days {
     opening = max(millimetres(inlet) - 2.0 * clogging.mm_per_month * F64(day) / 30.0, 0.0)
-    if fault(site, opening) is some(found) {
+    if fault_in_any_season(site, opening) is some(found) {
       return if day == 0 { :unfit(found) } else { :lasts(day - 1) }
     }
   }
@@ -179,7 +179,10 @@ test "a site that's described at neap tides gets an interval that holds at sprin
   var neaps = copy springs
   neaps.sea.tides[1].phase_deg = 180.0
   pick = advise(neaps).pick else panic("12 mm lasts a month")
-  expect fault(springs, opening_mm(12, springs.fastest_clogging(), pick.cleaning_days)) is none
+  expect fault_in_any_season(
+    springs,
+    opening_mm(12, springs.fastest_clogging(), pick.cleaning_days),
+  ) is none
 }
 
 test "an inlet that's passed over isn't acceptable if it has a fault too soon" {

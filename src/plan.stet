@@ -1,10 +1,10 @@
 // A calendar of cleanings for one inlet, through the seasons. Days are numbered from 1970.
 import parallel
 import time
-import ./advice { Fault, keeps_up, shows_surge }
 import ./dry
 import ./season { Season }
 import ./site { Diameter, Limits, Site }
+import ./soundness { Fault, keeps_up, shows_surge }
 import ./well
 
 // A plan runs until its first cleaning that's at least this many days on.
@@ -108,7 +108,7 @@ spec fn Trial.has_outcome(self, site: Site, fault: Fault?) -> Bool {
 fn Trial.fault(self, site: Site) -> Fault? {
   claim @has_outcome(site, result)
 
-  advice.fault_in(site, site.season_at(@season), millimetres(@opening))
+  soundness.fault_in_season(site, site.season_at(@season), millimetres(@opening))
 }
 
 // This day's season, and its opening if there's no cleaning after the one on `cleaned`.

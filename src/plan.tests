@@ -1,3 +1,4 @@
+import ./advice
 import ./helpers { lagoon, season_from, site_of }
 import ./logger { Logger }
 import ./sea { Swell }

@@ -8,6 +8,7 @@ import ./plan { Plan }
 import ./rounding { fixed }
 import ./sea
 import ./site { Clogging, Days, Diameter, Setup, Site, millimetres, size_text }
+import ./soundness
 import ./surge
 import ./trials
 import ./worst
@@ -79,7 +80,7 @@ fn life_cell(site: Site, life: Life) -> Text {
   }
 }
 
-table fault_words(fault: advice.Fault) -> Str {
+table fault_words(fault: soundness.Fault) -> Str {
   :hides_surge => "hides the surge"
   :lags        => "fails the lag limit"
 }
