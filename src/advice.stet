@@ -1,108 +1,14 @@
 // Which inlet to fit, and how often to clean it.
 import parallel
 import ./dry { is_wet_enough }
+import ./life {
+  Life, first_faulty_day, is_edge, is_life, is_sound, life_by_halves, life_tried_daily,
+  life_tried_daily_until, opening_mm,
+}
 import ./site { Clogging, Days, Diameter, Setup, Site, millimetres }
-import ./soundness { Fault, always_keeps_up, always_shows_surge, fault_in_any_season }
 import ./surge
 import ./trials { Millimetres }
-import ./well
 import ./worst
-
-pub type Life =
-  | unfit(Fault)  // even when clean
-  | lasts(Days)   // without a fault, up to the longest time between cleanings
-
-pub fn opening_mm(inlet: Diameter, clogging: Clogging, day: Int) -> F64 {
-  well.opening_mm(millimetres(inlet), clogging.mm_per_month, F64(day))
-}
-
-spec fn is_sound(site: Site, inlet: Diameter, clogging: Clogging, day: Int) -> Bool {
-  always_shows_surge(site, opening_mm(inlet, clogging, day))
-    and always_keeps_up(site, opening_mm(inlet, clogging, day))
-}
-
-// Whether the inlet is sound on this day, and the next one has a fault or is past the limit.
-spec fn is_edge(site: Site, inlet: Diameter, clogging: Clogging, day: Int) -> Bool {
-  0 <= day <= site.limits.max_cleaning_days
-    and is_sound(site, inlet, clogging, day)
-    and (day == site.limits.max_cleaning_days or not is_sound(site, inlet, clogging, day + 1))
-}
-
-// Whether it's also sound on every day before.
-spec fn is_life(site: Site, inlet: Diameter, clogging: Clogging, days: Int) -> Bool {
-  is_edge(site, inlet, clogging, days)
-    and every day in 0..days { is_sound(site, inlet, clogging, day) }
-}
-
-// Finds a day on which a clogging inlet has no fault, and has one the day after. It searches by
-// halves, since growth usually only makes the surge and the lag worse. But a fault can come and go,
-// most of all in the lag of an inlet that's often dry, so the true life may be shorter.
-fn estimated_life(site: Site, inlet: Diameter, clogging: Clogging) -> Life {
-  claim (result is :lasts(_)) == is_sound(site, inlet, clogging, 0)
-  claim if result is :lasts(days) { is_edge(site, inlet, clogging, days) }
-
-  if fault_in_any_season(site, opening_mm(inlet, clogging, 0)) is some(found) {
-    return :unfit(found)
-  }
-
-  var good = 0, bad = site.limits.max_cleaning_days + 1
-  while bad - good > 1 {
-    invariant 0 <= good < bad <= site.limits.max_cleaning_days + 1
-
-    // The inlet is sound on the good day, and the bad day has a fault or is past the limit.
-    invariant is_sound(site, inlet, clogging, good)
-    invariant bad > site.limits.max_cleaning_days or not is_sound(site, inlet, clogging, bad)
-
-    day = (good + bad) / 2
-    if fault_in_any_season(site, opening_mm(inlet, clogging, day)) is none {
-      good = day
-    } else {
-      bad = day
-    }
-  }
-
-  :lasts(good)
-}
-
-// Tries every day before `end`, and returns the first that has a fault.
-fn first_faulty_day(site: Site, inlet: Diameter, clogging: Clogging, end: Days) -> Int? {
-  claim every day in 0..(result else end) { is_sound(site, inlet, clogging, day) }
-  claim if result is some(day) { 0 <= day < end and not is_sound(site, inlet, clogging, day) }
-
-  // With no growth, each day's trials would be the clean inlet's again.
-  clean = opening_mm(inlet, clogging, 0)
-  has_fault = parallel.filled_by(end, day => {
-    opening = opening_mm(inlet, clogging, day)
-    (day == 0 or opening != clean) and fault_in_any_season(site, opening) is not none
-  })
-
-  has_fault.find(true)
-}
-
-// Estimates a life, and cuts it short if any day up to `last_day` has a fault.
-fn life_tried_until(site: Site, inlet: Diameter, clogging: Clogging, last_day: Days) -> Life {
-  claim (result is :lasts(_)) == is_sound(site, inlet, clogging, 0)
-  claim if result is :lasts(days) {
-    is_edge(site, inlet, clogging, days)
-      and every day in 0..=min(days, last_day) { is_sound(site, inlet, clogging, day) }
-  }
-
-  estimate = estimated_life(site, inlet, clogging)
-  :lasts(days) = estimate else return estimate
-  if first_faulty_day(site, inlet, clogging, min(days, last_day + 1)) is some(day) {
-    :lasts(day - 1)
-  } else {
-    estimate
-  }
-}
-
-// Finds the last day before a clogging inlet's first fault.
-fn life(site: Site, inlet: Diameter, clogging: Clogging) -> Life {
-  claim (result is :lasts(_)) == is_sound(site, inlet, clogging, 0)
-  claim if result is :lasts(days) { is_life(site, inlet, clogging, days) }
-
-  life_tried_until(site, inlet, clogging, site.limits.max_cleaning_days)
-}
 
 // What decides whether an inlet is recommended.
 pub data Candidate {
@@ -136,7 +42,12 @@ fn candidate(site: Site, inlet: Diameter) -> Candidate {
   Candidate {
     inlet,
     ripple: worst.largest_ripple(site, millimetres(inlet)),
-    life: life_tried_until(site, inlet, site.fastest_clogging(), site.limits.min_cleaning_days),
+    life: life_tried_daily_until(
+      site,
+      inlet,
+      site.fastest_clogging(),
+      site.limits.min_cleaning_days,
+    ),
   }
 }
 
@@ -176,8 +87,16 @@ fn choose(candidates: [Candidate], min_days: Int) -> Pick? {
   best
 }
 
-// Whether an estimate has stepped over the opening whose fault ends the pick's life.
-fn is_refuted(site: Site, pick: Pick, inlet: Diameter, clogging: Clogging, estimate: Life) -> Bool {
+// Whether an estimated life is known to be too long. Unless the pick lasts the longest interval,
+// its opening has a fault on the day after its cleaning is due. A fault depends on the opening
+// alone, so any inlet that narrows to that size, at any rate, has stepped over one.
+fn outlasts_known_fault(
+  site: Site,
+  pick: Pick,
+  inlet: Diameter,
+  clogging: Clogging,
+  estimate: Life,
+) -> Bool {
   :lasts(days) = estimate else return false
   faulty = opening_mm(pick.inlet, site.fastest_clogging(), pick.cleaning_days + 1)
   pick.cleaning_days < site.limits.max_cleaning_days
@@ -191,18 +110,19 @@ fn estimates_hold(site: Site, estimates: [Candidate], pick: Pick) -> Bool {
   }
 
   fastest = site.fastest_clogging()
-  not estimates.any(other => is_refuted(site, pick, other.inlet, fastest, other.life))
+  not estimates.any(other => outlasts_known_fault(site, pick, other.inlet, fastest, other.life))
     and first_faulty_day(site, pick.inlet, fastest, pick.cleaning_days) is none
 }
 
-fn confirmed(site: Site, estimate: Candidate) -> Candidate {
+// Replaces a candidate's estimated life with the exact one.
+fn with_life_tried_daily(site: Site, estimate: Candidate) -> Candidate {
   claim result.inlet == estimate.inlet and result.ripple == estimate.ripple
   claim has_true_verdict(site, result)
   claim if result.life is :lasts(days) {
     is_life(site, result.inlet, site.fastest_clogging(), days)
   }
 
-  Candidate { ..estimate, life: life(site, estimate.inlet, site.fastest_clogging()) }
+  Candidate { ..estimate, life: life_tried_daily(site, estimate.inlet, site.fastest_clogging()) }
 }
 
 spec fn lasts_long_enough(site: Site, inlet: Diameter) -> Bool {
@@ -280,7 +200,7 @@ pub fn advise(site: Site) -> Advice {
   spec estimated = site.inlets_mm.map(inlet => candidate(site, inlet))
   claim if is_wet_enough(site) {
     result.candidates == estimated
-      or result.candidates == estimated.map(estimate => confirmed(site, estimate))
+      or result.candidates == estimated.map(estimate => with_life_tried_daily(site, estimate))
   } else {
     result.candidates.is_empty()
   }
@@ -298,7 +218,7 @@ pub fn advise(site: Site) -> Advice {
   // Trying every day of every inlet takes many times as long, so it's kept for a site that needs
   // it.
   if first_pick is some(pick) and not estimates_hold(site, estimates, pick) {
-    candidates = estimates.map(estimate => confirmed(site, estimate))
+    candidates = estimates.map(estimate => with_life_tried_daily(site, estimate))
     return Advice {
       dry_percent,
       candidates,
@@ -310,11 +230,12 @@ pub fn advise(site: Site) -> Advice {
 }
 
 // Returns how long the recommended inlet lasts at one of the site's rates of clogging. A slower
-// rate takes it through the same range of sizes as the fastest, and that range has been tried.
-pub fn life_of_pick(site: Site, pick: Pick, clogging: Clogging) -> Life {
+// rate takes it through the same range of sizes as the fastest, and that range has been tried. So
+// a search by halves will do, unless it steps over the fault that was found there.
+pub fn life_at_rate(site: Site, pick: Pick, clogging: Clogging) -> Life {
   claim if result is :lasts(days) { is_edge(site, pick.inlet, clogging, days) }
 
-  estimate = estimated_life(site, pick.inlet, clogging)
-  if not is_refuted(site, pick, pick.inlet, clogging, estimate) { return estimate }
-  life(site, pick.inlet, clogging)
+  estimate = life_by_halves(site, pick.inlet, clogging)
+  if not outlasts_known_fault(site, pick, pick.inlet, clogging, estimate) { return estimate }
+  life_tried_daily(site, pick.inlet, clogging)
 }

@@ -1,40 +1,8 @@
 import ./helpers { lagoon, season_from, site_of, with_inlet_at, with_swell }
+import ./life { in_15_s_swell, one_mm_a_day }
 import ./logger { Logger }
 import ./sea
-
-const one_mm_a_day = Clogging { name: "fast", mm_per_month: 15.0 }
-
-fn in_15_s_swell() -> Site { site_of(with_swell(lagoon(), 0.5, 15.0)) }
-
-test "an inlet is sound on every day of its life, and not on the next" {
-  var site = in_15_s_swell()
-  (max_lag_s, expected) = each((3600, Fault.hides_surge), (60, Fault.lags))
-  site.limits.max_lag_s = max_lag_s
-  :lasts(days) = life(site, 25, one_mm_a_day) else panic("a clean inlet of 25 mm is sound")
-  expect days >= 5
-  for day in 0..=days { expect fault_in_any_season(site, F64(25 - day)) is none }
-  expect fault_in_any_season(site, F64(25 - days - 1)) == expected
-}
-
-test "an inlet can be unfit even when clean" {
-  expect life(in_15_s_swell(), 5, one_mm_a_day) == :unfit(:hides_surge)
-  var strict = in_15_s_swell()
-  strict.limits.max_lag_s = 5
-  expect life(strict, 25, one_mm_a_day) == :unfit(:lags)
-}
-
-test "an inlet whose lag can't be measured is unfit" {
-  // Only the top 5 mm of the tide covers it. That does for the surge, but gives the lag six values.
-  expect life(site_of(with_inlet_at(lagoon(), 3.495)), 60, one_mm_a_day) == :unfit(:lags)
-}
-
-test "with no growth, an inlet lasts the longest time between cleanings" {
-  expect life(site_of(lagoon()), 25, Clogging { name: "none", mm_per_month: 0.0 }) == :lasts(365)
-}
-
-test "growth that shuts the inlet overnight leaves it no days" {
-  expect life(site_of(lagoon()), 25, Clogging { name: "plague", mm_per_month: 1000.0 }) == :lasts(0)
-}
+import ./soundness { fault_in_any_season }
 
 fn lasting(inlet: Diameter, ripple: Millimetres, days: Days) -> Candidate {
   Candidate { inlet, ripple, life: :lasts(days) }
@@ -68,7 +36,7 @@ test "the fastest rate of clogging sets the interval" {
 
   site.limits.min_cleaning_days = 5
   pick = advise(site).pick else panic("25 mm lasts five days")
-  expect pick.inlet == 25 and life(site, 25, one_mm_a_day) == :lasts(pick.cleaning_days)
+  expect pick.inlet == 25 and life_tried_daily(site, 25, one_mm_a_day) == :lasts(pick.cleaning_days)
 }
 
 // The inlet is dry for most of the time, in a strong current and a slow swell. As it narrows, the
@@ -109,7 +77,7 @@ fn plain_life(site: Site, inlet: Diameter, clogging: Clogging) -> Life {
 
 test "cleaning is due before a fault that would pass again" {
   site = Site { ..tide_race(2.5), inlets_mm: [40] }
-  expect estimated_life(site, 40, site.clogging[0]) == :lasts(170)
+  expect life_by_halves(site, 40, site.clogging[0]) == :lasts(170)
   expect plain_life(site, 40, site.clogging[0]) == :lasts(117)
   expect advise(site).pick?.cleaning_days == 117
 }
@@ -129,7 +97,7 @@ test "no other inlet or rate is said to last past the fault that ends the pick's
   slower = Clogging { name: "slower", mm_per_month: 2.5 }
   faster = Site { ..tide_race(7.5), inlets_mm: [40] }
   pick = advise(faster).pick else panic("40 mm lasts a month")
-  expect pick.cleaning_days == 39 and life_of_pick(faster, pick, slower) == :lasts(117)
+  expect pick.cleaning_days == 39 and life_at_rate(faster, pick, slower) == :lasts(117)
 }
 
 test "the advice is the same as if every day of every inlet were tried" {

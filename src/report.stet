@@ -2,8 +2,9 @@
 import parallel
 import printf
 import unicode
-import ./advice { Advice, Candidate, Life, Pick }
+import ./advice { Advice, Candidate, Pick }
 import ./fit
+import ./life { Life }
 import ./plan { Plan }
 import ./rounding { fixed }
 import ./sea
@@ -108,7 +109,7 @@ fn estimate_footnote(site: Site, found: Advice) -> Text {
 }
 
 fn recommendation(site: Site, pick: Pick) -> Text {
-  lives = parallel.map(site.clogging, clogging => advice.life_of_pick(site, pick, clogging))
+  lives = parallel.map(site.clogging, clogging => advice.life_at_rate(site, pick, clogging))
   var rows = List<List<Text>>()
   for at, clogging in site.clogging {
     rows.push([
@@ -192,7 +193,7 @@ pub fn distortions(setup: Setup, inlet: Diameter, clogging: Clogging, ages: [Day
   ]
 
   for age in ages {
-    opening_mm = advice.opening_mm(inlet, clogging, age)
+    opening_mm = life.opening_mm(inlet, clogging, age)
     stages.push(Stage { name: "+ growth, day {age}", setup, opening_mm })
   }
 
