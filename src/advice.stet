@@ -37,6 +37,10 @@ spec fn has_true_verdict(site: Site, candidate: Candidate) -> Bool {
 // Its verdict rests on the days up to `min_cleaning_days`, so each of those is tried.
 fn candidate(site: Site, inlet: Diameter) -> Candidate {
   claim result.inlet == inlet and result.ripple == worst.largest_ripple(site, millimetres(inlet))
+  claim every most: Millimetres {
+    is_always_as_smooth_as(site, inlet, most) == (result.ripple is some(ripple) and ripple <= most)
+  }
+
   claim has_true_verdict(site, result)
 
   Candidate {
@@ -137,75 +141,87 @@ spec fn is_as_smooth_as(setup: Setup, inlet: Diameter, most: Millimetres) -> Boo
 }
 
 spec fn is_always_as_smooth_as(site: Site, inlet: Diameter, most: Millimetres) -> Bool {
+  opaque
   is_as_smooth_as(site.in_own_swell(), inlet, most) and every season in site.listed_seasons() {
     is_as_smooth_as(site.in_season(season), inlet, most)
   }
+}
+
+// Whether the pick is as smooth in every swell as any inlet that would have done is in its
+// roughest.
+spec fn misses_nothing_smoother(site: Site, found: Pick?) -> Bool {
+  every inlet in site.inlets_mm {
+    every most: Millimetres {
+      if lasts_long_enough(site, inlet) and is_always_as_smooth_as(site, inlet, most) {
+        found is some(pick) and is_always_as_smooth_as(site, pick.inlet, most)
+      }
+    }
+  }
+}
+
+// This goes straight to the surge trial, so it doesn't rest on `is_sound` being right.
+spec fn never_hides_surge(site: Site, pick: Pick) -> Bool {
+  opaque
+  every season in site.listed_seasons() {
+    every day in 0..=pick.cleaning_days {
+      opening = opening_mm(pick.inlet, site.fastest_clogging(), day)
+      surge.percent_shown(site.in_season(season), opening) >= site.limits.min_surge_percent
+    }
+  }
+}
+
+proof fn life_never_hides_surge(site: Site, pick: Pick) {
+  claim if is_life(site, pick.inlet, site.fastest_clogging(), pick.cleaning_days) {
+    never_hides_surge(site, pick)
+  }
+
+  prove if is_life(site, pick.inlet, site.fastest_clogging(), pick.cleaning_days) {
+    every day in 0..=pick.cleaning_days { is_sound(site, pick.inlet, site.fastest_clogging(), day) }
+  }
+}
+
+// Whether these are the site's inlets in order, with their lives all estimated or all exact.
+spec fn are_candidates_of(site: Site, candidates: [Candidate]) -> Bool {
+  estimates = site.inlets_mm.map(inlet => candidate(site, inlet))
+  candidates == estimates
+    or candidates == estimates.map(estimate => with_life_tried_daily(site, estimate))
 }
 
 pub fn advise(site: Site) -> Advice {
   // No inlet is recommended if it would be dry for more of the year than the keepers allow.
   claim if result.pick is not none { is_wet_enough(site) }
 
-  // The share that's reported is the site's, and it's over the limit just when the site is too dry.
-  claim result.dry_percent == dry.percent(site)
-  claim site.limits.allows_dry(result.dry_percent) == is_wet_enough(site)
+  // The recommended inlet never hides the surge in any season's swell, until its cleaning is due.
+  claim if result.pick is some(pick) { never_hides_surge(site, pick) } by {
+    if result.pick is some(pick) { life_never_hides_surge(site, pick) }
+  }
 
-  // The recommended inlet shows the surge and keeps up with the tide on every day, from when it's
-  // clean until its cleaning is due. On the day after, it doesn't.
+  // It's sound on every day until then, for long enough, and not on the day after.
   claim if result.pick is some(pick) {
     site.inlets_mm.has(pick.inlet)
       and site.limits.min_cleaning_days <= pick.cleaning_days
       and is_life(site, pick.inlet, site.fastest_clogging(), pick.cleaning_days)
   }
 
-  // It never hides the surge in any season's swell, on any day until its cleaning is due.
-  claim if result.pick is some(pick) {
-    every season in site.listed_seasons() {
-      every day in 0..=pick.cleaning_days {
-        surge.percent_shown(
-          site.in_season(season),
-          opening_mm(pick.inlet, site.fastest_clogging(), day),
-        ) >= site.limits.min_surge_percent
-      }
-    }
-  }
-
-  // An inlet that would have done is only passed over for one that's at least as smooth.
-  claim every inlet in site.inlets_mm {
-    if is_wet_enough(site)
-        and lasts_long_enough(site, inlet)
-        and worst.largest_ripple(site, millimetres(inlet)) is some(ripple) {
-      result.pick is some(pick) and pick.ripple <= ripple
-    }
-  }
-
-  claim if result.pick is some(pick) {
-    worst.largest_ripple(site, millimetres(pick.inlet)) == pick.ripple
-  }
-
-  // In no season is it rougher than an inlet that would have done is in its roughest.
-  claim every inlet in site.inlets_mm {
-    every most: Millimetres {
-      if is_wet_enough(site)
-          and lasts_long_enough(site, inlet)
-          and is_always_as_smooth_as(site, inlet, most) {
-        result.pick is some(pick) and is_always_as_smooth_as(site, pick.inlet, most)
-      }
-    }
-  }
+  // It's the smoothest that lasts long enough, judged in its roughest season.
+  claim if is_wet_enough(site) { misses_nothing_smoother(site, result.pick) }
 
   // An inlet is said to last long enough just when it does, whether it's recommended or not.
   claim every other in result.candidates { has_true_verdict(site, other) }
 
-  spec estimated = site.inlets_mm.map(inlet => candidate(site, inlet))
+  // The figures that are reported are the ones that the advice came from.
+  claim result.dry_percent == dry.percent(site)
+  claim site.limits.allows_dry(result.dry_percent) == is_wet_enough(site)
   claim if is_wet_enough(site) {
-    result.candidates == estimated
-      or result.candidates == estimated.map(estimate => with_life_tried_daily(site, estimate))
+    are_candidates_of(site, result.candidates)
   } else {
     result.candidates.is_empty()
   }
 
   claim result.pick == choose(result.candidates, site.limits.min_cleaning_days)
+  claim if result.pick is some(pick) {
+    worst.largest_ripple(site, millimetres(pick.inlet)) == pick.ripple
+  }
 
   dry_percent = dry.percent(site)
   if not site.limits.allows_dry(dry_percent) {
