@@ -174,10 +174,6 @@ proof fn life_never_hides_surge(site: Site, pick: Pick) {
   claim if is_life(site, pick.inlet, site.fastest_clogging(), pick.cleaning_days) {
     never_hides_surge(site, pick)
   }
-
-  prove if is_life(site, pick.inlet, site.fastest_clogging(), pick.cleaning_days) {
-    every day in 0..=pick.cleaning_days { is_sound(site, pick.inlet, site.fastest_clogging(), day) }
-  }
 }
 
 // Whether these are the site's inlets in order, with their lives all estimated or all exact.
