@@ -19,7 +19,6 @@
     and the limits that README.md gives.
 
 ## Other rules that a user would notice
-- An inlet "hides" the surge when the log shows less than `min_surge_percent` of the surge's height.
 - The rates of clogging are alternatives, and the fastest sets `compare`'s interval, even if no
   season names it. Only `plan` follows the seasons' rates.
 - A season's `"swell": []` is a calm sea. A null is refused, there and for `seasons`.
@@ -43,7 +42,6 @@
   surge's end.
 - The errors and the count of invalid values are from time 0 alone, even if that's at neaps, and with
   the swell's timing as it's given.
-- A site whose tide, swell and surge could add up to more than the top of the well is refused.
 - Only the first mistake is reported. A tide that's too big for the depth comes after the other
   mistakes in the site's own fields, then a swell that is, and then seasons that don't fit the site or
   each other. A wrong `--inlet`, `--season` or `--clogging` for the site comes next, in that order, and

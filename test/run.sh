@@ -10,6 +10,18 @@ diff "$here/wharf-compare.txt" out
 "$PROGRAM" plan "$here/../examples/seasons.json" --inlet 25 --cleaned 2027-06-01 --spare 14 > out
 diff "$here/seasons-plan.txt" out
 
+# README.md's examples of a refusal.
+code=0
+"$PROGRAM" plan "$here/../examples/seasons.json" --inlet 15 --cleaned 2027-10-10 > out || code=$?
+test "$code" -eq 1
+grep -q '^No plan: the 15 mm inlet hides the surge on 2027-11-01 (cyclones), too soon' out
+
+sed 's/"inlet_height_m": 1.9/"inlet_height_m": 3.0/' "$site" > high.json
+code=0
+"$PROGRAM" compare high.json > out || code=$?
+test "$code" -eq 1
+grep -q '^Over a year the inlet is dry for 75% of the time' out
+
 # A month's record has a row for every six minutes, and spring tides uncover the inlet.
 "$PROGRAM" record "$site" --inlet 25 --days 30 > month.csv
 test "$(wc -l < month.csv)" -eq 7201
